@@ -1,0 +1,49 @@
+// How a thing loses value.
+import time { Date }
+import ./money { Price }
+
+// The percentage of its price that a thing loses each year.
+pub type Rate = Int where 0 <= it <= 100, "Choose a rate from 0 to 100."
+
+// Value falls in a straight line, one step for each full month, until none is left. Whole months
+// keep a buyout the same from the day that it's discussed to the day that it's paid.
+pub fn worth_after(price: Price, rate: Rate, months: Size) -> Price {
+  claim result <= price
+  claim if months == 0 or rate == 0 { result == price }
+  claim if rate * months >= 1200 { result == 0 }
+
+  // It's right to the nearest cent.
+  claim if rate * months <= 1200 {
+    (result * 1200 - price * (1200 - rate * months)).abs() <= 600
+  }
+
+  twelfths_of_percent_left = max(0, 1200 - rate * min(months, 1200))
+  (price * twelfths_of_percent_left + 600) / 1200
+}
+
+pub proof fn waiting_never_raises_a_value(price: Price, rate: Rate, sooner: Size, later: Size) {
+  claim if sooner <= later {
+    worth_after(price, rate, later) <= worth_after(price, rate, sooner)
+  }
+}
+
+pub fn full_months(from: Date, to: Date) -> Size { max(0, from.months_until(to)) }
+
+// It's none for a thing that keeps its value.
+pub fn months_until_worthless(rate: Rate) -> Size? {
+  claim if result is some(months) { rate * (months - 1) < 1200 <= rate * months }
+
+  if rate == 0 { none } else { 1200.ceil_div(rate) }
+}
+
+expect worth_after(900_00, 20, 24) == 540_00
+expect worth_after(100_00, 10, 1) == 99_17
+expect worth_after(900_00, 20, 61) == 0
+expect months_until_worthless(35) == 35
+
+test "only full months count, and none before the purchase" {
+  bought = Date { year: 2024, month: 3, day: 15 }
+  expect full_months(bought, Date { year: 2025, month: 3, day: 14 }) == 11
+  expect full_months(bought, Date { year: 2025, month: 3, day: 15 }) == 12
+  expect full_months(bought, Date { year: 2020, month: 1, day: 1 }) == 0
+}
