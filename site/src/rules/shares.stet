@@ -1,0 +1,105 @@
+// Who owns how much of a thing.
+import json { Json }
+import ./money { Price, is_fair, split, split_evenly }
+import ./person { PersonId }
+
+// A thing is owned in this many parts. Every number up to 16 divides it, so that thirds and
+// sevenths are exact, and a part of the dearest thing is worth well under a cent.
+pub const whole = 720_720_000
+
+pub type Parts = Int where 0 <= it <= whole
+
+// An amount for each of several people, in cents or in parts.
+pub type Portions = Map<PersonId, Int>
+
+// Only this file can make or change a Shares, and saved ones are tested as they're read.
+pub type Shares { pub readonly parts: Map<PersonId, Parts> }
+  claim @parts.values().sum() == whole, "the shares don't make up the whole"
+  claim every _, parts in @parts { parts > 0 }
+
+pub Shares is Json
+
+pub fn Shares.evenly(owners: [PersonId]) -> Shares {
+  require not owners.is_empty()
+  claim every owner, _ in result.parts { owners.has(owner) }
+
+  var parts = Map<PersonId, Parts>()
+  give(edit parts, owners, split_evenly(whole, owners.size))
+  Shares { parts }
+}
+
+// Each payer owns as much of a thing as they paid of its price.
+pub fn Shares.as_paid(payers: [PersonId], paid: [Int]) -> Shares {
+  require payers.size == paid.size and paid.all(cents => cents >= 0) and paid.sum() > 0
+  claim every owner, _ in result.parts { payers.has(owner) }
+
+  var parts = Map<PersonId, Parts>()
+  give(edit parts, payers, split(whole, paid))
+  Shares { parts }
+}
+
+pub fn Shares.has(self, person: PersonId) -> Bool { @parts.has(person) }
+
+pub fn Shares.of(self, person: PersonId) -> Parts { @parts.get(person) else 0 }
+
+pub fn Shares.owners(self) -> List<PersonId> { @parts.keys() }
+
+// Divides an amount among the owners, each according to their share.
+pub fn Shares.divide(self, amount: Int) -> Portions {
+  require amount >= 0
+  claim result.keys() == @parts.keys() and result.values().sum() == amount
+  claim every owner, portion in result {
+    portion >= 0 and is_fair(portion, amount, @of(owner), whole)
+  }
+
+  portions = split(amount, @parts.values().map(parts => Int(parts)))
+  var divided = Portions()
+  for at in 0..@parts.size { divided[@parts.key_at(at)] = portions[at] }
+  divided
+}
+
+// The seller's share goes to the buyers in equal parts.
+pub fn Shares.without(self, seller: PersonId, buyers: [PersonId]) -> Shares {
+  require not buyers.is_empty() and not buyers.has(seller)
+  claim not result.has(seller)
+  claim every owner, _ in result.parts { @has(owner) or buyers.has(owner) }
+  claim every person: PersonId {
+    person == seller or buyers.has(person) or result.of(person) == @of(person)
+  }
+
+  var parts = copy @parts
+  sold = parts.swap_remove(seller) else 0
+  give(edit parts, buyers, split_evenly(sold, buyers.size))
+  Shares { parts }
+}
+
+// How much of a thing a newcomer gets: a third if it has two owners, a quarter if it has three.
+pub fn Shares.newcomers_parts(self) -> Parts { whole / (@parts.size + 1) }
+
+// The owners make room for a newcomer, and keep their proportions among themselves.
+pub fn Shares.with_newcomer(self, newcomer: PersonId) -> Shares {
+  require not @has(newcomer)
+  claim result.of(newcomer) == @newcomers_parts()
+  claim every owner, _ in result.parts { @has(owner) or owner == newcomer }
+
+  kept = @divide(whole - @newcomers_parts())
+  var parts = Map<PersonId, Parts>()
+  give(edit parts, kept.keys(), kept.values())
+  give(edit parts, [newcomer], [@newcomers_parts()])
+  Shares { parts }
+}
+
+// Someone whose gift rounds to nothing doesn't become an owner.
+fn give(edit parts: Map<PersonId, Parts>, people: [PersonId], gifts: [Int]) {
+  proved require people.size == gifts.size and gifts.all(gift => gift >= 0)
+  proved require every _, held in parts { held > 0 }
+  claim parts.values().sum() == old parts.values().sum() + gifts.sum()
+  claim every _, held in parts { held > 0 }
+  claim every person: PersonId {
+    people.has(person) or parts.get(person) == (old parts).get(person)
+  }
+
+  for at, person in people {
+    if gifts[at] > 0 { parts[person] = (parts.get(person) else 0) + gifts[at] }
+  }
+}
