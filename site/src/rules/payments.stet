@@ -1,0 +1,116 @@
+// Turns a tangle of debts into a short list of payments.
+import json { Json }
+import ./money { Cents }
+import ./person { PersonId }
+
+// Far above any real payment. It keeps a damaged file from overflowing a sum.
+pub type Amount = Cents where 1 <= it <= 1_000_000_000_000
+
+pub data Payment { from: PersonId, to: PersonId, amount: Amount }
+pub Payment is Json
+
+// What each person is owed. It's negative for someone who owes.
+pub type Balances = Map<PersonId, Cents>
+
+// What the payments bring a person, less what they cost them.
+pub spec fn net(payments: [Payment], person: PersonId) -> Int {
+  payments.sum(payment => {
+    received = if payment.to == person { payment.amount } else { 0 }
+    paid = if payment.from == person { payment.amount } else { 0 }
+    received - paid
+  })
+}
+
+pub fn balances_of(payments: [Payment]) -> Balances {
+  claim result.values().sum() == 0
+  claim every person: PersonId { (result.get(person) else 0) == net(payments, person) }
+
+  var balances = Balances()
+  for payment in payments {
+    balances.get_or_insert(payment.from, 0) -= payment.amount
+    balances.get_or_insert(payment.to, 0) += payment.amount
+  }
+
+  balances
+}
+
+// Whether two lists of payments come to the same for everyone.
+pub fn are_equivalent(some_payments: [Payment], others: [Payment]) -> Bool {
+  claim if result {
+    every person: PersonId { net(some_payments, person) == net(others, person) }
+  }
+
+  (ours, theirs) = (balances_of(some_payments), balances_of(others))
+  ours.all((person, cents) => cents == (theirs.get(person) else 0))
+    and theirs.all((person, cents) => cents == (ours.get(person) else 0))
+}
+
+pub spec fn count_unsettled(balances: Balances) -> Int {
+  balances.values().count(cents => cents != 0)
+}
+
+proof fn two_are_unsettled(balances: Balances, from: PersonId, to: PersonId) {
+  require balances.has(from) and balances.has(to) and balances[from] < 0 < balances[to]
+  claim count_unsettled(balances) >= 2
+}
+
+pub fn simplify(debts: [Payment]) -> List<Payment> {
+  // Everyone ends up exactly where the debts would have left them.
+  claim every person: PersonId { net(result, person) == net(debts, person) }
+
+  // Only those who owe overall pay, and only those who are owed are paid.
+  claim every payment in result { net(debts, payment.from) < 0 < net(debts, payment.to) }
+
+  // There are fewer payments than people with something to settle.
+  claim result.is_empty() or result.size < count_unsettled(balances_of(debts))
+
+  var unsettled = balances_of(debts), payments = List<Payment>()
+  spec involved = count_unsettled(unsettled)
+  while next_pair(unsettled) is some((from, to)) {
+    invariant unsettled.values().sum() == 0
+    invariant every person: PersonId {
+      net(payments, person) + (unsettled.get(person) else 0) == net(debts, person)
+    }
+
+    invariant every person, cents in unsettled {
+      min(0, net(debts, person)) <= cents <= max(0, net(debts, person))
+    }
+
+    invariant every payment in payments { net(debts, payment.from) < 0 < net(debts, payment.to) }
+    invariant payments.size + max(1, count_unsettled(unsettled)) <= max(1, involved)
+
+    // Each payment settles at least one of the two, and there are always at least two left.
+    spec left = count_unsettled(unsettled)
+    proof two_are_unsettled(unsettled, from, to)
+    amount = min(-unsettled[from], unsettled[to])
+    payments.push(Payment { from, to, amount })
+    unsettled[from] += amount
+    unsettled[to] -= amount
+    prove count_unsettled(unsettled) < left
+  }
+
+  payments
+}
+
+// Chooses who pays whom next. Two people whose balances cancel go first, since one payment settles
+// them both. Otherwise whoever owes the most pays whoever is owed the most.
+fn next_pair(balances: Balances) -> (PersonId, PersonId)? {
+  proved require balances.values().sum() == 0
+  claim if result is some((from, to)) {
+    balances.has(from) and balances.has(to) and balances[from] < 0 < balances[to]
+  }
+
+  claim if result is none {
+    every _, cents in balances { cents == 0 }
+  }
+
+  for debtor, owing in balances {
+    for creditor, owed in balances {
+      if owing < 0 and owed == -owing { return (debtor, creditor) }
+    }
+  }
+
+  debtor = try balances.keys().min_by(person => balances[person])
+  creditor = try balances.keys().max_by(person => balances[person])
+  if balances[debtor] < 0 < balances[creditor] { (debtor, creditor) } else { none }
+}
