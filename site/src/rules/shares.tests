@@ -1,7 +1,4 @@
-const ana = PersonId(0)
-const ben = PersonId(1)
-const cleo = PersonId(2)
-const dev = PersonId(3)
+import ./fixtures { ana, ben, cleo, dev }
 
 test "a leaver's third goes to the other two, who then own half each" {
   shares = Shares.evenly([ana, ben, cleo]).without(cleo, [ana, ben])

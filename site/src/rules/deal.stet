@@ -1,0 +1,200 @@
+// What can happen to one thing in a settlement, and who owes whom for it.
+import json { Json }
+import time { Date }
+import ./item { Item }
+import ./money { Price, is_fair, split_evenly }
+import ./payments { Payment, net }
+import ./person { PersonId }
+import ./shares { Portions, Shares, whole }
+
+pub type Deal =
+  // The thing stays, and the buyers take over the seller's share in equal parts.
+  | buyout(seller: PersonId, buyers: List<PersonId>)
+  // The thing stays, and the buyer becomes one more owner.
+  | buy_in(buyer: PersonId)
+  // Someone takes the thing away, and pays the other owners.
+  | taken(taker: PersonId)
+  // It's sold outside the home, and whoever gets the money passes it on to the owners.
+  | sold(price: Price, collector: PersonId)
+  | discarded
+  // A loan goes back to its lender.
+  | returned
+
+pub Deal is Json
+
+pub type BadDeal =
+  | already_gone
+  | not_here_yet
+  | only_lent
+  | not_a_loan
+  | nothing_to_sell
+  | no_buyer
+  | already_an_owner
+
+pub fn Deal.removes_item(self) -> Bool { not (self is :buyout(_, _) | :buy_in(_)) }
+
+// Everyone whom the deal names, apart from a seller.
+pub fn Deal.takers(self) -> List<PersonId> {
+  match self {
+    :buyout(_, buyers) => buyers
+    :buy_in(person) | :taken(person) | :sold(_, person) => [person]
+    :discarded | :returned => []
+  }
+}
+
+// Whether those who give up a share get what it's worth, to within a cent, and a newcomer pays for
+// no more and no less than they get.
+pub spec fn is_fair_deal(deal: Deal, shares: Shares, worth: Int, debts: [Payment]) -> Bool {
+  match deal {
+    :buyout(seller, _) => is_fair(net(debts, seller), worth, shares.of(seller), whole)
+    :buy_in(buyer) => is_fair(-net(debts, buyer), worth, 1, shares.parts.size + 1)
+    :taken(taker) => pays_each_owner(debts, taker, shares, worth)
+    :sold(price, collector) => pays_each_owner(debts, collector, shares, price)
+    :discarded | :returned => debts.is_empty()
+  }
+}
+
+pub spec fn pays_each_owner(
+  debts: [Payment],
+  payer: PersonId,
+  shares: Shares,
+  amount: Int,
+) -> Bool {
+  every person: PersonId {
+    kept = if person == payer { amount } else { 0 }
+    is_fair(kept + net(debts, person), amount, shares.of(person), whole)
+  }
+}
+
+// Changes the item as the deal says, and returns the debts that it creates.
+pub fn carry_out(deal: Deal, edit item: Item, day: Date) -> List<Payment> {
+  // A loan can only be given back, and no money changes hands for it.
+  claim if old item.is_lent() and succeeds { deal is :returned and result.is_empty() }
+  claim if old item.is_lent() { identical(item.tenure, old item.tenure) }
+  claim if succeeds and old item.tenure is :shared(asset) {
+    is_fair_deal(deal, asset.shares, old item.worth_on(day), result)
+  }
+
+  claim if succeeds and deal is :buyout(seller, _) { not item.holders().has(seller) }
+  claim if fails { identical(item, old item) }
+  claim if succeeds { item.is_here() == not deal.removes_item() }
+  claim every holder in item.holders() {
+    old item.holders().has(holder) or deal.takers().has(holder)
+  }
+
+  if not item.is_here() { fail BadDeal.already_gone }
+  if day < item.since { fail BadDeal.not_here_yet }
+
+  worth = item.worth_on(day)
+  debts = match edit item.tenure {
+    :shared(asset) => trade(deal, edit asset.shares, worth)
+    :lent(_) => if deal is :returned { List<Payment>() } else { fail BadDeal.only_lent }
+  }
+
+  if deal.removes_item() { item.left_on = day }
+  debts
+}
+
+fn trade(deal: Deal, edit shares: Shares, worth: Price) -> List<Payment> {
+  claim if fails {
+    identical(shares, old shares)
+  } else {
+    is_fair_deal(deal, old shares, worth, result)
+  }
+
+  claim if succeeds and deal is :buyout(seller, _) { not shares.has(seller) }
+  claim every owner, _ in shares.parts { (old shares).has(owner) or deal.takers().has(owner) }
+
+  match deal {
+    :buyout(seller, buyers) => buy_out(edit shares, worth, seller, buyers)
+    :buy_in(buyer) => buy_in(edit shares, worth, buyer)
+    :taken(taker) => pay_owners(shares, worth, taker)
+    :sold(price, collector) => pay_owners(shares, price, collector)
+    :discarded => []
+    :returned => fail BadDeal.not_a_loan
+  }
+}
+
+fn buy_out(
+  edit shares: Shares,
+  worth: Price,
+  seller: PersonId,
+  buyers: [PersonId],
+) -> List<Payment> {
+  claim succeeds == ((old shares).has(seller) and not buyers.is_empty() and not buyers.has(seller))
+  claim if fails { identical(shares, old shares) } else { not shares.has(seller) }
+
+  // The seller gets what their share is worth, to within a cent, and only the buyers pay for it.
+  claim if succeeds {
+    is_fair(net(result, seller), worth, (old shares).of(seller), whole)
+  }
+
+  claim if succeeds {
+    every debt in result { buyers.has(debt.from) and debt.to == seller }
+  }
+
+  if not shares.has(seller) { fail BadDeal.nothing_to_sell }
+  if buyers.is_empty() or buyers.has(seller) { fail BadDeal.no_buyer }
+
+  costs = split_evenly(shares.divide(worth)[seller], buyers.size)
+  var debts = List<Payment>()
+  for at, buyer in buyers {
+    invariant net(debts, seller) == costs[..at].sum()
+
+    if costs[at] > 0 {
+      debts.push(Payment { from: buyer, to: seller, amount: costs[at] })
+    }
+  }
+
+  shares = shares.without(seller, buyers)
+  debts
+}
+
+fn buy_in(edit shares: Shares, worth: Price, buyer: PersonId) -> List<Payment> {
+  claim fails == (old shares).has(buyer)
+  claim if fails {
+    identical(shares, old shares)
+  } else {
+    shares.of(buyer) == (old shares).newcomers_parts()
+  }
+
+  // A newcomer pays for just the share that they get, to within a cent.
+  claim if succeeds {
+    is_fair(-net(result, buyer), worth, 1, (old shares).parts.size + 1)
+  }
+
+  if shares.has(buyer) { fail BadDeal.already_an_owner }
+
+  debts = pay_owners(shares, worth / (shares.parts.size + 1), buyer)
+  shares = shares.with_newcomer(buyer)
+  debts
+}
+
+// The payer owes each owner their share of the amount, and keeps their own.
+fn pay_owners(shares: Shares, amount: Price, payer: PersonId) -> List<Payment> {
+  claim pays_each_owner(result, payer, shares, amount)
+  claim every debt in result { debt.from == payer and shares.has(debt.to) }
+
+  portions = shares.divide(amount)
+  var debts = List<Payment>()
+  for owner, portion in portions {
+    invariant every person: PersonId {
+      is_paid = not _rest.has(person)
+      person == payer or net(debts, person) == if is_paid { portions.get(person) else 0 } else { 0 }
+    }
+
+    invariant amount + net(debts, payer)
+      == _rest.entry_list().sum(entry => entry.value)
+        + if _rest.has(payer) { 0 } else { portions.get(payer) else 0 }
+
+    if owner != payer and portion > 0 {
+      debts.push(Payment { from: payer, to: owner, amount: portion })
+    }
+  }
+
+  prove every person: PersonId {
+    is_fair(portions.get(person) else 0, amount, shares.of(person), whole)
+  }
+
+  debts
+}

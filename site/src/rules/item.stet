@@ -1,0 +1,74 @@
+// A thing in the home, which is either owned in shares or only lent.
+import json { Json }
+import time { Date }
+import ./money { Price }
+import ./person { PersonId }
+import ./shares { Shares }
+import ./wear { Rate, full_months, worth_after }
+
+pub type ItemId = distinct Int
+
+// The rate is only a suggestion, for the roommates to agree on or change.
+pub table Kind | label: Str | usual_rate: Rate {
+  sofa         | "Sofa"     | 15
+  chair        | "Chair"    | 15
+  dining_table | "Table"    | 10
+  shelves      | "Shelves"  | 10
+  lamp         | "Lamp"     | 15
+  rug          | "Rug"      | 20
+  television   | "TV"       | 20
+  speaker      | "Speaker"  | 20
+  fridge       | "Fridge"   | 10
+  washer       | "Washer"   | 12
+  coffee       | "Coffee"   | 20
+  cookware     | "Cookware" | 20
+  vacuum       | "Vacuum"   | 25
+  plant        | "Plant"    | 0
+  other        | "Other"    | 20
+}
+
+// `paid_by` is how it was owned when it was bought, and `shares` is how it's owned now.
+pub data Asset { price: Price, rate: Rate, paid_by: Shares, shares: Shares }
+
+pub type Lender = roommate(PersonId) | outsider(Text)
+
+// A loan has no price and no shares, so there's nothing in it to buy.
+pub type Tenure = shared(Asset) | lent(Lender)
+
+pub data Item { name: Text, kind: Kind, since: Date, tenure: Tenure, left_on: Date? = none }
+pub Item is Json
+
+pub fn Asset.bought(price: Price, rate: Rate, paid_by: Shares) -> Asset {
+  Asset { price, rate, paid_by, shares: paid_by }
+}
+
+pub fn Item.is_here(self) -> Bool { @left_on is none }
+
+pub fn Item.is_lent(self) -> Bool { @tenure is :lent(_) }
+
+// It's none for a loan.
+pub fn Item.shares(self) -> Shares? {
+  if @tenure is :shared(asset) { asset.shares } else { none }
+}
+
+// A loan is worth nothing to the household.
+pub fn Item.worth_on(self, day: Date) -> Price {
+  match @tenure {
+    :shared(asset) => worth_after(asset.price, asset.rate, full_months(@since, day))
+    :lent(_) => 0
+  }
+}
+
+// The roommates who own it or have lent it. Nobody holds a thing that has left the home.
+pub fn Item.holders(self) -> List<PersonId> {
+  claim if @is_here() and @tenure is :shared(asset) {
+    every person: PersonId { result.has(person) == asset.shares.has(person) }
+  }
+
+  if not @is_here() { return [] }
+  match @tenure {
+    :shared(asset) => asset.shares.owners()
+    :lent(:roommate(lender)) => [lender]
+    :lent(:outsider(_)) => []
+  }
+}
