@@ -1,0 +1,114 @@
+// The record of one occasion when things changed hands, with the payments that square it.
+import json { Json }
+import time { Date }
+import ./deal { Deal, carry_out }
+import ./item { Item, ItemId }
+import ./money { Price }
+import ./payments { Balances, Payment, are_equivalent, balances_of, net, simplify }
+import ./person { PersonId }
+
+pub type Occasion =
+  // `planned` is the moving day that was on record until then, if any.
+  | move_out(leaver: PersonId, planned: Date?)
+  // Someone who left earlier parts with what they still own.
+  | settle_up(PersonId)
+  | buy_in(PersonId)
+  | clear_out
+
+// What happened to one thing. `before` is the thing as it was, so later edits don't rewrite
+// history.
+pub type Line {
+  pub readonly id: ItemId,
+  pub readonly before: Item,
+  pub readonly deal: Deal,
+  pub readonly debts: List<Payment>,
+}
+  claim if @before.is_lent() { @deal is :returned and @debts.is_empty() }, "a loan was bought out"
+
+pub Line is Json
+
+// Carries out the deal on the item, and records it.
+pub fn Line.make(id: ItemId, edit item: Item, deal: Deal, day: Date) -> Line {
+  before = copy item
+  debts = carry_out(deal, edit item, day)
+  Line { id, before, deal, debts }
+}
+
+pub fn debts_of(lines: [Line]) -> List<Payment> { lines.flat_map(line => line.debts) }
+
+pub type Settlement {
+  pub readonly occasion: Occasion,
+  pub readonly day: Date,
+  pub readonly lines: List<Line>,
+  pub readonly payments: List<Payment>,
+  // The positions of the payments that have been made, and the things that have been carried out.
+  paid: Set<Int>,
+  packed: Set<ItemId>,
+}
+  // It balances to the cent: the payments leave everyone exactly where the lines say.
+  claim every person: PersonId {
+    net(@payments, person) == net(@lines.flat_map(line => line.debts), person)
+  }
+
+pub fn Settlement.new(occasion: Occasion, day: Date, take lines: List<Line>) -> Settlement {
+  claim identical(result.lines, old lines)
+
+  payments = simplify(debts_of(lines))
+  Settlement { occasion, day, lines, payments, paid: Set(), packed: Set() }
+}
+
+pub fn Settlement.worth_of(self, line: Line) -> Price { line.before.worth_on(@day) }
+
+pub fn Settlement.balances(self) -> Balances { balances_of(debts_of(@lines)) }
+
+pub fn Settlement.outgoing(self) -> List<Line> { @lines.filter(line => line.deal.removes_item()) }
+
+pub fn Settlement.is_paid(self, position: Int) -> Bool { @paid.has(position) }
+
+pub fn Settlement.is_packed(self, id: ItemId) -> Bool { @packed.has(id) }
+
+pub fn Settlement.unpaid(self) -> List<Payment> {
+  var unpaid = List<Payment>()
+  for position, payment in @payments {
+    if not @is_paid(position) { unpaid.push(payment) }
+  }
+
+  unpaid
+}
+
+pub fn Settlement.mark_paid(edit self, position: Int, is_paid: Bool) {
+  if is_paid { @paid.add(position) } else { @paid.swap_remove(position) }
+}
+
+pub fn Settlement.mark_packed(edit self, id: ItemId, is_packed: Bool) {
+  if is_packed { @packed.add(id) } else { @packed.swap_remove(id) }
+}
+
+pub data SavedSettlement {
+  occasion: Occasion,
+  day: Date,
+  lines: List<Line>,
+  payments: List<Payment>,
+  paid: Set<Int>,
+  packed: Set<ItemId>,
+}
+
+// A saved settlement is read only if it still balances.
+pub Settlement is StandIn {
+  fn stand_in(self) -> SavedSettlement {
+    SavedSettlement {
+      occasion: @occasion,
+      day: @day,
+      lines: @lines,
+      payments: @payments,
+      paid: @paid,
+      packed: @packed,
+    }
+  }
+
+  fn from_stand_in(take saved: SavedSettlement) -> Settlement? {
+    SavedSettlement { occasion, day, lines, payments, paid, packed } = take saved
+    if not are_equivalent(payments, debts_of(lines)) { return none }
+    Settlement { occasion, day, lines, payments, paid, packed }
+  }
+}

@@ -1,0 +1,35 @@
+import ./fixtures { ana, ben, cleo, lamp_lent_by, new_year, pays, sofa }
+
+const day = new_year(2022)
+
+// Ben sells his share of one sofa to Ana, takes another, and takes back his lamp.
+fn bens_move() -> Settlement {
+  var kept = sofa(), taken = sofa(), lamp = lamp_lent_by(ben)
+  lines = [
+    Line.make(ItemId(1), edit kept, :buyout(ben, [ana]), day),
+    Line.make(ItemId(2), edit taken, :taken(ben), day),
+    Line.make(ItemId(3), edit lamp, :returned, day),
+  ]
+
+  Settlement(:move_out(ben, none), day, lines)
+}
+
+test "what someone is owed for one thing counts against what they owe for another" {
+  expect bens_move().payments == [pays(ben, ana, 100_00), pays(ben, cleo, 100_00)]
+  expect bens_move().outgoing().map(line => line.id) == [ItemId(2), ItemId(3)]
+}
+
+test "a payment can be ticked off, and unticked" {
+  var settlement = bens_move()
+  settlement.mark_paid(0, true)
+  expect settlement.unpaid() == [pays(ben, cleo, 100_00)]
+  settlement.mark_paid(0, false)
+  expect settlement.unpaid().size == 2
+}
+
+test "a saved settlement that's a cent out isn't read" {
+  var saved = bens_move().stand_in()
+  expect Settlement.from_stand_in(saved) == bens_move()
+  saved.payments[0].amount += 1
+  expect Settlement.from_stand_in(saved) is none
+}
