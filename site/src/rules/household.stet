@@ -1,0 +1,155 @@
+// The whole register. Every change to it goes through this file, which has to keep its claims.
+import json { Json }
+import time { Date }
+import unicode
+import ./deal { BadDeal }
+import ./item { Item, ItemId, Kind }
+import ./person { Person, PersonId, Stay }
+import ./settlement { Settlement }
+import ./wear { Rate }
+
+// These are all counted in hundredths.
+pub type Currency = usd | eur | gbp | cad | aud | nzd | chf | sek | inr | mxn | brl
+
+pub type Refusal =
+  | no_name
+  | name_taken
+  | dates_out_of_order
+  | unknown_person
+  | unknown_item
+  | archived(PersonId)
+  | moved_out(PersonId)
+  | still_owns(PersonId)
+  | still_lives_here(PersonId)
+  | has_history
+  | bad_deal(ItemId, BadDeal)
+  | nothing_to_settle
+  | not_the_latest
+
+pub type Household {
+  pub name: Text,
+  pub currency: Currency = :usd,
+  pub is_example: Bool = false,
+  pub readonly people: List<Person> = [],
+  pub readonly items: Map<ItemId, Item> = Map(),
+  pub readonly settlements: List<Settlement> = [],
+  items_added: Size = 0,
+}
+  // Whoever owns a share, or has something on loan here, is a roommate who isn't archived.
+  // allow(slow-guard): A thing has only a few owners.
+  claim every _, item in @items { are_active(@people, item.holders()) }, "an owner is archived"
+  claim every id, _ in @items { Int(id) < @items_added }
+
+pub Household is Json
+
+pub fn Household.new(name: Str) -> Household { Household { name } }
+
+fn is_active(people: [Person], id: PersonId) -> Bool {
+  people.get(Int(id)) is some(person) and not person.is_archived
+}
+
+fn are_active(people: [Person], ids: [PersonId]) -> Bool { ids.all(id => is_active(people, id)) }
+
+pub fn Household.person(self, id: PersonId) -> Person? { @people.get(Int(id)) }
+
+pub fn Household.holds_anything(self, id: PersonId) -> Bool {
+  @items.any((_, item) => item.holders().has(id))
+}
+
+// Whether any settlement has dealt with the item.
+pub fn Household.has_history(self, id: ItemId) -> Bool {
+  @settlements.any(settlement => settlement.lines.any(line => line.id == id))
+}
+
+pub fn Household.add_person(edit self, name: Str, stay: Stay) -> PersonId {
+  id = PersonId(@people.size)
+  @check_details(id, name, stay)
+  @people.push(Person { name: unicode.trim(name), stay })
+  id
+}
+
+pub fn Household.correct_person(edit self, id: PersonId, name: Str, stay: Stay) {
+  @check_active([id])
+  @check_details(id, name, stay)
+  @people[Int(id)] = Person { name: unicode.trim(name), stay }
+}
+
+pub fn Household.archive(edit self, id: PersonId, today: Date) {
+  spec has_left = old @person(id) is some(person) and person.stay.has_ended_by(today)
+  claim succeeds == (has_left and not old @holds_anything(id))
+  claim if fails { identical(self, old self) } else { @people[Int(id)].is_archived }
+
+  // Said from the owner's side: no share of a thing that's here is left with someone archived.
+  claim if succeeds {
+    every _, item in @items {
+      if item.is_here() and item.tenure is :shared(asset) { asset.shares.of(id) == 0 }
+    }
+  }
+
+  person = @person(id) else fail Refusal.unknown_person
+  if @holds_anything(id) { fail Refusal.still_owns(id) }
+  if not person.stay.has_ended_by(today) { fail Refusal.still_lives_here(id) }
+  @people[Int(id)].is_archived = true
+}
+
+pub fn Household.unarchive(edit self, id: PersonId) {
+  if @person(id) is none { fail Refusal.unknown_person }
+  @people[Int(id)].is_archived = false
+}
+
+pub fn Household.add_item(edit self, item: Item) -> ItemId {
+  @check_item(item)
+  id = ItemId(@items_added)
+  @items_added += 1
+  @items[id] = item
+  id
+}
+
+// Who paid what can be corrected until a settlement has relied on it.
+pub fn Household.correct_item(edit self, id: ItemId, item: Item) {
+  @check_no_history(id)
+  @check_item(item)
+  @items[id] = item
+}
+
+// These details can change at any time, since each settlement keeps the ones that it used.
+pub fn Household.describe_item(edit self, id: ItemId, name: Str, kind: Kind, rate: Rate) {
+  if unicode.trim(name).is_empty() { fail Refusal.no_name }
+  edit item = @items.get(id) else fail Refusal.unknown_item
+  item.name = unicode.trim(name)
+  item.kind = kind
+  if edit item.tenure is :shared(asset) { asset.rate = rate }
+}
+
+pub fn Household.delete_item(edit self, id: ItemId) {
+  @check_no_history(id)
+  @items.retain((other, _) => other != id)
+}
+
+fn Household.check_details(self, id: PersonId, name: Str, stay: Stay) {
+  if unicode.trim(name).is_empty() { fail Refusal.no_name }
+  if not stay.is_in_order() { fail Refusal.dates_out_of_order }
+  for position, other in @people {
+    is_namesake = unicode.name_key(other.name) == unicode.name_key(name)
+    if is_namesake and position != Int(id) { fail Refusal.name_taken }
+  }
+}
+
+fn Household.check_active(self, ids: [PersonId]) {
+  claim succeeds == are_active(@people, ids)
+
+  for id in ids {
+    person = @person(id) else fail Refusal.unknown_person
+    if person.is_archived { fail Refusal.archived(id) }
+  }
+}
+
+fn Household.check_item(self, item: Item) {
+  if unicode.trim(item.name).is_empty() { fail Refusal.no_name }
+  @check_active(item.holders())
+}
+
+fn Household.check_no_history(self, id: ItemId) {
+  if not @items.has(id) { fail Refusal.unknown_item }
+  if @has_history(id) { fail Refusal.has_history }
+}
