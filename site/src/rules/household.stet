@@ -2,10 +2,10 @@
 import json { Json }
 import time { Date }
 import unicode
-import ./deal { BadDeal }
+import ./deal { BadDeal, Deal }
 import ./item { Item, ItemId, Kind }
 import ./person { Person, PersonId, Stay }
-import ./settlement { Settlement }
+import ./settlement { Line, Occasion, Settlement }
 import ./wear { Rate }
 
 // These are all counted in hundredths.
@@ -25,6 +25,9 @@ pub type Refusal =
   | bad_deal(ItemId, BadDeal)
   | nothing_to_settle
   | not_the_latest
+
+// A settlement that hasn't been agreed yet.
+pub data Proposal { occasion: Occasion, day: Date, deals: List<(ItemId, Deal)> }
 
 pub type Household {
   pub name: Text,
@@ -124,6 +127,100 @@ pub fn Household.describe_item(edit self, id: ItemId, name: Str, kind: Kind, rat
 pub fn Household.delete_item(edit self, id: ItemId) {
   @check_no_history(id)
   @items.retain((other, _) => other != id)
+}
+
+// Carries out every deal in the proposal, or else none of them.
+pub fn Household.settle(edit self, proposal: Proposal) {
+  claim if fails {
+    identical(self, old self)
+  } else {
+    @settlements.size == old @settlements.size + 1
+  }
+
+  claim loans_are_untouched(old @items, @items)
+
+  @check_occasion(proposal)
+  var items = copy @items, lines = List<Line>()
+  for (id, deal) in proposal.deals {
+    @check_takers(deal, proposal.day)
+    edit item = items.get(id) else fail Refusal.unknown_item
+    lines.push(Line.make(id, edit item, deal, proposal.day) catch problem {
+      fail Refusal.bad_deal(id, problem)
+    })
+  }
+
+  @settlements.push(Settlement(proposal.occasion, proposal.day, lines))
+  @items = items
+  if proposal.occasion is :move_out(leaver, _) {
+    @people[Int(leaver)].stay.moved_out = proposal.day
+  }
+}
+
+// Whether everything that was on loan still belongs to its lender alone.
+pub spec fn loans_are_untouched(before: Map<ItemId, Item>, after: Map<ItemId, Item>) -> Bool {
+  every id, item in before {
+    if item.is_lent() { after.has(id) and identical(after[id].tenure, item.tenure) }
+  }
+}
+
+// What `settle` would record. It goes through the same code, so the two can't differ.
+pub fn Household.preview(self, proposal: Proposal) -> Settlement {
+  var trial = copy self
+  trial.settle(proposal)
+  trial.settlements.pop() else panic("a settlement was just added")
+}
+
+// Puts everything back as it was before a settlement. Later ones may rely on it, so it has to be
+// the latest.
+pub fn Household.take_back(edit self, settlement: Settlement) {
+  claim if fails { identical(self, old self) }
+
+  if @settlements.last() != settlement { fail Refusal.not_the_latest }
+  var items = copy @items
+  for line in reverse settlement.lines {
+    @check_active(line.before.holders())
+    edit item = items.get(line.id) else fail Refusal.unknown_item
+    item.restore_ownership(line.before)
+  }
+
+  if settlement.occasion is :move_out(leaver, planned) {
+    @check_active([leaver])
+    if not Stay { ..@people[Int(leaver)].stay, moved_out: planned }.is_in_order() {
+      fail Refusal.dates_out_of_order
+    }
+
+    @people[Int(leaver)].stay.moved_out = planned
+  }
+
+  @items = items
+  @settlements.pop()
+}
+
+pub fn Household.mark_paid(edit self, number: Int, position: Int, is_paid: Bool) {
+  if edit @settlements.get(number) is some(settlement) { settlement.mark_paid(position, is_paid) }
+}
+
+pub fn Household.mark_packed(edit self, number: Int, id: ItemId, is_packed: Bool) {
+  if edit @settlements.get(number) is some(settlement) { settlement.mark_packed(id, is_packed) }
+}
+
+// A move-out is worth recording even if nothing changes hands.
+fn Household.check_occasion(self, proposal: Proposal) {
+  if proposal.occasion is :move_out(leaver, _) {
+    @check_active([leaver])
+    if proposal.day < @people[Int(leaver)].stay.moved_in { fail Refusal.dates_out_of_order }
+  } else if proposal.deals.is_empty() {
+    fail Refusal.nothing_to_settle
+  }
+}
+
+// Someone who has left can still take a thing away or sell it, but can't buy more of one.
+fn Household.check_takers(self, deal: Deal, day: Date) {
+  @check_active(deal.takers())
+  if deal.removes_item() { return }
+  for buyer in deal.takers() {
+    if @people[Int(buyer)].stay.has_ended_by(day) { fail Refusal.moved_out(buyer) }
+  }
 }
 
 fn Household.check_details(self, id: PersonId, name: Str, stay: Stay) {

@@ -1,4 +1,6 @@
-import ./fixtures { ana, ben, cleo, dev, flat, lamp_id, lamp_lent_by, new_year, sofa, sofa_id }
+import ./fixtures {
+  ana, ben, cleo, dev, flat, lamp_id, lamp_lent_by, new_year, pays, sofa, sofa_id,
+}
 
 const today = new_year(2024)
 const past_stay = Stay { moved_in: new_year(2020), moved_out: new_year(2023) }
@@ -53,4 +55,68 @@ test "a saved household in which an owner is archived isn't read" {
   expect json.try_decode<Household>(saved) == home
   expect json.try_decode<Household>(saved.replace(`"is_archived":false`, `"is_archived":true`))
     is none
+}
+
+fn bens_move() -> Proposal {
+  Proposal {
+    occasion: :move_out(ben, none),
+    day: new_year(2022),
+    deals: [(sofa_id, :buyout(ben, [ana, cleo])), (lamp_id, :returned)],
+  }
+}
+
+test "a move-out ends the stay, pays the leaver and frees them to be archived" {
+  var home = flat()
+  preview = home.preview(bens_move())
+  home.settle(bens_move())
+  expect home.settlements == [preview]
+  expect preview.payments == [pays(ana, ben, 100_00), pays(cleo, ben, 100_00)]
+  expect home.person(ben)?.stay.moved_out == new_year(2022)
+  home.archive(ben, today)
+}
+
+test "one bad deal stops the whole settlement" {
+  var home = flat(), proposal = bens_move()
+  proposal.deals[1] = (lamp_id, :buyout(ben, [ana]))
+  expect home.settle(proposal) fails Refusal.bad_deal(_, :only_lent)
+  expect home == flat()
+}
+
+test "the same settlement can't be made twice" {
+  var home = flat()
+  home.settle(bens_move())
+  expect home.settle(bens_move()) fails Refusal.bad_deal(_, :nothing_to_sell)
+}
+
+test "someone who has left can't buy in" {
+  var home = flat()
+  home.settle(bens_move())
+  proposal = Proposal { occasion: :buy_in(ben), day: today, deals: [(sofa_id, :buy_in(ben))] }
+  expect home.settle(proposal) fails Refusal.moved_out(_)
+}
+
+test "what a settlement relied on can't be corrected or deleted" {
+  var home = flat()
+  home.settle(bens_move())
+  expect home.correct_item(sofa_id, sofa()) fails Refusal.has_history
+  expect home.delete_item(sofa_id) fails Refusal.has_history
+}
+
+test "taking a settlement back restores the shares and the stay, and keeps a new rate" {
+  var home = flat(), expected = flat()
+  home.settle(bens_move())
+  home.describe_item(sofa_id, "Couch", :sofa, 5)
+  expected.describe_item(sofa_id, "Couch", :sofa, 5)
+  settlement = copy home.settlements[0]
+  home.take_back(settlement)
+  expect home == expected
+  expect home.take_back(settlement) fails Refusal.not_the_latest
+}
+
+test "a settlement isn't taken back if that would give a share to someone archived" {
+  var home = flat()
+  home.settle(bens_move())
+  home.archive(ben, today)
+  settlement = copy home.settlements[0]
+  expect home.take_back(settlement) fails Refusal.archived(_)
 }

@@ -72,3 +72,13 @@ pub fn Item.holders(self) -> List<PersonId> {
     :lent(:outsider(_)) => []
   }
 }
+
+// Gives the item back to those who had it, and keeps any change to its name, picture or rate.
+pub fn Item.restore_ownership(edit self, before: Item) {
+  claim @holders() == before.holders()
+
+  var tenure = copy before.tenure
+  if edit tenure is :shared(asset) and @tenure is :shared(current) { asset.rate = current.rate }
+  @tenure = tenure
+  @left_on = before.left_on
+}
