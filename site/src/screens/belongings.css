@@ -1,0 +1,58 @@
+.summary { font-size: 1.05rem }
+.stakes { display: grid; gap: 0.6rem }
+.bar { display: flex; gap: 3px; height: 14px }
+.bar span { flex-basis: 0; min-width: 4px; border-radius: 7px; background: var(--person) }
+.legend { display: flex; flex-wrap: wrap; gap: 0.25rem }
+
+.stake {
+  display: flex;
+  align-items: center;
+  gap: 0.55rem;
+  width: auto;
+  padding: 0.35rem 0.9rem 0.35rem 0.45rem;
+  border-radius: 2rem;
+}
+
+.stake:hover, .stake[aria-pressed="true"] { background: var(--wall) }
+.stake[aria-pressed="true"] { box-shadow: inset 0 0 0 1.5px var(--ink) }
+.who { display: grid; line-height: 1.25; text-align: start }
+.who small { color: var(--muted-foreground) }
+
+.things {
+  display: grid;
+  grid-template-columns: repeat(auto-fill, minmax(min(15rem, 45%), 1fr));
+  gap: 1rem;
+  padding: 0;
+  list-style: none;
+}
+
+.thing {
+  position: relative;
+  margin: 0;
+  padding: 0.5rem 0.9rem 0.9rem;
+  border: 1px solid var(--border);
+  border-radius: 16px;
+  background: var(--card);
+  transition: opacity 0.2s, box-shadow 0.2s;
+}
+
+.thing.faded { opacity: 0.4 }
+
+/* The lower part of the background is the floor that the thing stands on. */
+.picture {
+  margin: 0 -0.4rem 0.7rem;
+  padding: 0.9rem 17% 0.3rem;
+  border-radius: 10px;
+  background: linear-gradient(var(--wall) 84%, color-mix(in oklab, var(--wall) 92%, var(--ink)) 0);
+}
+
+.caption {
+  display: flex;
+  flex-wrap: wrap;
+  align-items: baseline;
+  justify-content: space-between;
+  gap: 0 0.5rem;
+  margin-bottom: 0.25rem;
+}
+
+.caption h3 { font-size: 1.15rem }

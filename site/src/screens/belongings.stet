@@ -1,0 +1,78 @@
+// The first screen: everything in the home, and whose it is.
+import ../parts/drawing { Drawing }
+import ../parts/owners { Owners }
+import ../parts/people { Face, color_class }
+import ../rules/overview { Thing }
+import ../rules/person { PersonId }
+import ../store
+import ../words { amount, name_of }
+
+pub view Belongings() {
+  var spotlight: PersonId? = none
+  live things = overview.things_here(store.home, store.today)
+  live total = overview.total_worth(store.home, store.today)
+
+  <header>
+    <hgroup>
+      <h1>{store.home.name}</h1>
+      <p class="summary">
+        "{@things.size.with_noun("thing", "things")}, worth {amount(@total)} today"
+      </p>
+    </hgroup>
+  </header>
+  <Stakes spotlight={edit @spotlight}/>
+  <ul class="things">
+    for thing in @things { <Card thing={thing} spotlight={@spotlight}/> }
+  </ul>
+}
+
+// What each person's shares add up to. Pressing one picks out their stripes in the drawings.
+view Stakes(edit spotlight: PersonId?) {
+  live stakes = overview.stakes(store.home, store.today)
+
+  <section class="stakes" aria-label="Who owns how much">
+    <div class="bar" aria-hidden="true">
+      for stake in @stakes if stake.worth > 0 {
+        <span class={color_class(stake.owner)} style.flex-grow="{stake.worth}"></span>
+      }
+    </div>
+    <div class="legend">
+      for stake in @stakes {
+        is_lit = @spotlight == stake.owner
+        has_left = store.home.person(stake.owner)?.stay.has_ended_by(store.today) else false
+        <button
+          class="plain stake"
+          aria-pressed={is_lit}
+          on.click={@spotlight = if is_lit { none } else { stake.owner }}
+        >
+          <Face id={stake.owner}/>
+          <span class="who">
+            <span>
+              {name_of(stake.owner)} if has_left { <small>" · moved out"</small> }
+            </span>
+            <span class="amount">{amount(stake.worth)}</span>
+          </span>
+        </button>
+      }
+    </div>
+  </section>
+}
+
+view Card(thing: Thing, spotlight: PersonId?) {
+  item = thing.item
+
+  <li class="thing" class.faded={spotlight is some(person) and not item.holders().has(person)}>
+    <div class="picture">
+      <Drawing kind={item.kind} shares={item.shares()} spotlight={spotlight}/>
+    </div>
+    <div class="caption">
+      <h3>{item.name}</h3>
+      if item.is_lent() {
+        <span class="badge">"On loan"</span>
+      } else {
+        <span class="amount">{amount(item.worth_on(store.today))}</span>
+      }
+    </div>
+    <Owners item={item}/>
+  </li>
+}

@@ -1,0 +1,43 @@
+import test_tabs { css, open_tab }
+
+with test_tabs
+
+test "a first visit shows the example's things, dearest first, at today's value" {
+  tab = open_tab("/")
+  expect tab.texts(css(".thing h3")) == [
+    "Sofa", "Washing machine", "Fridge", "Espresso machine", "TV", "Oak table", "Floor lamp",
+    "Monstera", "Wool rug", "Reading chair",
+  ]
+
+  // The sofa cost $1,260 three years ago and loses 15% a year, so 55% of that is left.
+  expect tab.texts(css(".thing .amount"))
+    == ["$693.00", "$510.00", "$504.00", "$408.00", "$300.00", "$300.00", "$118.50", "$45.00"]
+
+  expect tab.is_visible("10 things, worth $2,878.50 today")
+}
+
+test "a thing's stripes and its caption follow its shares" {
+  tab = open_tab("/")
+  expect tab.texts(css(".thing:nth-child(4) .owner")) == ["Maya 1/4", "Jonas 3/4"]
+  expect tab.attribute(css(".thing:nth-child(4) .stripe.person-3"), "style") is some(style)
+    and style.contains("25%")
+  expect tab.texts(css(".thing:nth-child(9) .owner")) == ["Lent by Maya's aunt"]
+  expect tab.count(css(".thing:nth-child(9) .stripe")) == 0
+}
+
+test "each owner's stake is the sum of their shares" {
+  tab = open_tab("/")
+
+  // Maya has 231 of the sofa, 255 of the washer, 252 of the fridge, 102 of the espresso machine,
+  // 150 of the table, 150 of the TV and 15 of the plant.
+  expect tab.texts(css(".stake .amount"))
+    == ["$1,155.00", "$231.00", "$231.00", "$1,187.25", "$74.25"]
+}
+
+test "pressing an owner fades the things that aren't theirs, until it's pressed again" {
+  tab = open_tab("/")
+  tab.click(css(".stake", showing: "Noor"))
+  expect tab.texts(css(".thing:not(.faded) h3")) == ["Floor lamp", "Monstera"]
+  tab.click(css(".stake", showing: "Noor"))
+  expect tab.count(css(".faded")) == 0
+}
