@@ -15,7 +15,8 @@ body, .shell, .shell > header { background-color: var(--paper) }
 h1 { font-size: clamp(1.9rem, 4.5vw, 2.7rem); line-height: 1.1; letter-spacing: -0.015em }
 h2 { font-size: 1.35rem }
 h1, h2, h3 { overflow-wrap: anywhere }
-main.flow { max-width: 72rem }
+h3, p, ul, ol, dl, li { margin: 0 }
+main.flow { max-width: 76rem }
 main.flow > section { border-top: 0; padding-top: 0 }
 .brand { font: 700 1.25rem var(--font-heading) }
 .amount { font-variant-numeric: tabular-nums; font-weight: 600; white-space: nowrap }
@@ -53,3 +54,26 @@ main.flow > section { border-top: 0; padding-top: 0 }
 @media print {
   * { print-color-adjust: exact }
 }
+
+/* A dialog's title and buttons stay in view while its body scrolls. */
+dialog.form-dialog { width: min(34rem, 100vw - 1rem); max-width: none; padding: 0; overflow: hidden }
+dialog.form-dialog.wide { width: min(66rem, 100vw - 1rem) }
+.form-dialog > form { display: flex; flex-direction: column; gap: 0; max-width: none; max-height: calc(100dvh - 3rem) }
+.form-dialog > form > h2 { margin: 0; padding: 1.25rem 1.5rem 0.75rem; font: 700 1.6rem var(--font-heading) }
+.dialog-body { display: grid; gap: 1rem; padding: 0.25rem 1.5rem 1.25rem; overflow-y: auto }
+
+.form-dialog > form > footer {
+  display: flex;
+  flex-wrap: wrap;
+  align-items: center;
+  justify-content: flex-end;
+  margin: 0;
+  padding: 0.85rem 1.5rem;
+  border-top: 1px solid var(--border);
+}
+
+.problem { flex: 1 1 14rem; color: var(--destructive); font-weight: 500 }
+.hint { color: var(--muted-foreground); font-size: 0.87rem }
+.fields { display: grid; grid-template-columns: repeat(auto-fit, minmax(9rem, 1fr)); gap: 1rem; align-items: start }
+.tools { --gap: 0.1rem }
+:root:has(:modal) { overflow: hidden }

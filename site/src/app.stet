@@ -1,15 +1,83 @@
 // Whose Sofa? is a register of what roommates bought together.
+import icons { Icon }
 import site
+import widgets/shortcuts
+import widgets/toasts
+import widgets/tooltips
+import ./dialogs/current { CurrentDialog }
+import ./screen { Screen }
 import ./screens/belongings { Belongings }
+import ./screens/roommates { Roommates }
+import ./store
 
 // The page works from any folder of any host.
 const config = site.Config { base: "./" }
 
+type Command = undo | redo
+
+const commands = [
+  shortcuts.Command { id: Command.undo, label: "Undo", keys: "mod+z" },
+  shortcuts.Command { id: Command.redo, label: "Redo", keys: "mod+shift+z" },
+]
+
 view Page() {
-  <div class="shell">
-    <header>
-      <a class="brand" href="?">"Whose Sofa?"</a>
-    </header>
-    <main class="flow"><Belongings/></main>
+  var listener = shortcuts.Listener()
+
+  fn hear(key: KeyEvent) {
+    match @listener.press(key, commands) else return {
+      :undo => store.step_back()
+      :redo => store.step_forward()
+    }
+  }
+
+  <div class="shell" on.keydown={hear(event)}>
+    <TopBar/>
+    <main class="flow">
+      match screen.current {
+        :belongings => <Belongings/>
+        :roommates => <Roommates/>
+      }
+    </main>
+    <CurrentDialog/>
+    <toasts.ToastList/>
+    <tooltips.Tooltips/>
   </div>
+}
+
+view TopBar() {
+  <header>
+    <a class="brand" href={Screen.belongings.link()}>
+      <img src="./icon.svg" alt="" width="32" height="32"/>"Whose Sofa?"
+    </a>
+    <nav>
+      <Tab to={:belongings}><Icon name={icons.sofa}/>"Belongings"</Tab>
+      <Tab to={:roommates}><Icon name={icons.users}/>"Roommates"</Tab>
+    </nav>
+    <div class="row tools">
+      <button
+        class="icon ghost"
+        aria-label="Undo last change"
+        data-tip="Undo"
+        disabled={not store.can_undo}
+        on.click={store.step_back()}
+      >
+        <Icon name={icons.undo_2}/>
+      </button>
+      <button
+        class="icon ghost"
+        aria-label="Redo"
+        data-tip="Redo"
+        disabled={not store.can_redo}
+        on.click={store.step_forward()}
+      >
+        <Icon name={icons.redo_2}/>
+      </button>
+    </div>
+  </header>
+}
+
+view Tab(to: Screen, children: view()) {
+  <a href={to.link()} aria-current={if screen.current == to { "page" }}>
+    children()
+  </a>
 }

@@ -1,14 +1,58 @@
-// The household as it's saved in this browser. Other files read `home`.
+// The household as it's saved in this browser. Other files read `home`, and change it by `change`.
 import locale
 import storage
 import time { Date }
+import extra/undo
+import widgets/toasts
 import ./rules/example { example }
+import ./rules/household { Household, Refusal }
 
 pub var today = local_today()
 
-live slot = storage.slot("whose-sofa", example(@today))
+var history = undo.History<Household>.new(max_steps: 50)
+
+// The history is dropped when another tab saves, so that Undo can't erase that tab's work.
+live slot = storage.slot("whose-sofa", example(@today), on.outside_change: forget_history())
 
 pub live home = @slot.value
+pub live can_undo = @history.can_undo()
+pub live can_redo = @history.can_redo()
+
+// Makes the change as one step of the history, and saves it.
+pub fn change(make_change: pure fn(edit Household) fails Refusal) fails Refusal {
+  before = @slot.change(saved => {
+    unchanged = copy saved
+    make_change(edit saved)
+    unchanged
+  })
+
+  announce.stop()
+  if before != @home { @history.record(before) }
+}
+
+pub fn step_back() {
+  announce.stop()
+  var restored = copy @home
+  if @history.undo(edit restored) { @slot.set(restored) }
+}
+
+pub fn step_forward() {
+  announce.stop()
+  var restored = copy @home
+  if @history.redo(edit restored) { @slot.set(restored) }
+}
+
+// Says what the latest change was, and offers to undo it. Any later change withdraws the offer.
+pub action announce(message: Text) {
+  restart if running
+
+  if await toasts.show_with_button(message, "Undo", duration: 6s) { step_back() }
+}
+
+fn forget_history() {
+  announce.stop()
+  @history.clear()
+}
 
 fn local_today() -> Date { locale.local_date(Clock.now()) else time.date(Clock.now()) }
 

@@ -43,3 +43,7 @@ pub fn stakes(home: Household, day: Date) -> List<Stake> {
     .filter(roommate => home.holds_anything(roommate.id))
     .map(roommate => Stake { owner: roommate.id, worth: stake_of(home, roommate.id, day) })
 }
+
+pub fn things_of(home: Household, holder: PersonId, day: Date) -> List<Thing> {
+  things_here(home, day).filter(thing => thing.item.holders().has(holder))
+}

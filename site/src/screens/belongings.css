@@ -28,7 +28,6 @@
 
 .thing {
   position: relative;
-  margin: 0;
   padding: 0.5rem 0.9rem 0.9rem;
   border: 1px solid var(--border);
   border-radius: 16px;

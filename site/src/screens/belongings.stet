@@ -12,6 +12,7 @@ pub view Belongings() {
   live things = overview.things_here(store.home, store.today)
   live total = overview.total_worth(store.home, store.today)
 
+  <title>"Whose Sofa?"</title>
   <header>
     <hgroup>
       <h1>{store.home.name}</h1>

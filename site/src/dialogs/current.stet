@@ -1,0 +1,20 @@
+// The one dialog that's open. Any screen can ask for any of them.
+import ../rules/person { PersonId }
+import ./person_form { PersonForm }
+
+pub type Request = add_person | edit_person(PersonId)
+
+var request: Request? = none
+
+pub fn open(wanted: Request) { @request = wanted }
+
+fn close() { @request = none }
+
+pub view CurrentDialog() {
+  wanted = @request else return
+
+  match wanted {
+    :add_person => <PersonForm on.close={close()}/>
+    :edit_person(id) => <PersonForm id={id} on.close={close()}/>
+  }
+}

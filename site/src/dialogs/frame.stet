@@ -1,0 +1,31 @@
+import widgets/dialog
+
+// What every dialog has: a title, a form, and its buttons. A stray click outside doesn't close it,
+// since that would lose what has been entered.
+pub view FormDialog(
+  title: Str,
+  accept: Str,
+  problem: Text?,
+  can_accept: Bool = true,
+  is_wide: Bool = false,
+  children: view(),
+  on.accept,
+  on.close,
+) {
+  <dialog.AlertDialog
+    class="form-dialog"
+    class.wide={is_wide}
+    aria-label={title}
+    on.close={on.close()}
+  >
+    <form on.submit={on.accept()}>
+      <h2>{title}</h2>
+      <div class="dialog-body">children()</div>
+      <footer>
+        if problem is some(message) { <p class="problem" role="alert">{message}</p> }
+        <button type="button" on.click={on.close()}>"Cancel"</button>
+        <button class="primary" disabled={not can_accept}>{accept}</button>
+      </footer>
+    </form>
+  </dialog.AlertDialog>
+}

@@ -1,0 +1,42 @@
+// Says why the rules refused a change, and what to do about it.
+import locale
+import ./rules/deal { BadDeal }
+import ./rules/household { Refusal }
+import ./rules/item { ItemId }
+import ./rules/overview
+import ./store
+import ./words { name_of }
+
+pub fn explain(refusal: Refusal) -> Text {
+  match refusal {
+    :no_name => "Please enter a name."
+    :name_taken => "A roommate already has that name. Add an initial to tell them apart."
+    :dates_out_of_order => "Nobody can move out before they've moved in."
+    :unknown_person => "That roommate is no longer in the register."
+    :unknown_item => "That thing is no longer in the register."
+    :archived(id) => "{name_of(id)} is archived. Bring them back first, under Roommates."
+    :moved_out(id) => "{name_of(id)} has moved out by that date, and so can't buy a share."
+    :still_owns(id) => {
+      held = overview.things_of(store.home, id, store.today).map(thing => thing.item.name)
+      "{name_of(id)} can't be archived yet. First settle up for: {locale.list(held)}."
+    }
+    :still_lives_here(id) => "{name_of(id)} hasn't moved out yet."
+    :has_history => "A settlement relies on this thing, so its price and payers have to stay."
+    :bad_deal(id, problem) => explain_deal(id, problem)
+    :nothing_to_settle => "There's nothing to settle yet."
+    :not_the_latest => "Only the latest settlement can be taken back."
+  }
+}
+
+fn explain_deal(id: ItemId, problem: BadDeal) -> Text {
+  item = store.home.items.get(id) else return explain(:unknown_item)
+  match problem {
+    :already_gone => "{item.name} has already left the home."
+    :not_here_yet => "{item.name} only arrived on {locale.date(item.since)}. Choose a later date."
+    :only_lent => "{item.name} is only on loan, so it can't be bought or sold."
+    :not_a_loan => "{item.name} isn't on loan."
+    :nothing_to_sell => "That share of {item.name} has already been sold."
+    :no_buyer => "Choose who buys the share of {item.name}."
+    :already_an_owner => "The buyer already has a share of {item.name}."
+  }
+}

@@ -1,0 +1,131 @@
+// Who lives here, who used to, and what each of them still owns.
+import icons { Icon }
+import locale
+import widgets/toasts
+import ../dialogs/current
+import ../parts/drawing { Drawing }
+import ../parts/people { Face, color_class }
+import ../refusals { explain }
+import ../rules/overview { Roommate }
+import ../rules/person { PersonId, Stay }
+import ../store
+import ../words { amount, name_of }
+
+pub view Roommates() {
+  live everyone = overview.roommates(store.home)
+  live listed = @everyone.filter(roommate => not roommate.person.is_archived)
+  live archived = @everyone.filter(roommate => roommate.person.is_archived)
+
+  <title>"Roommates · Whose Sofa?"</title>
+  <header>
+    <hgroup>
+      <h1>"Roommates"</h1>
+      <p>"Someone who has left can be archived once nothing here is theirs."</p>
+    </hgroup>
+    <button class="primary" on.click={current.open(:add_person)}>
+      <Icon name={icons.user_plus}/>"Add a roommate"
+    </button>
+  </header>
+  if @listed.is_empty() {
+    <p class="empty">"Add everyone who has paid for something, even if they've since moved out."</p>
+  } else {
+    <ul class="roommates" tabindex="-1">
+      for roommate in @listed { <Card roommate={roommate}/> }
+    </ul>
+  }
+  if not @archived.is_empty() {
+    <section>
+      <h2>"Archived"</h2>
+      <ul class="list archived" tabindex="-1">
+        for roommate in @archived { <ArchivedRow roommate={roommate}/> }
+      </ul>
+    </section>
+  }
+}
+
+view Card(roommate: Roommate) {
+  (id, person) = (roommate.id, roommate.person)
+
+  <li class="roommate panel {color_class(id)}">
+    <div class="heading">
+      <Face id={id}/>
+      <div>
+        <h3>{person.name}</h3>
+        <p class="dates">{describe(person.stay)}</p>
+      </div>
+      <button
+        class="icon ghost end"
+        aria-label="Edit {person.name}"
+        on.click={current.open(:edit_person(id))}
+      >
+        <Icon name={icons.pencil}/>
+      </button>
+    </div>
+    <Holdings id={id}/>
+    <div class="row">
+      if person.stay.has_ended_by(store.today) {
+        <button aria-label="Archive {person.name}" on.click={archive(id)}>
+          <Icon name={icons.archive}/>"Archive"
+        </button>
+      }
+    </div>
+  </li>
+}
+
+view Holdings(id: PersonId) {
+  live held = overview.things_of(store.home, id, store.today)
+  live lent = @held.count(thing => thing.item.is_lent())
+  live shared = @held.size - @lent
+
+  <p class="holdings">
+    if @shared > 0 {
+      <span class="amount">{amount(overview.stake_of(store.home, id, store.today))}</span>
+      " in {@shared.with_noun("thing", "things")}"
+    } else {
+      "No shares"
+    }
+    if @lent > 0 { ", and {@lent} on loan" }
+  </p>
+  <ul class="shelf">
+    for thing in @held {
+      <li role="img" aria-label={thing.item.name} data-tip={thing.item.name}>
+        <Drawing kind={thing.item.kind} shares={thing.item.shares()} spotlight={id}/>
+      </li>
+    }
+  </ul>
+}
+
+view ArchivedRow(roommate: Roommate) {
+  <li>
+    <Face id={roommate.id}/>
+    <div>{roommate.person.name} <small>{describe(roommate.person.stay)}</small></div>
+    <button
+      class="small"
+      aria-label="Bring back {roommate.person.name}"
+      on.click={unarchive(roommate.id)}
+    >
+      "Bring back"
+    </button>
+  </li>
+}
+
+fn describe(stay: Stay) -> Text {
+  moved_in = locale.date(stay.moved_in)
+  if stay.moved_out is some(last) { return "{moved_in} to {locale.date(last)}" }
+  if stay.moved_in > store.today { "Moves in on {moved_in}" } else { "Here since {moved_in}" }
+}
+
+fn archive(id: PersonId) {
+  today = store.today
+  store.change(home => home.archive(id, today)) catch refusal {
+    return toasts.show(explain(refusal), kind: :warning, duration: 8s)
+  }
+
+  store.announce("{name_of(id)} is archived.")
+}
+
+fn unarchive(id: PersonId) {
+  store.change(home => home.unarchive(id)) catch refusal {
+    toasts.show(explain(refusal), kind: :warning)
+  }
+}

@@ -1,0 +1,89 @@
+import test_tabs { BrowserTab, css }
+import ../steps { add_roommate, open_roommates, problem }
+
+with test_tabs
+
+const example_names: List<Text> = ["Maya", "Theo", "Priya", "Jonas", "Noor"]
+
+fn names(tab: BrowserTab) -> List<Text> { tab.texts(css(".roommate h3")) }
+
+test "each roommate's dates and holdings are shown" {
+  tab = open_roommates()
+  expect names(tab) == example_names
+  expect tab.texts(css(".dates"))[..2] == ["Here since Mar 1, 2024", "Mar 1, 2024 to Dec 1, 2026"]
+  expect tab.texts(css(".holdings")) == [
+    "$1,155.00 in 7 things", "$231.00 in 1 thing", "$231.00 in 1 thing",
+    "$1,187.25 in 7 things, and 1 on loan", "$74.25 in 2 things",
+  ]
+}
+
+test "a new roommate is still there after a reload, and can be renamed" {
+  tab = open_roommates()
+  add_roommate(tab, " Sam ", "2027-04-01")
+  tab.reload()
+  expect tab.is_visible("Moves in on Apr 1, 2027") and tab.is_visible("No shares")
+  tab.click("Edit Sam")
+  tab.type("Name", "Samir")
+  tab.click("Save")
+  expect names(tab)[5..] == ["Samir"]
+}
+
+test "the form explains a mistake, and keeps what was typed" {
+  tab = open_roommates()
+  add_roommate(tab, "maya", "2027-01-01", moved_out: "2026-01-01")
+  expect problem(tab) == "Nobody can move out before they've moved in."
+  tab.type("Moved out", "")
+  tab.click("Save")
+  expect problem(tab).starts_with("A roommate already has that name.")
+  tab.click("Cancel")
+  expect names(tab) == example_names
+}
+
+test "someone who still owns a share can't be archived, and is told what it is" {
+  tab = open_roommates()
+  tab.click("Archive Priya")
+  expect tab.is_visible("Priya can't be archived yet. First settle up for: Sofa.")
+  expect names(tab) == example_names
+}
+
+test "someone who has left and owns nothing can be archived and brought back" {
+  tab = open_roommates()
+  add_roommate(tab, "Sam", "2025-01-01", moved_out: "2025-06-01")
+  tab.click("Archive Sam")
+  expect names(tab) == example_names
+  tab.click("Bring back Sam")
+  expect names(tab).has("Sam")
+}
+
+test "a change can be undone from its toast, and redone by the keyboard" {
+  tab = open_roommates()
+  add_roommate(tab, "Sam", "2025-01-01", moved_out: "2025-06-01")
+  tab.click("Archive Sam")
+  tab.click("Undo")
+  expect names(tab).has("Sam")
+  tab.press("control+shift+z")
+  expect not names(tab).has("Sam")
+}
+
+test "a toast's Undo goes once there's a later change" {
+  tab = open_roommates()
+  add_roommate(tab, "Sam", "2025-01-01", moved_out: "2025-06-01")
+  tab.click("Archive Sam")
+  expect tab.is_visible("Sam is archived.")
+  add_roommate(tab, "Kit", "2027-01-01")
+  expect not tab.is_visible("Sam is archived.")
+}
+
+test "two tabs keep each other's changes, and can't undo them" {
+  first = open_roommates()
+  second = open_roommates()
+  add_roommate(first, "Sam", "2027-01-01")
+  first.click("Add a roommate")
+  first.type("Name", "Lou")
+  add_roommate(second, "Kit", "2027-01-01")
+  first.click("Save")
+  expect names(second)[5..] == ["Sam", "Kit", "Lou"]
+  expect second.is_disabled("Undo last change")
+  first.click("Undo last change")
+  expect names(first)[5..] == ["Sam", "Kit"] and first.is_disabled("Undo last change")
+}

@@ -1,0 +1,15 @@
+// What several files' page tests do.
+import test_tabs { BrowserTab, css, open_tab }
+
+// The simulated calendar starts on 1 March 2027.
+pub fn open_roommates() -> BrowserTab { open_tab("/?show=roommates") }
+
+pub fn add_roommate(tab: BrowserTab, name: Str, moved_in: Str, moved_out: Str = "") {
+  tab.click("Add a roommate")
+  tab.type("Name", name)
+  tab.type("Moved in", moved_in)
+  tab.type("Moved out", moved_out)
+  tab.click("Save")
+}
+
+pub fn problem(tab: BrowserTab) -> Text { tab.texts(css(".problem")).join(" ") }
