@@ -77,3 +77,36 @@ dialog.form-dialog.wide { width: min(66rem, 100vw - 1rem) }
 .fields { display: grid; grid-template-columns: repeat(auto-fit, minmax(9rem, 1fr)); gap: 1rem; align-items: start }
 .tools { --gap: 0.1rem }
 :root:has(:modal) { overflow: hidden }
+
+/* A radio button that's drawn as its label still takes the clicks and the keys. */
+:is(.switcher, .kinds) input { position: absolute; inset: 0; width: 100%; height: 100%; margin: 0; opacity: 0; cursor: pointer }
+:is(.switcher, .kinds) label:has(:focus-visible) { outline: 2px solid var(--ring); outline-offset: 1px }
+.switcher { display: flex; flex-wrap: wrap; width: fit-content; padding: 3px; border-radius: 11px; background: var(--wall) }
+
+.switcher label {
+  position: relative;
+  display: flex;
+  align-items: center;
+  gap: 0.35rem;
+  padding: 0.3rem 0.75rem;
+  border-radius: 8px;
+  color: var(--muted-foreground);
+  font-weight: 500;
+  white-space: nowrap;
+}
+
+.switcher label:has(:checked) { background: var(--ink); color: var(--paper) }
+.chips { display: flex; flex-wrap: wrap; gap: 0.35rem }
+
+.chip-choice {
+  display: inline-flex;
+  align-items: center;
+  gap: 0.4rem;
+  padding: 0.2rem 0.75rem 0.2rem 0.55rem;
+  border: 1px solid var(--border);
+  border-radius: 2rem;
+  cursor: pointer;
+}
+
+.chip-choice input { margin: 0; accent-color: var(--ink) }
+.chip-choice:has(:checked) { border-color: var(--person); background: color-mix(in oklab, var(--person) 28%, transparent) }

@@ -1,8 +1,10 @@
 // The one dialog that's open. Any screen can ask for any of them.
+import ../rules/item { ItemId }
 import ../rules/person { PersonId }
+import ./item_form { ItemForm }
 import ./person_form { PersonForm }
 
-pub type Request = add_person | edit_person(PersonId)
+pub type Request = add_person | edit_person(PersonId) | add_item | edit_item(ItemId)
 
 var request: Request? = none
 
@@ -15,6 +17,8 @@ pub view CurrentDialog() {
 
   match wanted {
     :add_person => <PersonForm on.close={close()}/>
+    :add_item => <ItemForm on.close={close()}/>
+    :edit_item(id) => <ItemForm id={id} on.close={close()}/>
     :edit_person(id) => <PersonForm id={id} on.close={close()}/>
   }
 }

@@ -3,7 +3,7 @@ import time { Date }
 import ./household { Household }
 import ./item { Item, ItemId }
 import ./money { Cents }
-import ./person { Person, PersonId }
+import ./person { Person, PersonId, Stay }
 
 pub data Roommate { key id: PersonId, person: Person }
 pub data Thing { key id: ItemId, item: Item }
@@ -46,4 +46,17 @@ pub fn stakes(home: Household, day: Date) -> List<Stake> {
 
 pub fn things_of(home: Household, holder: PersonId, day: Date) -> List<Thing> {
   things_here(home, day).filter(thing => thing.item.holders().has(holder))
+}
+
+// Everyone who isn't archived and whose stay passes the test.
+pub fn people_where(home: Household, passes: fn(Stay) -> Bool) -> List<PersonId> {
+  roommates(home)
+    .filter(roommate => not roommate.person.is_archived and passes(roommate.person.stay))
+    .map(roommate => roommate.id)
+}
+
+pub fn unarchived(home: Household) -> List<PersonId> { people_where(home, _ => true) }
+
+pub fn residents(home: Household, day: Date) -> List<PersonId> {
+  people_where(home, stay => stay.includes(day))
 }

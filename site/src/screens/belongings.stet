@@ -1,4 +1,6 @@
 // The first screen: everything in the home, and whose it is.
+import icons { Icon }
+import ../dialogs/current
 import ../parts/drawing { Drawing }
 import ../parts/owners { Owners }
 import ../parts/people { Face, color_class }
@@ -20,6 +22,9 @@ pub view Belongings() {
         "{@things.size.with_noun("thing", "things")}, worth {amount(@total)} today"
       </p>
     </hgroup>
+    <button class="primary" on.click={current.open(:add_item)}>
+      <Icon name={icons.plus}/>"Add a thing"
+    </button>
   </header>
   <Stakes spotlight={edit @spotlight}/>
   <ul class="things">
