@@ -13,15 +13,16 @@
 
 body, .shell, .shell > header { background-color: var(--paper) }
 h1 { font-size: clamp(1.9rem, 4.5vw, 2.7rem); line-height: 1.1; letter-spacing: -0.015em }
-h2 { font-size: 1.35rem }
+h2 { font: 700 1.45rem var(--font-heading) }
 h1, h2, h3 { overflow-wrap: anywhere }
 h3, p, ul, ol, dl, li { margin: 0 }
 main.flow { max-width: 76rem }
-main.flow > section { border-top: 0; padding-top: 0 }
+main.flow > section:not(.panel) { border-top: 0; padding-top: 0 }
 .brand { font: 700 1.25rem var(--font-heading) }
 .amount { font-variant-numeric: tabular-nums; font-weight: 600; white-space: nowrap }
 
 .panel {
+  --background: var(--card);
   padding: 1.25rem;
   border: 1px solid var(--border);
   border-radius: 16px;
@@ -110,3 +111,18 @@ dialog.form-dialog.wide { width: min(66rem, 100vw - 1rem) }
 
 .chip-choice input { margin: 0; accent-color: var(--ink) }
 .chip-choice:has(:checked) { border-color: var(--person); background: color-mix(in oklab, var(--person) 28%, transparent) }
+
+.thumbnail { --stroke: 3; display: block; flex: none; width: 3.4rem }
+
+/* A card's title is its link, which is stretched over the whole card. */
+.clickable { position: relative; transition: box-shadow 0.2s, opacity 0.2s }
+.clickable:hover { box-shadow: 0 6px 22px -8px light-dark(#5a3d1e55, #000) }
+a.cover { color: inherit; text-decoration: none }
+a.cover::after { content: ""; position: absolute; inset: 0 }
+
+.workings td { white-space: normal }
+.workings.totaled tbody tr[aria-rowindex]:not(:has(~ tr[aria-rowindex])) { --row-background: var(--wall); font-weight: 600 }
+
+@media print {
+  .screen-only, .tools { display: none }
+}

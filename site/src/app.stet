@@ -1,6 +1,7 @@
 // Whose Sofa? is a register of what roommates bought together.
 import icons { Icon }
 import site
+import widgets/dialog
 import widgets/shortcuts
 import widgets/toasts
 import widgets/tooltips
@@ -8,6 +9,8 @@ import ./dialogs/current { CurrentDialog }
 import ./screen { Screen }
 import ./screens/belongings { Belongings }
 import ./screens/roommates { Roommates }
+import ./screens/settlement_detail { SettlementDetail }
+import ./screens/settlements { Settlements }
 import ./store
 
 // The page works from any folder of any host.
@@ -36,9 +39,16 @@ view Page() {
       match screen.current {
         :belongings => <Belongings/>
         :roommates => <Roommates/>
+        :settlements => <Settlements/>
+        :settlement(number) => if store.home.settlements.get(number) is some(settlement) {
+          <SettlementDetail key={number} number={number} settlement={settlement}/>
+        } else {
+          <Settlements/>
+        }
       }
     </main>
     <CurrentDialog/>
+    <dialog.ConfirmDialog/>
     <toasts.ToastList/>
     <tooltips.Tooltips/>
   </div>
@@ -52,6 +62,7 @@ view TopBar() {
     <nav>
       <Tab to={:belongings}><Icon name={icons.sofa}/>"Belongings"</Tab>
       <Tab to={:roommates}><Icon name={icons.users}/>"Roommates"</Tab>
+      <Tab to={:settlements}><Icon name={icons.receipt_text}/>"Settlements"</Tab>
     </nav>
     <div class="row tools">
       <button
@@ -77,7 +88,7 @@ view TopBar() {
 }
 
 view Tab(to: Screen, children: view()) {
-  <a href={to.link()} aria-current={if screen.current == to { "page" }}>
+  <a href={to.link()} aria-current={if screen.current.section() == to { "page" }}>
     children()
   </a>
 }

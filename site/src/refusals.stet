@@ -1,11 +1,22 @@
 // Says why the rules refused a change, and what to do about it.
 import locale
+import widgets/toasts
 import ./rules/deal { BadDeal }
-import ./rules/household { Refusal }
+import ./rules/household { Household, Refusal }
 import ./rules/item { ItemId }
 import ./rules/overview
 import ./store
 import ./words { name_of }
+
+// Makes a change that has no form to show a refusal in, and says whether it was made.
+pub fn attempt(make_change: pure fn(edit Household) fails Refusal) -> ignorable Bool {
+  store.change(make_change) catch refusal {
+    toasts.show(explain(refusal), kind: :warning, duration: 8s)
+    return false
+  }
+
+  true
+}
 
 pub fn explain(refusal: Refusal) -> Text {
   match refusal {

@@ -13,3 +13,17 @@ pub fn add_roommate(tab: BrowserTab, name: Str, moved_in: Str, moved_out: Str = 
 }
 
 pub fn problem(tab: BrowserTab) -> Text { tab.texts(css(".problem")).join(" ") }
+
+// The payments that a settlement's screen or its preview lists, such as "Ana pays Ben $5.00".
+pub fn payments(tab: BrowserTab) -> List<Text> {
+  in_pairs(tab.texts(css(".payment :is(.words, .amount)")), " ")
+}
+
+// The things that it says to carry out, such as "Lamp: Goes with Ben".
+pub fn parcels(tab: BrowserTab) -> List<Text> {
+  in_pairs(tab.texts(css(".parcel :is(b, small)")), ": ")
+}
+
+fn in_pairs(texts: [Text], separator: Str) -> List<Text> {
+  texts.chunks(2).map(pair => pair.join(separator))
+}

@@ -17,12 +17,9 @@
 .holdings .amount { color: var(--foreground); font-size: 1.15rem }
 
 .shelf {
-  --stroke: 3;
   display: flex;
   flex-wrap: wrap;
   gap: 0.3rem 0;
   padding: 0;
   list-style: none;
 }
-
-.shelf li { width: 3.4rem }

@@ -1,11 +1,10 @@
 // Who lives here, who used to, and what each of them still owns.
 import icons { Icon }
 import locale
-import widgets/toasts
 import ../dialogs/current
 import ../parts/drawing { Drawing }
 import ../parts/people { Face, color_class }
-import ../refusals { explain }
+import ../refusals { attempt }
 import ../rules/overview { Roommate }
 import ../rules/person { PersonId, Stay }
 import ../store
@@ -88,7 +87,7 @@ view Holdings(id: PersonId) {
   </p>
   <ul class="shelf">
     for thing in @held {
-      <li role="img" aria-label={thing.item.name} data-tip={thing.item.name}>
+      <li class="thumbnail" role="img" aria-label={thing.item.name} data-tip={thing.item.name}>
         <Drawing kind={thing.item.kind} shares={thing.item.shares()} spotlight={id}/>
       </li>
     }
@@ -117,15 +116,7 @@ fn describe(stay: Stay) -> Text {
 
 fn archive(id: PersonId) {
   today = store.today
-  store.change(home => home.archive(id, today)) catch refusal {
-    return toasts.show(explain(refusal), kind: :warning, duration: 8s)
-  }
-
-  store.announce("{name_of(id)} is archived.")
+  if attempt(home => home.archive(id, today)) { store.announce("{name_of(id)} is archived.") }
 }
 
-fn unarchive(id: PersonId) {
-  store.change(home => home.unarchive(id)) catch refusal {
-    toasts.show(explain(refusal), kind: :warning)
-  }
-}
+fn unarchive(id: PersonId) { attempt(home => home.unarchive(id)) }

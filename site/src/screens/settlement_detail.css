@@ -1,0 +1,17 @@
+.lists { --gap: 1.25rem }
+.panel { display: flex; flex-direction: column; gap: 0.2rem }
+.panel h2 { margin: 0 0 0.4rem }
+
+.to-do {
+  display: flex;
+  align-items: center;
+  gap: 0.8rem;
+  margin: 0 -0.5rem;
+  padding: 0.5rem;
+  border-radius: 10px;
+  cursor: pointer;
+}
+
+.to-do:hover { background: var(--wall) }
+.to-do input { margin: 0 }
+.to-do:has(:checked) :global(:is(.amount, .parcel b)) { color: var(--muted-foreground); text-decoration: line-through }
