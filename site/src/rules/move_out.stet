@@ -1,0 +1,120 @@
+// The questions that a move-out asks, and the proposal that their answers make.
+import time { Date }
+import ./deal { Deal }
+import ./entry { as_price }
+import ./household { Household, Proposal }
+import ./item { Item, ItemId }
+import ./money { Money }
+import ./overview { Thing }
+import ./person { PersonId }
+import ./settlement { Occasion }
+
+// With `later`, the thing stays and the leaver keeps their share of it.
+pub type Fate = stays | leaves | sold | later
+
+// What has been entered for one thing. Whatever is none takes its usual answer.
+pub data Answer {
+  fate: Fate? = none,
+  buyers: List<PersonId>? = none,
+  // Whoever takes the thing, or collects the money for it.
+  taker: PersonId? = none,
+  price: Money? = none,
+}
+
+// One thing, with the fates that are open to it and its answer filled in.
+pub data Question {
+  key id: ItemId,
+  item: Item,
+  is_leavers: Bool,
+  fates: List<Fate>,
+  fate: Fate,
+  buyers: List<PersonId>,
+  taker: PersonId,
+  price: Money?,
+}
+
+pub data MissingPrice { item: ItemId }
+
+pub data MoveOut { leaver: PersonId, day: Date, answers: Map<ItemId, Answer> = Map() }
+
+// Anyone who's staying can buy a share, and so can someone who has yet to move in.
+pub fn MoveOut.possible_buyers(self, home: Household) -> List<PersonId> {
+  overview.people_where(home, stay => not stay.has_ended_by(@day)).filter(id => id != @leaver)
+}
+
+// It asks about all that the leaver has, and about the other shared things, which they may want to
+// buy. Other people's loans are none of their business.
+pub fn MoveOut.questions(self, home: Household) -> List<Question> {
+  // The order doesn't depend on the date, so that the rows keep still while it's being typed.
+  overview.things(home)
+    .filter(thing => thing.item.is_here())
+    .filter(thing => thing.item.holders().has(@leaver) or not thing.item.is_lent())
+    .sorted_by(thing => thing.item.is_lent())
+    .map(thing => @question(home, thing))
+}
+
+pub fn MoveOut.proposal(self, home: Household, occasion: Occasion) -> Proposal fails MissingPrice {
+  var deals = List<(ItemId, Deal)>()
+  for question in @questions(home) {
+    if question.deal(@leaver) is some(deal) { deals.push((question.id, deal)) }
+  }
+
+  Proposal { occasion, day: @day, deals }
+}
+
+// It's none if nothing changes hands.
+pub fn Question.deal(self, leaver: PersonId) -> Deal? fails MissingPrice {
+  if @item.is_lent() {
+    return if @fate is :leaves { Deal.returned } else { none }
+  }
+
+  match @fate {
+    :stays if @is_leavers => :buyout(leaver, @buyers)
+    :stays | :later => none
+    :leaves => :taken(@taker)
+    :sold => {
+      price = as_price(@price) else fail MissingPrice { item: @id }
+      if price == 0 { :discarded } else { :sold(price, @taker) }
+    }
+  }
+}
+
+fn MoveOut.question(self, home: Household, thing: Thing) -> Question {
+  answer = @answers.get(thing.id) else Answer {}
+  is_leavers = thing.item.holders().has(@leaver)
+  fates = open_fates(thing.item, is_leavers)
+  possible = @possible_buyers(home)
+  buyers = answer.buyers else @usual_buyers(home, thing.item)
+  Question {
+    id: thing.id,
+    item: thing.item,
+    is_leavers,
+    fates,
+    fate: if answer.fate is some(fate) and fates.has(fate) {
+      fate
+    } else {
+      @usual_fate(home, thing.item)
+    },
+    buyers: buyers.filter(buyer => possible.has(buyer)),
+    taker: answer.taker else @leaver,
+    price: answer.price,
+  }
+}
+
+fn open_fates(item: Item, is_leavers: Bool) -> List<Fate> {
+  if item.is_lent() { return [:stays, :leaves] }
+  if is_leavers { [:stays, :leaves, :sold, :later] } else { [:stays, :leaves, :sold] }
+}
+
+// A thing that's the leaver's alone goes with them, as does one that nobody is left to buy.
+fn MoveOut.usual_fate(self, home: Household, item: Item) -> Fate {
+  if not item.holders().has(@leaver) { return :stays }
+  if item.holders().size == 1 or @possible_buyers(home).is_empty() { :leaves } else { :stays }
+}
+
+// The other owners who are staying buy the share. If there are none, everyone who's staying does.
+fn MoveOut.usual_buyers(self, home: Household, item: Item) -> List<PersonId> {
+  possible = @possible_buyers(home)
+  co_owners = possible.filter(id => item.holders().has(id))
+  if co_owners.is_empty() { possible } else { co_owners }
+}
