@@ -126,3 +126,7 @@ a.cover::after { content: ""; position: absolute; inset: 0 }
 @media print {
   .screen-only, .tools { display: none }
 }
+
+/* A few words with their field beside them. */
+.inline { display: flex; flex-wrap: wrap; align-items: center; gap: 0.35rem 0.6rem; font-weight: 400 }
+.inline > :is(input, select) { width: auto; margin: 0 }

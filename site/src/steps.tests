@@ -27,3 +27,10 @@ pub fn parcels(tab: BrowserTab) -> List<Text> {
 fn in_pairs(texts: [Text], separator: Str) -> List<Text> {
   texts.chunks(2).map(pair => pair.join(separator))
 }
+
+// Whose a thing is, as its card on the first screen says.
+pub fn owners_of(tab: BrowserTab, name: Str) -> List<Text> {
+  tab.click("Belongings")
+  position = tab.texts(css(".thing h3")).find(name) else return []
+  tab.texts(css(".thing:nth-child({position + 1}) .owner"))
+}

@@ -2,9 +2,15 @@
 import ../rules/item { ItemId }
 import ../rules/person { PersonId }
 import ./item_form { ItemForm }
+import ./move_out_form { MoveOutForm }
 import ./person_form { PersonForm }
 
-pub type Request = add_person | edit_person(PersonId) | add_item | edit_item(ItemId)
+pub type Request =
+  | add_person
+  | edit_person(PersonId)
+  | add_item
+  | edit_item(ItemId)
+  | move_out(PersonId)
 
 var request: Request? = none
 
@@ -19,6 +25,7 @@ pub view CurrentDialog() {
     :add_person => <PersonForm on.close={close()}/>
     :add_item => <ItemForm on.close={close()}/>
     :edit_item(id) => <ItemForm id={id} on.close={close()}/>
+    :move_out(id) => <MoveOutForm leaver={id} on.close={close()}/>
     :edit_person(id) => <PersonForm id={id} on.close={close()}/>
   }
 }

@@ -61,14 +61,27 @@ view Card(roommate: Roommate) {
       </button>
     </div>
     <Holdings id={id}/>
-    <div class="row">
-      if person.stay.has_ended_by(store.today) {
-        <button aria-label="Archive {person.name}" on.click={archive(id)}>
-          <Icon name={icons.archive}/>"Archive"
+    <Actions id={id} name={person.name} has_left={person.stay.has_ended_by(store.today)}/>
+  </li>
+}
+
+view Actions(id: PersonId, name: Str, has_left: Bool) {
+  <div class="row">
+    if not has_left {
+      <button aria-label="Move out: {name}" on.click={current.open(:move_out(id))}>
+        <Icon name={icons.door_open}/>"Move out"
+      </button>
+    } else {
+      if store.home.holds_anything(id) {
+        <button aria-label="Settle up with {name}" on.click={current.open(:move_out(id))}>
+          <Icon name={icons.scale}/>"Settle up"
         </button>
       }
-    </div>
-  </li>
+      <button class="ghost" aria-label="Archive {name}" on.click={archive(id)}>
+        <Icon name={icons.archive}/>"Archive"
+      </button>
+    }
+  </div>
 }
 
 view Holdings(id: PersonId) {

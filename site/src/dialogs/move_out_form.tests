@@ -1,0 +1,121 @@
+import test_tabs { BrowserTab, css }
+import ../steps { open_roommates, owners_of, parcels, payments, problem }
+
+with test_tabs
+
+fn start_jonas_move() -> BrowserTab {
+  tab = open_roommates()
+  tab.click("Move out: Jonas")
+  tab
+}
+
+test "by default the other owners buy the leaver's shares, and a loan goes for nothing" {
+  tab = start_jonas_move()
+
+  // Maya buys half of the fridge, TV, table and washer (807), three quarters of the espresso
+  // machine (306) and half of his third of the plant. Noor buys the rest of that, and half the
+  // lamp.
+  expect payments(tab) == ["Maya pays Jonas $1,120.50", "Noor pays Jonas $66.75"]
+  expect parcels(tab) == ["Reading chair: Goes back to Jonas"]
+}
+
+test "things that stay, leave and are sold come down to two payments" {
+  tab = start_jonas_move()
+  tab.click("Espresso machine: Leaves")
+  tab.click("TV: Sold")
+  tab.type("TV: Sold for", "250.01")
+  tab.type("TV: Money goes to", "Noor")
+  tab.click("Buys Fridge: Noor")
+  tab.click("Oak table: Later")
+
+  // Maya: -126 fridge, -255 washer, +102 espresso, +125.00 TV, -7.50 plant.
+  // Noor: -126 fridge, -250.01 TV, -7.50 plant, -59.25 lamp.
+  expected: List<Text> = ["Noor pays Jonas $442.76", "Maya pays Jonas $161.50"]
+  expect payments(tab) == expected
+  tab.click("Record settlement")
+  expect tab.texts(css("h1")) == ["Jonas moves out"] and payments(tab) == expected
+  expect parcels(tab) == [
+    "TV: Goes to its buyer",
+    "Espresso machine: Goes with Jonas",
+    "Reading chair: Goes back to Jonas",
+  ]
+
+  expect owners_of(tab, "Fridge") == ["Maya 3/4", "Noor 1/4"]
+  expect owners_of(tab, "Oak table") == ["Maya 1/2", "Jonas 1/2"]
+  expect owners_of(tab, "TV").is_empty()
+  tab.click("Roommates")
+  tab.click("Archive Jonas")
+  expect tab.is_visible("Jonas can't be archived yet. First settle up for: Oak table.")
+}
+
+test "the moving day decides what things are worth" {
+  tab = start_jonas_move()
+  tab.type("Moving day", "2028-03-01")
+  expect tab.texts(css(".question .worth"))[0] == "worth $432.00"
+  expect tab.texts(css(".debts"))[0] == "Maya owes Jonas $216.00"
+}
+
+test "someone who left earlier can be bought out, and then archived" {
+  tab = open_roommates()
+  tab.click("Settle up with Priya")
+  expect payments(tab) == ["Maya pays Priya $231.00"]
+  tab.click("Record settlement")
+  expect owners_of(tab, "Sofa") == ["Maya 2/3", "Theo 1/3"]
+  tab.click("Roommates")
+  tab.click("Archive Priya")
+  expect tab.texts(css(".archived small")) == ["Mar 1, 2024 to Sep 1, 2025"]
+}
+
+test "a leaver can buy a thing that they had no share in, from owners who have left too" {
+  tab = start_jonas_move()
+  tab.click("1 thing that Jonas has no share in")
+  tab.click("Sofa: Leaves")
+  expect payments(tab).sorted() == [
+    "Maya pays Jonas $494.25",
+    "Maya pays Priya $164.25",
+    "Maya pays Theo $231.00",
+    "Noor pays Priya $66.75",
+  ]
+}
+
+test "nothing can be recorded while an answer is missing or impossible" {
+  tab = start_jonas_move()
+  tab.click("Buys Fridge: Maya")
+  expect problem(tab) == "Choose who buys the share of Fridge."
+    and tab.is_disabled("Record settlement")
+  tab.click("Fridge: Sold")
+  tab.type("Fridge: Sold for", "-5")
+  expect problem(tab) == "Enter what Fridge sold for, from 0 to $1,000,000.00."
+  tab.type("Fridge: Sold for", "5")
+  tab.type("Moving day", "2020-01-01")
+  expect problem(tab) == "Nobody can move out before they've moved in."
+  tab.type("Moving day", "")
+  expect problem(tab) == "Please enter a date." and payments(tab).is_empty()
+}
+
+test "a dialog that's canceled changes nothing, and starts afresh" {
+  tab = start_jonas_move()
+  tab.click("Fridge: Leaves")
+  tab.press("escape")
+  expect tab.is_disabled("Undo last change")
+  tab.click("Move out: Jonas")
+  expect tab.is_checked("Fridge: Stays")
+}
+
+test "a buyout that another tab has just recorded isn't paid twice" {
+  first = open_roommates()
+  second = open_roommates()
+  first.click("Settle up with Priya")
+  second.click("Settle up with Priya")
+  second.click("Record settlement")
+  expect problem(first) == "There's nothing to settle yet."
+    and first.is_disabled("Record settlement")
+}
+
+test "Enter in a field doesn't record the settlement" {
+  tab = start_jonas_move()
+  tab.click("TV: Sold")
+  tab.press_in("TV: Sold for", "enter")
+  tab.press_in("Moving day", "enter")
+  expect tab.is_visible("Record settlement")
+}

@@ -1,0 +1,44 @@
+.settle { display: grid; grid-template-columns: minmax(0, 1fr) 20rem; gap: 1.5rem; align-items: start }
+.questions { display: grid; gap: 0.9rem }
+.questions :global(ul) { padding: 0; list-style: none }
+
+.receipt {
+  position: sticky;
+  top: 0;
+  display: grid;
+  gap: 0.6rem;
+  padding: 1.1rem;
+  border-radius: 14px;
+  background: var(--wall);
+}
+
+.receipt h3 { font: 700 1.15rem var(--font-heading) }
+.receipt h3:not(:first-child) { margin-top: 0.4rem; padding-top: 0.8rem; border-top: 1.5px dashed var(--input) }
+
+.question {
+  display: grid;
+  grid-template-columns: 4.6rem minmax(0, 1fr) auto;
+  gap: 0 0.8rem;
+  align-items: center;
+  padding: 0.8rem 0;
+  border-top: 1px solid var(--border);
+}
+
+.picture { --stroke: 2.6; grid-row: span 2; align-self: start; transition: opacity 0.3s, translate 0.3s }
+.picture.leaving { opacity: 0.35; translate: -0.4rem 0 }
+.about h3 { font-size: 1.05rem }
+.worth { color: var(--muted-foreground); font-size: 0.87rem; font-weight: 400 }
+.more { display: grid; grid-column: 2 / -1; gap: 0.35rem; font-size: 0.92rem }
+.more:has(*) { padding-top: 0.5rem }
+
+@media (width < 58rem) {
+  .settle { grid-template-columns: minmax(0, 1fr) }
+  .receipt { position: static }
+}
+
+@media (width < 38rem) {
+  .question { grid-template-columns: 3.6rem minmax(0, 1fr) }
+  .picture { grid-row: auto }
+  .question > :global(.switcher) { margin-top: 0.5rem }
+  .question > :global(.switcher), .more { grid-column: 1 / -1 }
+}
