@@ -1,6 +1,7 @@
 // The one dialog that's open. Any screen can ask for any of them.
 import ../rules/item { ItemId }
 import ../rules/person { PersonId }
+import ./buy_in_form { BuyInForm }
 import ./item_form { ItemForm }
 import ./move_out_form { MoveOutForm }
 import ./person_form { PersonForm }
@@ -11,6 +12,7 @@ pub type Request =
   | add_item
   | edit_item(ItemId)
   | move_out(PersonId)
+  | buy_in(PersonId)
 
 var request: Request? = none
 
@@ -26,6 +28,7 @@ pub view CurrentDialog() {
     :add_item => <ItemForm on.close={close()}/>
     :edit_item(id) => <ItemForm id={id} on.close={close()}/>
     :move_out(id) => <MoveOutForm leaver={id} on.close={close()}/>
+    :buy_in(id) => <BuyInForm buyer={id} on.close={close()}/>
     :edit_person(id) => <PersonForm id={id} on.close={close()}/>
   }
 }

@@ -24,6 +24,7 @@
   border-top: 1px solid var(--border);
 }
 
+.question > :global(.switcher) { max-width: 26rem }
 .picture { --stroke: 2.6; grid-row: span 2; align-self: start; transition: opacity 0.3s, translate 0.3s }
 .picture.leaving { opacity: 0.35; translate: -0.4rem 0 }
 .about h3 { font-size: 1.05rem }

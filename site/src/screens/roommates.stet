@@ -68,6 +68,9 @@ view Card(roommate: Roommate) {
 view Actions(id: PersonId, name: Str, has_left: Bool) {
   <div class="row">
     if not has_left {
+      <button aria-label="Buy in: {name}" on.click={current.open(:buy_in(id))}>
+        <Icon name={icons.hand_coins}/>"Buy in"
+      </button>
       <button aria-label="Move out: {name}" on.click={current.open(:move_out(id))}>
         <Icon name={icons.door_open}/>"Move out"
       </button>

@@ -1,0 +1,43 @@
+import test_tabs { BrowserTab, css }
+import ../steps { open_roommates, owners_of, payments, problem }
+
+with test_tabs
+
+fn start_noors_buy_in() -> BrowserTab {
+  tab = open_roommates()
+  tab.click("Buy in: Noor")
+  tab
+}
+
+test "a newcomer is offered what they don't own, and no loans" {
+  tab = start_noors_buy_in()
+  expect tab.texts(css(".question h3")).map(text => text.cut_text(" worth").0)
+    == ["Sofa", "Fridge", "TV", "Oak table", "Washing machine", "Espresso machine"]
+
+  // A third of each is 168, 100, 100, 170 and 136. Maya has a quarter of the last, and half of the
+  // others.
+  expect payments(tab)
+    == ["Noor pays Jonas $371.00", "Noor pays Maya $303.00", "Noor pays Priya $231.00"]
+}
+
+test "a newcomer can join one thing and take over a share of another" {
+  tab = start_noors_buy_in()
+  tab.click("Pass on all")
+  expect problem(tab) == "There's nothing to settle yet."
+  tab.click("Sofa: Theo's share")
+  tab.click("Espresso machine: Join for 1/3")
+  tab.click("Record settlement")
+  expect payments(tab)
+    == ["Noor pays Theo $231.00", "Noor pays Jonas $102.00", "Noor pays Maya $34.00"]
+  expect owners_of(tab, "Sofa") == ["Maya 1/3", "Priya 1/3", "Noor 1/3"]
+  expect owners_of(tab, "Espresso machine") == ["Maya 1/6", "Jonas 1/2", "Noor 1/3"]
+  expect owners_of(tab, "Fridge") == ["Maya 1/2", "Jonas 1/2"]
+}
+
+test "buying in again doesn't buy the same things twice" {
+  tab = start_noors_buy_in()
+  tab.click("Record settlement")
+  tab.click("Roommates")
+  tab.click("Buy in: Noor")
+  expect tab.count(css(".question")) == 1 and tab.is_checked("Sofa: Pass")
+}
