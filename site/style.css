@@ -112,6 +112,13 @@ dialog.form-dialog.wide { width: min(66rem, 100vw - 1rem) }
 .chip-choice input { margin: 0; accent-color: var(--ink) }
 .chip-choice:has(:checked) { border-color: var(--person); background: color-mix(in oklab, var(--person) 28%, transparent) }
 
+/* The lower part of the background is the floor that a thing stands on. */
+.stage {
+  padding: 6% 17% 2%;
+  border-radius: 10px;
+  background: linear-gradient(var(--wall) 84%, color-mix(in oklab, var(--wall) 92%, var(--ink)) 0);
+}
+
 .thumbnail { --stroke: 3; display: block; flex: none; width: 3.4rem }
 
 /* A card's title is its link, which is stretched over the whole card. */

@@ -11,6 +11,7 @@ import ./screens/belongings { Belongings }
 import ./screens/roommates { Roommates }
 import ./screens/settlement_detail { SettlementDetail }
 import ./screens/settlements { Settlements }
+import ./screens/thing_detail { ThingDetail }
 import ./store
 
 // The page works from any folder of any host.
@@ -35,23 +36,29 @@ view Page() {
 
   <div class="shell" on.keydown={hear(event)}>
     <TopBar/>
-    <main class="flow">
-      match screen.current {
-        :belongings => <Belongings/>
-        :roommates => <Roommates/>
-        :settlements => <Settlements/>
-        :settlement(number) => if store.home.settlements.get(number) is some(settlement) {
-          <SettlementDetail key={number} number={number} settlement={settlement}/>
-        } else {
-          <Settlements/>
-        }
-      }
-    </main>
+    <main class="flow"><CurrentScreen/></main>
     <CurrentDialog/>
     <dialog.ConfirmDialog/>
     <toasts.ToastList/>
     <tooltips.Tooltips/>
   </div>
+}
+
+// A link to something that's no longer there leads to the list that it was in.
+view CurrentScreen() {
+  match screen.current {
+    :thing(id) if store.home.items.get(id) is some(item) => <ThingDetail
+      key={Int(id)}
+      id={id}
+      item={item}
+    />
+    :belongings | :thing(_) => <Belongings/>
+    :roommates => <Roommates/>
+    :settlement(number) if store.home.settlements.get(number) is some(settlement) => {
+      <SettlementDetail key={number} number={number} settlement={settlement}/>
+    }
+    :settlements | :settlement(_) => <Settlements/>
+  }
 }
 
 view TopBar() {

@@ -1,11 +1,14 @@
 // Which screen is showing. It's kept in the query string, so that a host needs no routes.
 import router
+import ./rules/item { ItemId }
 
-pub type Screen = belongings | roommates | settlements | settlement(number: Int)
+pub type Screen = belongings | thing(ItemId) | roommates | settlements | settlement(number: Int)
 
 pub live current = from_address()
 
 fn from_address() -> Screen {
+  if number_in_address("thing") is some(id) { return :thing(ItemId(id)) }
+
   // People count settlements from one.
   if number_in_address("settlement") is some(count) { return :settlement(count - 1) }
   match router.query("show") else "" {
@@ -19,12 +22,17 @@ fn number_in_address(name: Str) -> Size? { Size.of(try (try router.query(name)).
 
 // The tab that a screen belongs under.
 pub fn Screen.section(self) -> Screen {
-  if self is :settlement(_) { :settlements } else { self }
+  match self {
+    :thing(_) => :belongings
+    :settlement(_) => :settlements
+    else => self
+  }
 }
 
 pub fn Screen.link(self) -> Href {
   match self {
     :belongings => "?show=belongings"
+    :thing(id) => "?thing={Int(id)}"
     :roommates => "?show=roommates"
     :settlements => "?show=settlements"
     :settlement(number) => "?settlement={number + 1}"

@@ -14,6 +14,7 @@ pub Row is fields.Fields
 
 pub view Workings(settlement: Settlement) {
   live people = settlement.balances().keys().sorted_by(person => Int(person))
+  live rows = rows_of(settlement, @people)
   live columns = [
     data_table.column("thing", "Thing", sortable: false, width: 180),
     data_table.column("outcome", "What happens", sortable: false, width: 300),
@@ -28,8 +29,9 @@ pub view Workings(settlement: Settlement) {
         has_data: false,
       )
     )
-  live table =
-    data_table.table(rows_of(settlement, @people), row => row.id, @columns, is_paged: false)
+  live table = data_table.table(@rows, row => row.id, @columns, query: data_table.Query {
+    page_size: @rows.size,
+  })
 
   <data_table.Table
     table={@table}

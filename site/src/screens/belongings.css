@@ -1,4 +1,3 @@
-.summary { font-size: 1.05rem }
 .stakes { display: grid; gap: 0.6rem }
 .bar { display: flex; gap: 3px; height: 14px }
 .bar span { flex-basis: 0; min-width: 4px; border-radius: 7px; background: var(--person) }
@@ -27,23 +26,15 @@
 }
 
 .thing {
-  position: relative;
   padding: 0.5rem 0.9rem 0.9rem;
   border: 1px solid var(--border);
   border-radius: 16px;
   background: var(--card);
-  transition: opacity 0.2s, box-shadow 0.2s;
 }
 
 .thing.faded { opacity: 0.4 }
 
-/* The lower part of the background is the floor that the thing stands on. */
-.picture {
-  margin: 0 -0.4rem 0.7rem;
-  padding: 0.9rem 17% 0.3rem;
-  border-radius: 10px;
-  background: linear-gradient(var(--wall) 84%, color-mix(in oklab, var(--wall) 92%, var(--ink)) 0);
-}
+.stage { margin: 0 -0.4rem 0.7rem }
 
 .caption {
   display: flex;

@@ -6,6 +6,7 @@ import ../parts/owners { Owners }
 import ../parts/people { Face, color_class }
 import ../rules/overview { Thing }
 import ../rules/person { PersonId }
+import ../screen { Screen }
 import ../store
 import ../words { amount, name_of }
 
@@ -67,12 +68,15 @@ view Stakes(edit spotlight: PersonId?) {
 view Card(thing: Thing, spotlight: PersonId?) {
   item = thing.item
 
-  <li class="thing" class.faded={spotlight is some(person) and not item.holders().has(person)}>
-    <div class="picture">
+  <li
+    class="thing clickable"
+    class.faded={spotlight is some(person) and not item.holders().has(person)}
+  >
+    <div class="stage">
       <Drawing kind={item.kind} shares={item.shares()} spotlight={spotlight}/>
     </div>
     <div class="caption">
-      <h3>{item.name}</h3>
+      <h3><a class="cover" href={Screen.thing(thing.id).link()}>{item.name}</a></h3>
       if item.is_lent() {
         <span class="badge">"On loan"</span>
       } else {
