@@ -1,9 +1,11 @@
 // The one dialog that's open. Any screen can ask for any of them.
 import ../rules/item { ItemId }
 import ../rules/person { PersonId }
+import ../store
 import ./buy_in_form { BuyInForm }
 import ./item_form { ItemForm }
 import ./move_out_form { MoveOutForm }
+import ./part_with_form { PartWithForm }
 import ./person_form { PersonForm }
 
 pub type Request =
@@ -11,6 +13,7 @@ pub type Request =
   | edit_person(PersonId)
   | add_item
   | edit_item(ItemId)
+  | part_with(ItemId)
   | move_out(PersonId)
   | buy_in(PersonId)
 
@@ -29,6 +32,9 @@ pub view CurrentDialog() {
     :edit_item(id) => <ItemForm id={id} on.close={close()}/>
     :move_out(id) => <MoveOutForm leaver={id} on.close={close()}/>
     :buy_in(id) => <BuyInForm buyer={id} on.close={close()}/>
+    :part_with(id) => if store.home.items.get(id) is some(item) {
+      <PartWithForm id={id} item={item} on.close={close()}/>
+    }
     :edit_person(id) => <PersonForm id={id} on.close={close()}/>
   }
 }

@@ -29,6 +29,12 @@ pub view ThingDetail(id: ItemId, item: Item) {
         </button>
       }
       <button on.click={current.open(:edit_item(id))}><Icon name={icons.pencil}/>"Edit"</button>
+      if item.is_here() {
+        <button class="primary" on.click={current.open(:part_with(id))}>
+          <Icon name={icons.truck}/>
+          if item.is_lent() { "Give it back" } else { "Part with it" }
+        </button>
+      }
     </div>
   </header>
   <div class="halves">
