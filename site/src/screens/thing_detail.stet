@@ -5,6 +5,7 @@ import router
 import ../dialogs/current
 import ../parts/drawing { Drawing }
 import ../parts/people { Face }
+import ../parts/value_graph { ValueGraph }
 import ../refusals { attempt }
 import ../rules/fractions { slices }
 import ../rules/item { Asset, Item, ItemId }
@@ -47,6 +48,9 @@ pub view ThingDetail(id: ItemId, item: Item) {
     </section>
     <section class="panel story">
       <h2>"Its story"</h2>
+      if item.tenure is :shared(asset) and asset.price > 0 {
+        <ValueGraph id={id} item={item} asset={asset}/>
+      }
       <Story id={id} item={item}/>
     </section>
   </div>

@@ -66,3 +66,13 @@ test "values fall in a tab that stays open past the turn of a month" {
   wait(62m)
   expect tab.is_visible("Worth $677.25 today, and loses 15% of its price a year")
 }
+
+test "the graph has a band for each owner in each period, and looks a year ahead" {
+  tab = open_thing("TV")
+  expect [0, 1, 2, 3].map(color => tab.count(css("polygon.person-{color}"))) == [1, 2, 1, 2]
+
+  // Priya's quarter lies on top of the first 12 months of 42, in which the TV lost a fifth.
+  expect tab.attribute(css("polygon.person-2"), "points") == "0.0,0.0 28.6,20.0 28.6,40.0 0.0,25.0"
+  expect tab.texts(css("figcaption"))
+    == ["From $600.00 on Sep 1, 2024 to $180.00 on Mar 1, 2028. Only full months count."]
+}
