@@ -5,7 +5,7 @@ import ../rules/value_chart { value_chart }
 import ../store
 import ../words { amount, name_of }
 import ./axis { Axis }
-import ./people { color_class }
+import ./people { Dot, color_class }
 
 // A thing's falling value, in its owners' colors as those have changed.
 pub view ValueGraph(id: ItemId, item: Item, asset: Asset) {
@@ -13,13 +13,16 @@ pub view ValueGraph(id: ItemId, item: Item, asset: Asset) {
   live last = @chart.span.last
 
   <figure class="graph">
+    <div class="key" aria-hidden="true">
+      for owner in Set.of(@chart.bands.map(band => band.owner)) key Int(owner) {
+        <span><Dot id={owner}/>" {name_of(owner)}"</span>
+      }
+    </div>
     <div class="plot">
-      <small class="price">{amount(asset.price)}</small>
       <svg viewBox="0 0 100 100" preserveAspectRatio="none" aria-hidden="true">
         for position, band in @chart.bands key position {
           <polygon
             class={color_class(band.owner)}
-            data-tip={name_of(band.owner)}
             points={band.corners
               .map(((x, y)) => "{x.to_fixed(1)},{(100.0 - y).to_fixed(1)}")
               .join(" ")}
