@@ -4,6 +4,7 @@ import locale
 import ../dialogs/current
 import ../parts/drawing { Drawing }
 import ../parts/people { Face, color_class }
+import ../parts/timeline { Timeline }
 import ../refusals { attempt }
 import ../rules/overview { Roommate }
 import ../rules/person { PersonId, Stay }
@@ -28,6 +29,7 @@ pub view Roommates() {
   if @listed.is_empty() {
     <p class="empty">"Add everyone who has paid for something, even if they've since moved out."</p>
   } else {
+    <Timeline roommates={@listed}/>
     <ul class="roommates" tabindex="-1">
       for roommate in @listed { <Card roommate={roommate}/> }
     </ul>

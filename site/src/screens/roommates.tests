@@ -87,3 +87,12 @@ test "two tabs keep each other's changes, and can't undo them" {
   first.click("Undo last change")
   expect names(first)[5..] == ["Sam", "Kit"] and first.is_disabled("Undo last change")
 }
+
+test "the timeline has a bar for each stay, from the first arrival to three months ahead" {
+  tab = open_roommates()
+
+  // Of its 1,187 days, 549 came before Priya left and Jonas arrived.
+  expect tab.attribute(css(".stay.person-2"), "style") == "margin-left: 0%; margin-right: 53.7%;"
+  expect tab.attribute(css(".stay.person-3"), "style") == "margin-left: 46.3%; margin-right: 0%;"
+  expect tab.count(css(".stay.ongoing")) == 3
+}
