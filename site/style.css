@@ -29,6 +29,19 @@ main.flow > section:not(.panel) { border-top: 0; padding-top: 0 }
   background: var(--card);
 }
 
+.banner {
+  display: flex;
+  flex-wrap: wrap;
+  align-items: center;
+  justify-content: space-between;
+  gap: 0.4rem 1rem;
+  padding: 0.45rem 0.5rem 0.45rem 1rem;
+  border-radius: 12px;
+  background: var(--wall);
+}
+
+.banner button { background: var(--card) }
+
 /* Each roommate has one color, wherever they or their shares appear. */
 .person-0 { --person: #ee8b6a }
 .person-1 { --person: #5fb3a8 }

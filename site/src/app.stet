@@ -1,18 +1,18 @@
 // Whose Sofa? is a register of what roommates bought together.
-import icons { Icon }
 import site
 import widgets/dialog
 import widgets/shortcuts
 import widgets/toasts
 import widgets/tooltips
 import ./dialogs/current { CurrentDialog }
-import ./screen { Screen }
+import ./screen
 import ./screens/belongings { Belongings }
 import ./screens/roommates { Roommates }
 import ./screens/settlement_detail { SettlementDetail }
 import ./screens/settlements { Settlements }
 import ./screens/thing_detail { ThingDetail }
 import ./store
+import ./top_bar { TopBar }
 
 // The page works from any folder of any host.
 const config = site.Config { base: "./" }
@@ -36,7 +36,10 @@ view Page() {
 
   <div class="shell" on.keydown={hear(event)}>
     <TopBar/>
-    <main class="flow"><CurrentScreen/></main>
+    <main class="flow">
+      <Banner/>
+      <CurrentScreen/>
+    </main>
     <CurrentDialog/>
     <dialog.ConfirmDialog/>
     <toasts.ToastList/>
@@ -61,41 +64,15 @@ view CurrentScreen() {
   }
 }
 
-view TopBar() {
-  <header>
-    <a class="brand" href={Screen.belongings.link()}>
-      <img src="./icon.svg" alt="" width="32" height="32"/>"Whose Sofa?"
-    </a>
-    <nav>
-      <Tab to={:belongings}><Icon name={icons.sofa}/>"Belongings"</Tab>
-      <Tab to={:roommates}><Icon name={icons.users}/>"Roommates"</Tab>
-      <Tab to={:settlements}><Icon name={icons.receipt_text}/>"Settlements"</Tab>
-    </nav>
-    <div class="row tools">
-      <button
-        class="icon ghost"
-        aria-label="Undo last change"
-        data-tip="Undo"
-        disabled={not store.can_undo}
-        on.click={store.step_back()}
-      >
-        <Icon name={icons.undo_2}/>
-      </button>
-      <button
-        class="icon ghost"
-        aria-label="Redo"
-        data-tip="Redo"
-        disabled={not store.can_redo}
-        on.click={store.step_forward()}
-      >
-        <Icon name={icons.redo_2}/>
-      </button>
-    </div>
-  </header>
-}
-
-view Tab(to: Screen, children: view()) {
-  <a href={to.link()} aria-current={if screen.current.section() == to { "page" }}>
-    children()
-  </a>
+view Banner() {
+  if store.is_unreadable {
+    <p class="alert danger" role="alert">
+      "What was saved in this browser couldn't be read, so this is the example. If you have a backup, restore it from the Household menu."
+    </p>
+  } else if store.home.is_example {
+    <p class="banner screen-only">
+      <span>"This household is an example. Try moving someone out, and see who pays whom."</span>
+      <button class="small" on.click={current.open(:new_household)}>"Start your own"</button>
+    </p>
+  }
 }

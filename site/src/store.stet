@@ -15,6 +15,7 @@ var history = undo.History<Household>.new(max_steps: 50)
 live slot = storage.slot("whose-sofa", example(@today), on.outside_change: forget_history())
 
 pub live home = @slot.value
+pub live is_unreadable = @slot.is_unreadable
 pub live can_undo = @history.can_undo()
 pub live can_redo = @history.can_redo()
 

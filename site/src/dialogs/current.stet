@@ -2,7 +2,9 @@
 import ../rules/item { ItemId }
 import ../rules/person { PersonId }
 import ../store
+import ./backup { RestoreDialog }
 import ./buy_in_form { BuyInForm }
+import ./household_form { HouseholdForm }
 import ./item_form { ItemForm }
 import ./move_out_form { MoveOutForm }
 import ./part_with_form { PartWithForm }
@@ -16,6 +18,9 @@ pub type Request =
   | part_with(ItemId)
   | move_out(PersonId)
   | buy_in(PersonId)
+  | new_household
+  | rename_household
+  | restore
 
 var request: Request? = none
 
@@ -28,13 +33,16 @@ pub view CurrentDialog() {
 
   match wanted {
     :add_person => <PersonForm on.close={close()}/>
+    :edit_person(id) => <PersonForm id={id} on.close={close()}/>
     :add_item => <ItemForm on.close={close()}/>
     :edit_item(id) => <ItemForm id={id} on.close={close()}/>
-    :move_out(id) => <MoveOutForm leaver={id} on.close={close()}/>
-    :buy_in(id) => <BuyInForm buyer={id} on.close={close()}/>
     :part_with(id) => if store.home.items.get(id) is some(item) {
       <PartWithForm id={id} item={item} on.close={close()}/>
     }
-    :edit_person(id) => <PersonForm id={id} on.close={close()}/>
+    :move_out(id) => <MoveOutForm leaver={id} on.close={close()}/>
+    :buy_in(id) => <BuyInForm buyer={id} on.close={close()}/>
+    :new_household => <HouseholdForm is_new on.close={close()}/>
+    :rename_household => <HouseholdForm is_new={false} on.close={close()}/>
+    :restore => <RestoreDialog on.close={close()}/>
   }
 }

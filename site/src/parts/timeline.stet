@@ -10,6 +10,7 @@ pub view Timeline(roommates: List<Roommate>) {
   days = stays.map(stay => stay.moved_in) + stays.filter_map(stay => stay.moved_out)
   known = Span.covering(days + [store.today]) else return
   span = Span { ..known, last: months_after(known.last, 3) }
+
   <section class="panel timeline" aria-hidden="true">
     <div class="names">
       for roommate in roommates { <span>{roommate.person.name}</span> }

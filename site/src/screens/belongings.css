@@ -46,3 +46,6 @@
 }
 
 .caption h3 { font-size: 1.15rem }
+
+.nothing-yet { display: grid; justify-items: center; gap: 1rem; padding-block: 3rem; text-align: center }
+.nothing-yet :global(.drawing) { width: 12rem }

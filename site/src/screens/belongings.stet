@@ -27,10 +27,26 @@ pub view Belongings() {
       <Icon name={icons.plus}/>"Add a thing"
     </button>
   </header>
-  <Stakes spotlight={edit @spotlight}/>
-  <ul class="things">
-    for thing in @things { <Card thing={thing} spotlight={@spotlight}/> }
-  </ul>
+  if @things.is_empty() {
+    <NothingYet/>
+  } else {
+    <Stakes spotlight={edit @spotlight}/>
+    <ul class="things">
+      for thing in @things { <Card thing={thing} spotlight={@spotlight}/> }
+    </ul>
+  }
+}
+
+view NothingYet() {
+  <div class="panel nothing-yet">
+    <Drawing kind={:sofa}/>
+    if store.home.people.is_empty() {
+      <p>"Begin with the people. Then add the things, and who paid for each."</p>
+      <button on.click={current.open(:add_person)}>"Add a roommate"</button>
+    } else {
+      <p>"Nothing is here yet. Add what you bought together, and what you've been lent."</p>
+    }
+  </div>
 }
 
 // What each person's shares add up to. Pressing one picks out their stripes in the drawings.

@@ -1,0 +1,95 @@
+import test_tabs { BrowserTab, css, open_tab }
+import ./steps { add_roommate, payments }
+
+with test_tabs
+
+fn choose_from_menu(tab: BrowserTab, item: Str) {
+  tab.click("Household")
+  tab.click(item)
+}
+
+fn start_own_household() -> BrowserTab {
+  tab = open_tab("/")
+  tab.click("Start your own")
+  tab.type("What do you call your home?", "Flat 3B")
+  tab.type("Currency", "EUR")
+  tab.click("Start")
+  tab
+}
+
+fn restore(tab: BrowserTab, text: Str) {
+  choose_from_menu(tab, "Restore a backup")
+  tab.add_file("backup.json", "application/json", text.bytes)
+  tab.drop_files(css(".drop-zone"), ["backup.json"])
+}
+
+test "a household goes from nothing to its first move-out" {
+  tab = start_own_household()
+  expect not tab.is_visible("Start your own")
+  for name in ["Ana", "Ben", "Cleo"] { add_roommate(tab, name, "2025-01-01") }
+  tab.click("Belongings")
+  tab.click("Add a thing")
+  tab.type("What is it?", "Sofa")
+  tab.type("Price", "1000")
+  tab.type("Bought on", "2025-02-15")
+  tab.click("Save")
+  tab.click("Roommates")
+  tab.click("Move out: Cleo")
+  tab.click("Record settlement")
+
+  // After 24 full months at 15% it's worth 700, and a third of that can't be halved exactly.
+  expect payments(tab) == ["Ana pays Cleo €116.67", "Ben pays Cleo €116.66"]
+  tab.click("Roommates")
+  tab.click("Archive Cleo")
+  tab.reload()
+  expect tab.texts(css(".roommate h3")) == ["Ana", "Ben"]
+}
+
+test "every screen of an empty household says what to do" {
+  tab = start_own_household()
+  expect tab.is_visible("Add everyone who has paid for something, even if they've since moved out.")
+  tab.click("Settlements")
+  expect tab.is_visible("When someone moves out or buys in, the payments will be listed here.")
+  tab.click("Belongings")
+  expect tab.is_visible("Begin with the people. Then add the things, and who paid for each.")
+}
+
+test "starting over warns that a real household is replaced, and can be undone" {
+  tab = start_own_household()
+  add_roommate(tab, "Ana", "2025-01-01")
+  choose_from_menu(tab, "Start a new household")
+  expect tab.is_visible("This replaces Flat 3B. Download a backup first if you want to keep it.")
+  expect tab.is_disabled("Start")
+  tab.type("What do you call your home?", "Elsewhere")
+  tab.click("Start")
+  tab.click("Undo")
+  expect tab.texts(css(".roommate h3")) == ["Ana"]
+}
+
+test "a backup restores the household in another browser" {
+  tab = open_tab("/")
+  choose_from_menu(tab, "Name and currency")
+  tab.type("What do you call your home?", "The Burrow")
+  tab.click("Save")
+  choose_from_menu(tab, "Download a backup")
+
+  phone = open_tab("/", browser: "phone")
+  restore(phone, tab.downloads()[0].text())
+  expect phone.texts(css("h1")) == ["The Burrow"]
+  expect phone.stored(:local, "whose-sofa") == tab.stored(:local, "whose-sofa")
+}
+
+test "a backup whose shares or payments were tampered with is refused" {
+  (honest, tampered) = each(("240240000", "240240001"), (`"amount":10700`, `"amount":10699`))
+  tab = open_tab("/")
+  choose_from_menu(tab, "Download a backup")
+  restore(tab, tab.downloads()[0].text().replace(honest, tampered))
+  expect tab.is_visible("That file isn't a backup, or it's damaged. Nothing was changed.")
+}
+
+test "the page says so if what was saved can't be read" {
+  tab = open_tab("/")
+  tab.store(:local, "whose-sofa", "not JSON")
+  tab.reload()
+  expect tab.has_text(css(".alert"), "couldn't be read")
+}
