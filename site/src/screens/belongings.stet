@@ -1,9 +1,11 @@
 // The first screen: everything in the home, and whose it is.
 import icons { Icon }
+import widgets/menus
 import ../dialogs/current
 import ../parts/drawing { Drawing }
 import ../parts/owners { Owners }
-import ../parts/people { Face, color_class }
+import ../parts/people { Dot, Face, color_class }
+import ../parts/reminders { Reminders }
 import ../rules/overview { Thing }
 import ../rules/person { PersonId }
 import ../screen { Screen }
@@ -23,18 +25,37 @@ pub view Belongings() {
         "{@things.size.with_noun("thing", "things")}, worth {amount(@total)} today"
       </p>
     </hgroup>
-    <button class="primary" on.click={current.open(:add_item)}>
-      <Icon name={icons.plus}/>"Add a thing"
-    </button>
+    <div class="row screen-only">
+      <MoveOutMenu/>
+      <button class="primary" on.click={current.open(:add_item)}>
+        <Icon name={icons.plus}/>"Add a thing"
+      </button>
+    </div>
   </header>
   if @things.is_empty() {
+    <Reminders/>
     <NothingYet/>
   } else {
     <Stakes spotlight={edit @spotlight}/>
+    <Reminders/>
     <ul class="things">
       for thing in @things { <Card thing={thing} spotlight={@spotlight}/> }
     </ul>
   }
+}
+
+view MoveOutMenu() {
+  live staying = overview.people_where(store.home, stay => not stay.has_ended_by(store.today))
+
+  if @staying.is_empty() { return }
+  <menus.Menu>
+    view label() { <Icon name={icons.door_open}/>"Someone's moving out" }
+    for id in @staying key Int(id) {
+      <menus.MenuItem on.click={current.open(:move_out(id))}>
+        <Dot id={id}/>{name_of(id)}
+      </menus.MenuItem>
+    }
+  </menus.Menu>
 }
 
 view NothingYet() {

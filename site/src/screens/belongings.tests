@@ -41,3 +41,32 @@ test "pressing an owner fades the things that aren't theirs, until it's pressed 
   tab.click(css(".stake", showing: "Noor"))
   expect tab.count(css(".faded")) == 0
 }
+
+test "loose ends are listed until they're tied up" {
+  tab = open_tab("/")
+  expect tab.texts(css(".reminders p")) == [
+    "Theo left, but still has a stake in Sofa.",
+    "Priya left, but still has a stake in Sofa.",
+    "Noor is new, and hasn't bought in.",
+    "Jonas still owes Theo $107.00.",
+  ]
+
+  tab.click("See why")
+  tab.click("Jonas pays Theo $107.00")
+  tab.click("Belongings")
+  tab.click("Buy in: Noor")
+  tab.click("Pass on all")
+  tab.click("Sofa: Theo's share")
+  tab.click("Record settlement")
+  tab.click("Belongings")
+  expect tab.texts(css(".reminders p"))
+    == ["Priya left, but still has a stake in Sofa.", "Noor still owes Theo $231.00."]
+}
+
+test "a move-out can be started for anyone who still lives here" {
+  tab = open_tab("/")
+  tab.click("Someone's moving out")
+  expect tab.texts(css("[role=menuitem]")) == ["Maya", "Jonas", "Noor"]
+  tab.click(css("[role=menuitem]", text: "Noor"))
+  expect tab.is_visible("Noor is moving out")
+}
