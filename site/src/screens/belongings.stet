@@ -1,16 +1,26 @@
 // The first screen: everything in the home, and whose it is.
 import icons { Icon }
 import widgets/menus
+import widgets/tabs
 import ../dialogs/current
 import ../parts/drawing { Drawing }
 import ../parts/owners { Owners }
 import ../parts/people { Dot, Face, color_class }
+import ../parts/register { Register }
 import ../parts/reminders { Reminders }
 import ../rules/overview { Thing }
 import ../rules/person { PersonId }
 import ../screen { Screen }
 import ../store
 import ../words { amount, name_of }
+
+table Layout | label: Str {
+  pictures   | "In the home"
+  register   | "Full register"
+}
+
+// It's kept outside the view, so that it lasts through a visit to another screen.
+var layout = Layout.pictures
 
 pub view Belongings() {
   var spotlight: PersonId? = none
@@ -32,15 +42,31 @@ pub view Belongings() {
       </button>
     </div>
   </header>
-  if @things.is_empty() {
-    <Reminders/>
+  if not @things.is_empty() { <Stakes spotlight={edit @spotlight}/> }
+  <Reminders/>
+  if store.home.items.is_empty() {
     <NothingYet/>
   } else {
-    <Stakes spotlight={edit @spotlight}/>
-    <Reminders/>
-    <ul class="things">
-      for thing in @things { <Card thing={thing} spotlight={@spotlight}/> }
-    </ul>
+    <section class="stack">
+      <tabs.Tabs
+        id="layout"
+        aria-label="Show as"
+        items={Layout.all}
+        selected={@layout}
+        on.select={@layout = value}
+      >
+        view label(option) { {option.label} }
+      </tabs.Tabs>
+      <tabs.Panel id="layout">
+        match @layout {
+          :pictures if @things.is_empty() => <NothingYet/>
+          :pictures => <ul class="things">
+            for thing in @things { <Card thing={thing} spotlight={@spotlight}/> }
+          </ul>
+          :register => <Register/>
+        }
+      </tabs.Panel>
+    </section>
   }
 }
 
