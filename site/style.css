@@ -6,7 +6,8 @@
   --radius: 12px;
   --font-size: 15px;
   --font-heading: "Iowan Old Style", "Palatino Linotype", Palatino, Georgia, "Liberation Serif", serif;
-  --paper: light-dark(#faf5ec, #1b1714);
+  --background: var(--card);
+  --paper: light-dark(#faf5ec, #120f0d);
   --wall: light-dark(#f4ebdc, #2e2823);
   --ink: light-dark(#33281f, #f3e9da);
 }
@@ -16,13 +17,14 @@ h1 { font-size: clamp(1.9rem, 4.5vw, 2.7rem); line-height: 1.1; letter-spacing: 
 h2 { font: 700 1.45rem var(--font-heading) }
 h1, h2, h3 { overflow-wrap: anywhere }
 h3, p, ul, ol, dl, li { margin: 0 }
-main.flow { max-width: 76rem }
+main.flow { display: grid; grid-template-columns: minmax(0, 1fr); gap: 1.25rem; align-content: start; max-width: 76rem; padding-top: 1.25rem }
+main.flow > *, section > * { margin-block: 0 }
 main.flow > section:not(.panel) { border-top: 0; padding-top: 0 }
+section:has(> h2) { display: grid; gap: 0.5rem; align-content: start }
 .brand { font: 700 1.25rem var(--font-heading) }
 .amount { font-variant-numeric: tabular-nums; font-weight: 600; white-space: nowrap }
 
 .panel {
-  --background: var(--card);
   padding: 1.25rem;
   border: 1px solid var(--border);
   border-radius: 16px;

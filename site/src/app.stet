@@ -70,9 +70,14 @@ view Banner() {
       "What was saved in this browser couldn't be read, so this is the example. If you have a backup, restore it from the Household menu."
     </p>
   } else if store.home.is_example {
-    <p class="banner screen-only">
-      <span>"This household is an example. Try moving someone out, and see who pays whom."</span>
+    <div class="banner screen-only">
+      <span>
+        "This is an example. "
+        <span class="wide-only">
+          "Each thing is painted in its owners' colors. Move someone out, and see who pays whom."
+        </span>
+      </span>
       <button class="small" on.click={current.open(:new_household)}>"Start your own"</button>
-    </p>
+    </div>
   }
 }

@@ -93,3 +93,17 @@ test "the page says so if what was saved can't be read" {
   tab.reload()
   expect tab.has_text(css(".alert"), "couldn't be read")
 }
+
+test "every screen fits a phone" {
+  set_time_limit(120s)
+  tab = open_tab("/")
+  tab.resize(360, 740)
+  for address in ["/", "/?thing=1", "/?show=roommates", "/?show=settlements", "/?settlement=3"] {
+    tab.visit(address)
+    expect not tab.overflows_horizontally(css("html"))
+  }
+
+  tab.visit("/?show=roommates")
+  tab.click("Move out: Jonas")
+  expect not tab.overflows_horizontally(css(".dialog-body"))
+}

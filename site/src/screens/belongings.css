@@ -49,3 +49,10 @@
 
 .nothing-yet { display: grid; justify-items: center; gap: 1rem; padding-block: 3rem; text-align: center }
 .nothing-yet :global(.drawing) { width: 12rem }
+
+@media (width < 38rem) {
+  .legend { flex-wrap: nowrap; overflow-x: auto; white-space: nowrap }
+  .stake { flex: none }
+  .things { gap: 0.6rem }
+  .caption h3 { width: 100%; font-size: 1rem }
+}
