@@ -41,3 +41,14 @@ test "buying in again doesn't buy the same things twice" {
   tab.click("Buy in: Noor")
   expect tab.count(css(".question")) == 1 and tab.is_checked("Sofa: Pass")
 }
+
+test "the share of someone who only plans to leave isn't on offer until their moving day" {
+  tab = open_roommates()
+  tab.click("Edit Jonas")
+  tab.type("Moved out", "2027-09-01")
+  tab.click("Save")
+  tab.click("Buy in: Noor")
+  expect tab.is_checked("Fridge: Join for 1/3") and not tab.is_visible("Fridge: Jonas's share")
+  tab.type("Value things as of", "2027-09-01")
+  expect tab.is_checked("Fridge: Jonas's share")
+}

@@ -35,12 +35,12 @@ pub fn Chance.deal(self, buyer: PersonId) -> Deal? {
   }
 }
 
-// Taking over from someone who's leaving comes last, and so is the usual choice if it's open.
+// Taking over from someone who has left comes last, and so is the usual choice if it's open.
 fn BuyIn.offers_for(self, home: Household, item: Item) -> List<Offer> {
   var offers: List<Offer> = [:pass]
   if item.is_lent() or not item.is_here() or item.since > @day { return offers }
   if not item.holders().has(@buyer) { offers.push(:equal_share) }
-  for seller in overview.people_where(home, stay => stay.moved_out is not none) {
+  for seller in overview.people_where(home, stay => stay.has_ended_by(@day)) {
     if seller != @buyer and item.holders().has(seller) { offers.push(:take_over(seller)) }
   }
 

@@ -73,14 +73,15 @@ fn Entry.read_lender(self) -> Lender fails Mistake {
 fn Entry.read_asset(self, payers: [PersonId]) -> Asset fails Mistake {
   price = as_price(@price) else fail Mistake.bad_price
   if payers.is_empty() { fail Mistake.no_payer }
-
-  // A thing that was free belongs to everyone who's named, equally.
-  if not @is_uneven or price == 0 { return Asset.bought(price, @rate(), Shares.evenly(payers)) }
+  if not @is_uneven { return Asset.bought(price, @rate(), Shares.evenly(payers)) }
 
   paid =
     payers.map(payer => Int(as_price(@amounts.get(payer) else 0.00) else fail Mistake.bad_amount))
   if paid.sum() != price { fail Mistake.amounts_differ(paid.sum()) }
-  Asset.bought(price, @rate(), Shares.as_paid(payers, paid))
+
+  // A thing that was free belongs to everyone who's named, equally.
+  shares = if price == 0 { Shares.evenly(payers) } else { Shares.as_paid(payers, paid) }
+  Asset.bought(price, @rate(), shares)
 }
 
 // The last word that's known decides, since a coffee table is a table and a table lamp is a lamp.

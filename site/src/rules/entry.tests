@@ -15,6 +15,7 @@ test "uneven amounts have to add up to the price" {
   var entry = Entry { name: "Desk", since: new_year(2020), price: 100.00, is_uneven: true }
   entry.amounts[ana] = 99.99
   expect entry.to_item([ana, ben]) fails Mistake.amounts_differ(99_99)
+  expect Entry { ..entry, price: 0.00 }.to_item([ana, ben]) fails Mistake.amounts_differ(99_99)
   entry.amounts[ana] = 101.00
   entry.amounts[ben] = -1.00
   expect entry.to_item([ana, ben]) fails Mistake.bad_amount

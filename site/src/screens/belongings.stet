@@ -24,6 +24,9 @@ var layout = Layout.pictures
 
 pub view Belongings() {
   var spotlight: PersonId? = none
+
+  // The spotlight goes out if its person loses their last share, since their button goes too.
+  live lit = if @spotlight is some(id) and store.home.holds_anything(id) { id } else { none }
   live things = overview.things_here(store.home, store.today)
   live total = overview.total_worth(store.home, store.today)
 
@@ -61,7 +64,7 @@ pub view Belongings() {
         match @layout {
           :pictures if @things.is_empty() => <NothingYet/>
           :pictures => <ul class="things">
-            for thing in @things { <Card thing={thing} spotlight={@spotlight}/> }
+            for thing in @things { <Card thing={thing} spotlight={@lit}/> }
           </ul>
           :register => <Register/>
         }

@@ -70,3 +70,13 @@ test "a move-out can be started for anyone who still lives here" {
   tab.click(css("[role=menuitem]", text: "Noor"))
   expect tab.is_visible("Noor is moving out")
 }
+
+test "nothing stays faded once the chosen owner has been bought out in another tab" {
+  tab = open_tab("/")
+  tab.click(css(".stake", showing: "Priya"))
+  expect tab.count(css(".faded")) == 9
+  other = open_tab("/")
+  other.click("Settle up with Priya")
+  other.click("Record settlement")
+  expect tab.count(css(".faded")) == 0
+}

@@ -81,7 +81,11 @@ view Story(id: ItemId, item: Item) {
 }
 
 fn summarize(item: Item) -> Text {
-  if item.left_on is some(day) { return "Left the home on {locale.date(day)}" }
+  if item.left_on is some(day) {
+    verb = if day > store.today { "Leaves" } else { "Left" }
+    return "{verb} the home on {locale.date(day)}"
+  }
+
   match item.tenure {
     :shared(asset) => {
       wear = if asset.rate == 0 {
