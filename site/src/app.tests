@@ -67,6 +67,7 @@ test "starting over warns that a real household is replaced, and can be undone" 
 }
 
 test "a backup restores the household in another browser" {
+  set_time_limit(120s)
   tab = open_tab("/")
   choose_from_menu(tab, "Name and currency")
   tab.type("What do you call your home?", "The Burrow")
@@ -80,6 +81,7 @@ test "a backup restores the household in another browser" {
 }
 
 test "a backup whose shares or payments were tampered with is refused" {
+  set_time_limit(120s)
   (honest, tampered) = each(("240240000", "240240001"), (`"amount":10700`, `"amount":10699`))
   tab = open_tab("/")
   choose_from_menu(tab, "Download a backup")
@@ -106,4 +108,12 @@ test "every screen fits a phone" {
   tab.visit("/?show=roommates")
   tab.click("Move out: Jonas")
   expect not tab.overflows_horizontally(css(".dialog-body"))
+}
+
+test "random clicking and typing never breaks the page, or what it has saved" {
+  set_time_limit(120s)
+  tab = open_tab(each("/", "/?show=roommates", "/?thing=0", "/?settlement=3"))
+  tab.run_random_steps(80)
+  tab.visit("/")
+  expect tab.count(css(".alert")) == 0
 }
