@@ -3,7 +3,7 @@ import fields
 import locale
 import time { Date }
 import extra/data_table
-import ../rules/item { Item, ItemId }
+import ../rules/item { Asset, Item, ItemId }
 import ../rules/money { Cents }
 import ../rules/overview { Thing }
 import ../screen { Screen }
@@ -58,7 +58,7 @@ pub view Register() {
 
 fn row_of(thing: Thing) -> Row {
   item = thing.item
-  asset = if item.tenure is :shared(bought) { bought } else { none }
+  asset: read Asset? = if item.tenure is :shared(bought) { bought } else { none }
   Row {
     id: Int(thing.id),
     name: item.name,

@@ -5,7 +5,7 @@ import unicode
 import ./deal { BadDeal, Deal }
 import ./item { Item, ItemId, Kind }
 import ./person { Person, PersonId, Stay }
-import ./settlement { Line, Occasion, Settlement }
+import ./settlement { Line, Occasion, Settlement, is_fair_line }
 import ./wear { Rate }
 
 // These are all counted in hundredths.
@@ -138,6 +138,10 @@ pub fn Household.settle(edit self, proposal: Proposal) {
   }
 
   claim loans_are_untouched(old @items, @items)
+  claim if succeeds and @settlements.last() is some(recorded) {
+    recorded.lines.size == proposal.deals.size
+      and every line in recorded.lines { is_fair_line(line, proposal.day) }
+  }
 
   @check_occasion(proposal)
   var items = copy @items, lines = List<Line>()

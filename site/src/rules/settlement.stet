@@ -1,7 +1,7 @@
 // The record of one occasion when things changed hands, with the payments that square it.
 import json { Json }
 import time { Date }
-import ./deal { Deal, carry_out }
+import ./deal { Deal, carry_out, is_fair_deal }
 import ./item { Item, ItemId }
 import ./money { Price }
 import ./payments { Balances, Payment, are_equivalent, balances_of, net, simplify }
@@ -27,8 +27,22 @@ pub type Line {
 
 pub Line is Json
 
+// Whether the line's debts are fair for its deal, at what the thing was worth on that day.
+pub spec fn is_fair_line(line: Line, day: Date) -> Bool {
+  if line.before.tenure is :shared(asset) {
+    is_fair_deal(line.deal, asset.shares, line.before.worth_on(day), line.debts)
+  } else {
+    line.debts.is_empty()
+  }
+}
+
 // Carries out the deal on the item, and records it.
 pub fn Line.make(id: ItemId, edit item: Item, deal: Deal, day: Date) -> Line {
+  claim if succeeds { is_fair_line(result, day) }
+  claim if succeeds {
+    result.id == id and result.deal == deal and identical(result.before, old item)
+  }
+
   before = copy item
   debts = carry_out(deal, edit item, day)
   Line { id, before, deal, debts }

@@ -62,6 +62,7 @@ pub fn Shares.divide(self, amount: Int) -> Portions {
 pub fn Shares.without(self, seller: PersonId, buyers: [PersonId]) -> Shares {
   require not buyers.is_empty() and not buyers.has(seller)
   claim not result.has(seller)
+  claim every buyer in buyers { result.of(buyer) >= @of(buyer) }
   claim every owner, _ in result.parts { @has(owner) or buyers.has(owner) }
   claim every person: PersonId {
     person == seller or buyers.has(person) or result.of(person) == @of(person)
@@ -95,6 +96,10 @@ fn give(edit parts: Map<PersonId, Parts>, people: [PersonId], gifts: [Int]) {
   proved require every _, held in parts { held > 0 }
   claim parts.values().sum() == old parts.values().sum() + gifts.sum()
   claim every _, held in parts { held > 0 }
+  claim every person: PersonId {
+    (parts.get(person) else 0) >= ((old parts).get(person) else 0)
+  }
+
   claim every person: PersonId {
     people.has(person) or parts.get(person) == (old parts).get(person)
   }
