@@ -143,6 +143,10 @@ a.cover { color: inherit; text-decoration: none }
 a.cover::after { content: ""; position: absolute; inset: 0 }
 
 .workings td { white-space: normal }
+@media screen and (width >= 50rem) {
+  .workings tbody tr > :nth-child(-n + 2) { min-width: 12rem }
+}
+
 .workings.totaled tbody tr[aria-rowindex]:not(:has(~ tr[aria-rowindex])) { --row-background: var(--wall); font-weight: 600 }
 
 @media print {

@@ -19,6 +19,7 @@
 .shelf {
   display: flex;
   flex-wrap: wrap;
+  align-items: center;
   gap: 0.3rem 0;
   padding: 0;
   list-style: none;

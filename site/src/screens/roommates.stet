@@ -11,6 +11,9 @@ import ../rules/person { PersonId, Stay }
 import ../store
 import ../words { amount, name_of }
 
+// A card has room for this many pictures.
+const shelf_size = 12
+
 pub view Roommates() {
   live everyone = overview.roommates(store.home)
   live listed = @everyone.filter(roommate => not roommate.person.is_archived)
@@ -104,11 +107,12 @@ view Holdings(id: PersonId) {
     if @lent > 0 { ", and {@lent} on loan" }
   </p>
   <ul class="shelf">
-    for thing in @held {
+    for thing in @held[..min(@held.size, shelf_size)] {
       <li class="thumbnail" role="img" aria-label={thing.item.name} data-tip={thing.item.name}>
         <Drawing kind={thing.item.kind} shares={thing.item.shares()} spotlight={id}/>
       </li>
     }
+    if @held.size > shelf_size { <li class="muted">"and {@held.size - shelf_size} more"</li> }
   </ul>
 }
 
