@@ -117,3 +117,15 @@ test "random clicking and typing never breaks the page, or what it has saved" {
   tab.visit("/")
   expect tab.count(css(".alert")) == 0
 }
+
+test "a new screen starts at its top, after a link or a dialog" {
+  set_time_limit(120s)
+  tab = open_tab("/")
+  tab.resize(360, 500)
+  tab.click("Monstera")
+  expect tab.bounding_box(css("h1")).y > 0.0
+  tab.click("Roommates")
+  tab.click("Move out: Noor")
+  tab.click("Record settlement")
+  expect tab.bounding_box(css("h1")).y > 0.0
+}

@@ -38,3 +38,11 @@ pub fn Screen.link(self) -> Href {
     :settlement(number) => "?settlement={number + 1}"
   }
 }
+
+// It waits for any dialog to close first, since that scrolls back to the button that opened it.
+pub action go(to: Screen) {
+  restart if running
+
+  await next_draw()
+  router.push(to.link())
+}

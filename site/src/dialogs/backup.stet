@@ -1,12 +1,11 @@
 // The household as a file, to keep safe or to pass to another roommate.
 import browser
 import json
-import router
 import uploads
 import widgets/dialog
 import ../refusals { attempt }
 import ../rules/household { Household }
-import ../screen { Screen }
+import ../screen
 import ../store
 
 pub fn download_backup() {
@@ -26,7 +25,7 @@ pub view RestoreDialog(on.close) {
     }
 
     attempt(home => home = copy restored)
-    router.push(Screen.belongings.link())
+    screen.go(:belongings)
     store.announce("{restored.name} is restored.")
     await on.close()
   }

@@ -1,8 +1,7 @@
-import router
 import unicode
 import ../refusals { attempt }
 import ../rules/household { Currency, Household }
-import ../screen { Screen }
+import ../screen
 import ../store
 import ./frame { FormDialog }
 
@@ -60,6 +59,6 @@ fn start_afresh(name: Str, currency: Currency) {
     home.currency = currency
   })
 
-  router.push(Screen.roommates.link())
+  screen.go(:roommates)
   store.announce("Welcome to {name}.")
 }

@@ -1,5 +1,4 @@
 // What the dialogs that settle something share: a live preview, and the button that records it.
-import router
 import time { Date }
 import ../parts/drawing { Drawing }
 import ../parts/owners { Owners }
@@ -10,7 +9,7 @@ import ../rules/household { Proposal }
 import ../rules/item { Item }
 import ../rules/payments { Payment }
 import ../rules/settlement { Settlement }
-import ../screen { Screen }
+import ../screen
 import ../store
 import ../words { amount, name_of }
 import ./frame { FormDialog }
@@ -27,7 +26,7 @@ pub view SettleDialog(title: Str, draft: Draft, children: view(), on.close) {
     :ready(proposal) = copy draft else return
     if not attempt(home => home.settle(proposal)) { return }
     on.close()
-    router.push(Screen.settlement(store.home.settlements.size - 1).link())
+    screen.go(:settlement(store.home.settlements.size - 1))
     store.announce("The settlement is recorded.")
   }
 

@@ -1,7 +1,6 @@
 // One settlement: its payments and its things to tick off, and how it was worked out.
 import icons { Icon }
 import locale
-import router
 import widgets/dialog
 import widgets/toasts
 import ../parts/receipt { ParcelRow, PaymentRow }
@@ -9,7 +8,7 @@ import ../parts/workings { Workings }
 import ../refusals { attempt }
 import ../rules/item { ItemId }
 import ../rules/settlement { Settlement }
-import ../screen { Screen }
+import ../screen
 import ../statement { as_message, describe_payment, title_of }
 import ../store
 
@@ -112,7 +111,7 @@ action take_back(settlement: Settlement) {
   )
 
   if is_sure and attempt(home => home.take_back(settlement)) {
-    router.push(Screen.settlements.link())
+    screen.go(:settlements)
     store.announce("The settlement was taken back.")
   }
 }

@@ -1,7 +1,6 @@
 // One thing: whose it is, what it's worth, and how it came to be that way.
 import icons { Icon }
 import locale
-import router
 import ../dialogs/current
 import ../parts/drawing { Drawing }
 import ../parts/people { Face }
@@ -113,6 +112,6 @@ fn describe_arrival(item: Item) -> Text {
 
 fn delete(id: ItemId, name: Text) {
   if not attempt(home => home.delete_item(id)) { return }
-  router.push(Screen.belongings.link())
+  screen.go(:belongings)
   store.announce("{name} is deleted.")
 }
