@@ -119,3 +119,25 @@ test "Enter in a field doesn't record the settlement" {
   tab.press_in("Moving day", "enter")
   expect tab.is_visible("Record settlement")
 }
+
+test "a thing's picture shows the shares as the answer would leave them" {
+  tab = start_jonas_move()
+  expect tab.count(css(".question[aria-label=Fridge] .stripe.person-3")) == 0
+  tab.click("Fridge: Later")
+  expect tab.count(css(".question[aria-label=Fridge] .stripe.person-3")) == 1
+}
+
+test "a planned moving day is offered, and comes back if the settlement is taken back" {
+  tab = open_roommates()
+  tab.click("Edit Noor")
+  tab.type("Moved out", "2027-06-30")
+  tab.click("Save")
+  tab.click("Move out: Noor")
+  expect tab.value("Moving day") == "2027-06-30"
+  tab.type("Moving day", "2027-05-31")
+  tab.click("Record settlement")
+  tab.click("Take back")
+  tab.click("Take it back")
+  tab.click("Roommates")
+  expect tab.is_visible("Jan 1, 2027 to Jun 30, 2027")
+}

@@ -80,3 +80,18 @@ test "nothing stays faded once the chosen owner has been bought out in another t
   other.click("Record settlement")
   expect tab.count(css(".faded")) == 0
 }
+
+test "each owner's part of the bar grows with their stake" {
+  tab = open_tab("/")
+  expect tab.attribute(css(".bar .person-0"), "style") == "flex-grow: 115500;"
+  expect tab.attribute(css(".bar .person-4"), "style") == "flex-grow: 7425;"
+}
+
+test "a newcomer is only reminded to buy in for their first three months" {
+  tab = open_tab("/?show=roommates")
+  tab.click("Edit Noor")
+  tab.type("Moved in", "2026-12-01")
+  tab.click("Save")
+  tab.click("Belongings")
+  expect tab.texts(css(".reminders p")).map(text => text.cut(' ').0) == ["Theo", "Priya", "Jonas"]
+}

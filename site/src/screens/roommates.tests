@@ -95,4 +95,6 @@ test "the timeline has a bar for each stay, from the first arrival to three mont
   expect tab.attribute(css(".stay.person-2"), "style") == "margin-left: 0%; margin-right: 53.7%;"
   expect tab.attribute(css(".stay.person-3"), "style") == "margin-left: 46.3%; margin-right: 0%;"
   expect tab.count(css(".stay.ongoing")) == 3
+  expect tab.attribute(css(".today"), "style") == "left: 92.25%;"
+  expect tab.attribute(css(".year", text: "2025"), "style") == "left: 25.78%;"
 }
