@@ -42,8 +42,8 @@ pub fn Deal.takers(self) -> List<PersonId> {
   }
 }
 
-// Whether those who give up a share get what it's worth, to within a cent, and a newcomer pays for
-// no more and no less than they get.
+// Whether a seller, or each owner of a thing that goes, gets what their share is worth, and a
+// newcomer pays what theirs is worth, all to within a cent.
 pub spec fn is_fair_deal(deal: Deal, shares: Shares, worth: Int, debts: [Payment]) -> Bool {
   match deal {
     :buyout(seller, _) => is_fair(net(debts, seller), worth, shares.of(seller), whole)
@@ -76,6 +76,10 @@ pub fn carry_out(deal: Deal, edit item: Item, day: Date) -> List<Payment> {
   }
 
   claim if succeeds and deal is :buyout(seller, _) { not item.holders().has(seller) }
+  claim if succeeds and deal is :buy_in(buyer) and old item.shares() is some(before) {
+    item.shares() is some(after) and after.of(buyer) == whole / (before.parts.size + 1)
+  }
+
   claim if fails { identical(item, old item) }
   claim if succeeds { item.is_here() == not deal.removes_item() }
   claim every holder in item.holders() {
@@ -103,6 +107,10 @@ fn trade(deal: Deal, edit shares: Shares, worth: Price) -> List<Payment> {
   }
 
   claim if succeeds and deal is :buyout(seller, _) { not shares.has(seller) }
+  claim if succeeds and deal is :buy_in(buyer) {
+    shares.of(buyer) == (old shares).newcomers_parts()
+  }
+
   claim every owner, _ in shares.parts { (old shares).has(owner) or deal.takers().has(owner) }
 
   match deal {
