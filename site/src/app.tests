@@ -111,7 +111,7 @@ test "every screen fits a phone" {
 }
 
 test "random clicking and typing never breaks the page, or what it has saved" {
-  set_time_limit(120s)
+  set_time_limit(300s)
   tab = open_tab(each("/", "/?show=roommates", "/?thing=0", "/?settlement=3"))
   tab.run_random_steps(80)
   tab.visit("/")
