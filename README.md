@@ -29,14 +29,13 @@ The rules are in site/src/rules, which knows nothing about the page. These are p
 - **Nobody who's archived owns a share** of something in the home (household.stet).
 - **Each deal is fair to within a cent.** A seller gets their share of the thing's value, and keeps none of the thing. When it's taken or sold, every owner gets their share of the value or the price. A newcomer who becomes the fourth owner gets a quarter, and pays for a quarter (deal.stet, household.stet).
 - **The list of payments is short.** When payments are worked out, only those who owe overall pay, only those who are owed are paid, and there are fewer payments than people with something to settle (payments.stet).
-- **A thing's value** after a number of months is right to the nearest cent, and never rises or falls below zero (wear.stet).
+- **A thing's value** on any date is right to the nearest cent, for the full months since it was bought. It never rises, or falls below zero (wear.stet, item.stet).
 - **A settlement that's refused changes nothing** (household.stet).
 
 The first four also hold for whatever is loaded: saved data or a backup that breaks one isn't read.
 
 These are only tested:
 
-- Counting the months between two dates, and using that count for a thing's value.
 - That first shares follow what was paid, that buyers split a share and its cost equally, and that a newcomer dilutes the owners in proportion. Random histories are compared with a plain model (model.tests).
 - That someone can be archived once they've left and have nothing here, shared or lent.
 - That a sensible settlement is accepted and updates the register, that taking one back restores what was there, and that up to five people get the fewest payments possible.
@@ -45,6 +44,7 @@ These are only tested:
 ## What the brief left open
 
 - A thing loses a fixed percentage of its *price* each year, a twelfth for each full month, down to nothing. A new rate applies from the purchase, but never changes a past settlement.
+- A month is full when the day of the purchase comes round. If a month has no such day, it's full on the 1st of the next. So a thing bought on 31 January is a month old on 1 March, and two months old on 31 March.
 - A share is bought at the thing's value on the settlement's date. For someone who left earlier that starts as today, and can be changed.
 - Shares move when a settlement is recorded, even if it's dated ahead, and settlements apply in the order that they're recorded. Editing someone's dates moves no shares.
 - An odd cent goes to whoever lost the most by rounding, or else to the first of them.

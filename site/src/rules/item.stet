@@ -53,9 +53,23 @@ pub fn Item.shares(self) -> Shares? {
 
 // A loan is worth nothing to the household.
 pub fn Item.worth_on(self, day: Date) -> Price {
+  claim if @tenure is :shared(asset) {
+    result == worth_after(asset.price, asset.rate, full_months(@since, day))
+  } else {
+    result == 0
+  }
+
   match @tenure {
     :shared(asset) => worth_after(asset.price, asset.rate, full_months(@since, day))
     :lent(_) => 0
+  }
+}
+
+// Nobody pays more for a share than it cost new, or more for having waited.
+pub proof fn a_thing_never_gains_value(item: Item, sooner: Date, later: Date) {
+  claim if sooner <= later { item.worth_on(later) <= item.worth_on(sooner) }
+  claim if item.tenure is :shared(asset) and sooner <= item.since {
+    item.worth_on(sooner) == asset.price
   }
 }
 

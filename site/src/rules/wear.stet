@@ -27,7 +27,23 @@ pub proof fn waiting_never_raises_a_value(price: Price, rate: Rate, sooner: Size
   }
 }
 
-pub fn full_months(from: Date, to: Date) -> Size { max(0, from.months_until(to)) }
+// A month is full when the same day of the month comes round. If a month is too short to have that
+// day, it's full on the 1st of the next, so a month from 31 January is full on 1 March.
+pub spec fn have_passed(months: Int, from: Date, to: Date) -> Bool {
+  pages_turned = (Int(to.year) - from.year) * 12 + to.month - from.month
+  pages_turned > months or (pages_turned == months and to.day >= from.day)
+}
+
+pub fn full_months(from: Date, to: Date) -> Size {
+  claim result == 0 or have_passed(result, from, to)
+  claim not have_passed(result + 1, from, to)
+
+  max(0, from.months_until(to))
+}
+
+pub proof fn months_never_run_backward(from: Date, sooner: Date, later: Date) {
+  claim if sooner <= later { full_months(from, sooner) <= full_months(from, later) }
+}
 
 // It's none for a thing that keeps its value.
 pub fn months_until_worthless(rate: Rate) -> Size? {
@@ -46,4 +62,27 @@ test "only full months count, and none before the purchase" {
   expect full_months(bought, Date { year: 2025, month: 3, day: 14 }) == 11
   expect full_months(bought, Date { year: 2025, month: 3, day: 15 }) == 12
   expect full_months(bought, Date { year: 2020, month: 1, day: 1 }) == 0
+}
+
+fn months_between(from: Str, to: Str) -> Size? {
+  full_months(try Date.parse(from), try Date.parse(to))
+}
+
+// A month that's too short is full on the 1st of the next, and the months after it aren't put off.
+test months_between {
+  "2025-01-29", "2025-02-28" => 0
+  "2025-01-29", "2025-03-01" => 1
+  "2024-01-29", "2024-02-29" => 1
+  "2024-01-30", "2024-02-29" => 0
+  "2024-01-30", "2024-03-01" => 1
+  "2024-01-30", "2024-03-30" => 2
+  "2025-01-31", "2025-03-30" => 1
+  "2025-01-31", "2025-03-31" => 2
+  "2025-03-31", "2025-04-30" => 0
+  "2025-03-31", "2025-05-01" => 1
+  "2024-12-31", "2025-01-31" => 1
+  "2024-02-29", "2025-02-28" => 11
+  "2024-02-29", "2025-03-01" => 12
+  "2024-02-29", "2028-02-29" => 48
+  "0001-01-31", "9999-12-31" => 119_987
 }
