@@ -6,7 +6,7 @@ import ./person { PersonId }
 import ./shares { Shares }
 import ./span { Span, months_after }
 import ./story { Chapter }
-import ./wear { months_until_worthless }
+import ./wear { day_when_full, months_until_worthless }
 
 // Its corners are percentages of the chart's width and of the thing's price.
 pub data Band { owner: PersonId, corners: List<(F64, F64)> }
@@ -51,8 +51,9 @@ fn bands_between(
   // The line is straight, except where it reaches zero.
   var days: List<Date> = [from, to]
   if months_until_worthless(asset.rate) is some(months)
-      and from < months_after(item.since, months) < to {
-    days.insert(1, months_after(item.since, months))
+      and day_when_full(item.since, months) is some(worthless_from)
+      and from < worthless_from < to {
+    days.insert(1, worthless_from)
   }
 
   line = days.map(day => (span.percent(day), percent_left(item, asset, day)))

@@ -19,3 +19,13 @@ test "the bands change hands at a buyout, and lie flat once the value is gone" {
   expect outlines[2] == "0,100 25,50 25,42 0,83"
   expect outlines[3] == "25,42 50,0 100,0 100,0 50,0 25,0"
 }
+
+test "a thing that was bought on a leap day lies flat too" {
+  asset = Asset.bought(600_00, 20, Shares.evenly([ana]))
+  since = Date { year: 2020, month: 2, day: 29 }
+  rug = Item { name: "Rug", kind: :rug, since, tenure: :shared(asset) }
+
+  // Its last month is full on 1 March 2025. The day before, it's still worth $10.
+  corners = value_chart(rug, asset, [], new_year(2027)).bands[0].corners
+  expect corners.map(((_, height)) => height) == [100.0, 0.0, 0.0, 0.0, 0.0, 0.0]
+}

@@ -45,6 +45,14 @@ pub proof fn months_never_run_backward(from: Date, sooner: Date, later: Date) {
   claim if sooner <= later { full_months(from, sooner) <= full_months(from, later) }
 }
 
+// The first day on which that many months are full. It's none past the end of the calendar.
+pub fn day_when_full(from: Date, months: Size) -> Date? {
+  claim if result is some(day) { full_months(from, day) == months }
+
+  same_day = try from.plus_months(months)
+  if same_day.day == from.day { same_day } else { same_day.with_day(1).plus_months(1) }
+}
+
 // It's none for a thing that keeps its value.
 pub fn months_until_worthless(rate: Rate) -> Size? {
   claim if result is some(months) { rate * (months - 1) < 1200 <= rate * months }
