@@ -143,6 +143,8 @@ pub fn Household.settle(edit self, proposal: Proposal) {
       and every line in recorded.lines { is_fair_line(line, proposal.day) }
   }
 
+  claim if succeeds and @settlements.last() is some(recorded) { recorded.has_few_payments() }
+
   @check_occasion(proposal)
   var items = copy @items, lines = List<Line>()
   for (id, deal) in proposal.deals {

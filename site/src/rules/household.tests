@@ -120,3 +120,13 @@ test "a settlement isn't taken back if that would give a share to someone archiv
   settlement = copy home.settlements[0]
   expect home.take_back(settlement) fails Refusal.archived(_)
 }
+
+test "a move-out with many things still comes down to one payment from each buyer" {
+  var home = flat(), proposal = bens_move()
+  for _ in 0..39 {
+    proposal.deals.push((home.add_item(sofa()), :buyout(ben, [ana, cleo])))
+  }
+
+  home.settle(proposal)
+  expect home.settlements[0].payments == [pays(ana, ben, 4000_00), pays(cleo, ben, 4000_00)]
+}

@@ -4,7 +4,7 @@ import time { Date }
 import ./deal { Deal, carry_out, is_fair_deal }
 import ./item { Item, ItemId }
 import ./money { Price }
-import ./payments { Balances, Payment, are_equivalent, balances_of, net, simplify }
+import ./payments { Balances, Payment, are_equivalent, balances_of, count_unsettled, net, simplify }
 import ./person { PersonId }
 
 pub type Occasion =
@@ -63,9 +63,26 @@ pub type Settlement {
   claim every person: PersonId {
     net(@payments, person) == net(@lines.flat_map(line => line.debts), person)
   }
+  // Ticking things off never changes what was agreed.
+  claim every method { @has_terms_of(old self) }
+
+pub spec fn Settlement.has_terms_of(self, other: Settlement) -> Bool {
+  identical(@lines, other.lines)
+    and (@occasion, @day) == (other.occasion, other.day)
+    and @payments == other.payments
+}
+
+// Only those who owe overall pay, only those who are owed are paid, and there are fewer payments
+// than people with something to settle.
+pub spec fn Settlement.has_few_payments(self) -> Bool {
+  debts = @lines.flat_map(line => line.debts)
+  (every payment in @payments { net(debts, payment.from) < 0 < net(debts, payment.to) })
+    and (@payments.is_empty() or @payments.size < count_unsettled(@balances()))
+}
 
 pub fn Settlement.new(occasion: Occasion, day: Date, take lines: List<Line>) -> Settlement {
-  claim identical(result.lines, old lines)
+  claim identical(result.lines, old lines) and result.occasion == occasion and result.day == day
+  claim result.has_few_payments()
 
   payments = simplify(debts_of(lines))
   Settlement { occasion, day, lines, payments, paid: Set(), packed: Set() }
@@ -73,7 +90,11 @@ pub fn Settlement.new(occasion: Occasion, day: Date, take lines: List<Line>) -> 
 
 pub fn Settlement.worth_of(self, line: Line) -> Price { line.before.worth_on(@day) }
 
-pub fn Settlement.balances(self) -> Balances { balances_of(debts_of(@lines)) }
+pub fn Settlement.balances(self) -> Balances {
+  claim every person: PersonId { (result.get(person) else 0) == net(@payments, person) }
+
+  balances_of(debts_of(@lines))
+}
 
 pub fn Settlement.outgoing(self) -> List<Line> { @lines.filter(line => line.deal.removes_item()) }
 
