@@ -34,6 +34,7 @@ pub fn explain(refusal: Refusal) -> Text {
     :still_lives_here(id) => "{name_of(id)} hasn't moved out yet."
     :has_history => "A settlement relies on this thing, so its price and payers have to stay."
     :bad_deal(id, problem) => explain_deal(id, problem)
+    :dealt_twice => "A settlement can only deal with each thing once."
     :nothing_to_settle => "There's nothing to settle yet."
     :not_the_latest => "Only the latest settlement can be taken back."
   }
@@ -48,6 +49,7 @@ fn explain_deal(id: ItemId, problem: BadDeal) -> Text {
     :not_a_loan => "{item.name} isn't on loan."
     :nothing_to_sell => "That share of {item.name} has already been sold."
     :no_buyer => "Choose who buys the share of {item.name}."
+    :buyer_twice => "Someone is named twice as a buyer of {item.name}."
     :already_an_owner => "The buyer already has a share of {item.name}."
   }
 }

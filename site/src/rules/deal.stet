@@ -4,7 +4,7 @@ import time { Date }
 import ./item { Item }
 import ./money { Price, is_fair, split_evenly }
 import ./payments { Payment, net }
-import ./person { PersonId }
+import ./person { PersonId, are_distinct }
 import ./shares { Portions, Shares, whole }
 
 pub type Deal =
@@ -29,6 +29,7 @@ pub type BadDeal =
   | not_a_loan
   | nothing_to_sell
   | no_buyer
+  | buyer_twice
   | already_an_owner
 
 pub fn Deal.removes_item(self) -> Bool { not (self is :buyout(_, _) | :buy_in(_)) }
@@ -129,7 +130,8 @@ fn buy_out(
   seller: PersonId,
   buyers: [PersonId],
 ) -> List<Payment> {
-  claim succeeds == ((old shares).has(seller) and not buyers.is_empty() and not buyers.has(seller))
+  spec are_buyers = not buyers.is_empty() and not buyers.has(seller) and are_distinct(buyers)
+  claim succeeds == ((old shares).has(seller) and are_buyers)
   claim if fails { identical(shares, old shares) } else { not shares.has(seller) }
 
   // The seller gets what their share is worth, to within a cent, and only the buyers pay for it.
@@ -143,6 +145,7 @@ fn buy_out(
 
   if not shares.has(seller) { fail BadDeal.nothing_to_sell }
   if buyers.is_empty() or buyers.has(seller) { fail BadDeal.no_buyer }
+  if not are_distinct(buyers) { fail BadDeal.buyer_twice }
 
   costs = split_evenly(shares.divide(worth)[seller], buyers.size)
   var debts = List<Payment>()

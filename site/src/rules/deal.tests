@@ -57,3 +57,8 @@ test "deals that make no sense are refused" {
   expect carry_out(:returned, edit item, day) fails BadDeal.not_a_loan
   expect carry_out(:discarded, edit item, new_year(2019)) fails BadDeal.not_here_yet
 }
+
+test "a buyer who's named twice is refused, and doesn't get two parts" {
+  var item = sofa()
+  expect carry_out(:buyout(ana, [ben, cleo, ben]), edit item, day) fails BadDeal.buyer_twice
+}

@@ -23,6 +23,7 @@ pub type Refusal =
   | still_lives_here(PersonId)
   | has_history
   | bad_deal(ItemId, BadDeal)
+  | dealt_twice
   | nothing_to_settle
   | not_the_latest
 
@@ -148,6 +149,7 @@ pub fn Household.settle(edit self, proposal: Proposal) {
   @check_occasion(proposal)
   var items = copy @items, lines = List<Line>()
   for (id, deal) in proposal.deals {
+    if lines.any(line => line.id == id) { fail Refusal.dealt_twice }
     @check_takers(deal, proposal.day)
     edit item = items.get(id) else fail Refusal.unknown_item
     lines.push(Line.make(id, edit item, deal, proposal.day) catch problem {

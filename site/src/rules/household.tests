@@ -130,3 +130,10 @@ test "a move-out with many things still comes down to one payment from each buye
   home.settle(proposal)
   expect home.settlements[0].payments == [pays(ana, ben, 4000_00), pays(cleo, ben, 4000_00)]
 }
+
+test "a settlement deals with a thing only once" {
+  var home = flat(), proposal = bens_move()
+  proposal.deals.push((sofa_id, :taken(ana)))
+  expect home.settle(proposal) fails Refusal.dealt_twice
+  expect home == flat()
+}

@@ -5,6 +5,16 @@ import time { Date }
 // A person's place in the household's list, which nobody is ever removed from.
 pub type PersonId = distinct Int
 
+pub fn are_distinct(people: [PersonId]) -> Bool {
+  claim result == people.all_distinct(person => person)
+
+  for at, person in people {
+    if people[..at].has(person) { return false }
+  }
+
+  true
+}
+
 pub data Stay { moved_in: Date, moved_out: Date? = none }
 
 pub data Person { name: Text, stay: Stay, is_archived: Bool = false }
