@@ -23,7 +23,7 @@ It's all saved in this browser, and nowhere else. The Household menu downloads a
 
 The rules are in site/src/rules, which knows nothing about the page. These are proved for every call that returns:
 
-- **An item's shares always make up the whole,** and each is more than nothing (shares.stet).
+- **An item's shares always make up the whole,** and each is more than nothing. They start in proportion to what was paid, buyers split a seller's share equally, and a newcomer dilutes the owners in proportion (shares.stet).
 - **Each settlement balances to the cent.** Its payments leave every person exactly where its debts for each thing do (settlement.stet).
 - **A loan is never bought out.** A settlement can only give it back, for no money, and can't change its lender (deal.stet, settlement.stet, household.stet).
 - **Nobody who's archived owns a share** of something in the home (household.stet).
@@ -37,7 +37,7 @@ The first four also hold for whatever is loaded: saved data or a backup that bre
 
 These are only tested:
 
-- That first shares follow what was paid, that buyers split a share and its cost equally, and that a newcomer dilutes the owners in proportion. Random histories are compared with a plain model (model.tests).
+- That buyers split a share's cost equally. Random histories are compared with a plain model (model.tests).
 - That someone can be archived once they've left and have nothing here, shared or lent.
 - That a sensible settlement is accepted and updates the register, that taking one back restores what was there, and that up to five people get the fewest payments possible.
 - Turning a dialog's answers into deals, and all that the page shows, saves and undoes.

@@ -1,7 +1,7 @@
 // Who owns how much of a thing.
 import json { Json }
 import ./money { Price, is_fair, split, split_evenly }
-import ./person { PersonId }
+import ./person { PersonId, are_distinct }
 
 // A thing is owned in this many parts. Every number up to 16 divides it, so that thirds and
 // sevenths are exact, and a part of the dearest thing is worth well under a cent.
@@ -22,6 +22,9 @@ pub Shares is Json
 pub fn Shares.evenly(owners: [PersonId]) -> Shares {
   require not owners.is_empty()
   claim every owner, _ in result.parts { owners.has(owner) }
+  claim if are_distinct(owners) {
+    every owner in owners { is_fair(result.of(owner), whole, 1, owners.size) }
+  }
 
   var parts = Map<PersonId, Parts>()
   give(edit parts, owners, split_evenly(whole, owners.size))
@@ -32,6 +35,9 @@ pub fn Shares.evenly(owners: [PersonId]) -> Shares {
 pub fn Shares.as_paid(payers: [PersonId], paid: [Int]) -> Shares {
   require payers.size == paid.size and paid.all(cents => cents >= 0) and paid.sum() > 0
   claim every owner, _ in result.parts { payers.has(owner) }
+  claim if are_distinct(payers) {
+    every at, payer in payers { is_fair(result.of(payer), whole, paid[at], paid.sum()) }
+  }
 
   var parts = Map<PersonId, Parts>()
   give(edit parts, payers, split(whole, paid))
@@ -60,9 +66,13 @@ pub fn Shares.divide(self, amount: Int) -> Portions {
 
 // The seller's share goes to the buyers in equal parts.
 pub fn Shares.without(self, seller: PersonId, buyers: [PersonId]) -> Shares {
-  require not buyers.is_empty() and not buyers.has(seller)
+  require not buyers.is_empty() and not buyers.has(seller) and are_distinct(buyers)
   claim not result.has(seller)
   claim every buyer in buyers { result.of(buyer) >= @of(buyer) }
+  claim every buyer in buyers {
+    is_fair(Int(result.of(buyer)) - @of(buyer), @of(seller), 1, buyers.size)
+  }
+
   claim every owner, _ in result.parts { @has(owner) or buyers.has(owner) }
   claim every person: PersonId {
     person == seller or buyers.has(person) or result.of(person) == @of(person)
@@ -82,6 +92,10 @@ pub fn Shares.with_newcomer(self, newcomer: PersonId) -> Shares {
   require not @has(newcomer)
   claim result.of(newcomer) == @newcomers_parts()
   claim every owner, _ in result.parts { @has(owner) or owner == newcomer }
+  claim every person: PersonId {
+    given_up = Int(@of(person)) - result.of(person)
+    person == newcomer or is_fair(given_up, @newcomers_parts(), @of(person), whole)
+  }
 
   kept = @divide(whole - @newcomers_parts())
   var parts = Map<PersonId, Parts>()
@@ -104,7 +118,20 @@ fn give(edit parts: Map<PersonId, Parts>, people: [PersonId], gifts: [Int]) {
     people.has(person) or parts.get(person) == (old parts).get(person)
   }
 
+  claim if people.all_distinct(person => person) {
+    every at, person in people {
+      (parts.get(person) else 0) == ((old parts).get(person) else 0) + gifts[at]
+    }
+  }
+
   for at, person in people {
+    invariant if people.all_distinct(other => other) {
+      every i, other in people {
+        given = if i < at { gifts[i] } else { 0 }
+        (parts.get(other) else 0) == ((old parts).get(other) else 0) + given
+      }
+    }
+
     if gifts[at] > 0 { parts[person] = (parts.get(person) else 0) + gifts[at] }
   }
 }
