@@ -27,7 +27,7 @@ The rules are in site/src/rules, which knows nothing about the page. These are p
 - **Each settlement balances to the cent.** Its payments leave every person exactly where its debts for each thing do (settlement.stet).
 - **A loan is never bought out.** A settlement can only give it back, for no money, and can't change its lender (deal.stet, settlement.stet, household.stet).
 - **Nobody who's archived owns a share** of something in the home (household.stet).
-- **Each deal is fair to within a cent.** A seller gets their share of the thing's value, and keeps none of the thing. When it's taken or sold, every owner gets their share of the value or the price. A newcomer who becomes the fourth owner gets a quarter, and pays for a quarter (deal.stet, household.stet).
+- **Each deal is fair to within a cent.** A seller gets their share of the thing's value, and keeps none of the thing. Each buyer pays an equal part of that, and nobody else pays or is paid. When it's taken or sold, every owner gets their share of the value or the price. A newcomer who becomes the fourth owner gets a quarter, and pays for a quarter, which the owners divide by their shares (deal.stet, household.stet).
 - **The list of payments is short.** In every settlement that's recorded, only those who owe overall pay, only those who are owed are paid, and there are fewer payments than people with something to settle (payments.stet, settlement.stet, household.stet).
 - **A newcomer is offered only what's for sale:** a shared thing that's in the home on the buy-in's date, or the share in one of someone who has left by then. Whatever they choose, nobody else is made to buy (buy_in.stet).
 - **A thing's value** on any date is right to the nearest cent, for the full months since it was bought. It never rises, or falls below zero (wear.stet, item.stet).
@@ -37,7 +37,7 @@ The first four also hold for whatever is loaded: saved data or a backup that bre
 
 These are only tested:
 
-- That buyers split a share's cost equally. Random histories are compared with a plain model (model.tests).
+- Random histories are compared with a plain model (model.tests).
 - That someone can be archived once they've left and have nothing here, shared or lent.
 - That a sensible settlement is accepted and updates the register, that taking one back restores what was there, and that up to five people get the fewest payments possible.
 - Turning a dialog's answers into deals, and all that the page shows, saves and undoes.

@@ -43,16 +43,39 @@ pub fn Deal.takers(self) -> List<PersonId> {
   }
 }
 
-// Whether a seller, or each owner of a thing that goes, gets what their share is worth, and a
-// newcomer pays what theirs is worth, all to within a cent.
+// Whether everyone pays or is paid for just the share that they gain or give up, to within a cent.
 pub spec fn is_fair_deal(deal: Deal, shares: Shares, worth: Int, debts: [Payment]) -> Bool {
   match deal {
-    :buyout(seller, _) => is_fair(net(debts, seller), worth, shares.of(seller), whole)
-    :buy_in(buyer) => is_fair(-net(debts, buyer), worth, 1, shares.parts.size + 1)
+    :buyout(seller, buyers) => is_fair_buyout(debts, seller, buyers, shares, worth)
+    :buy_in(buyer) => is_fair_buy_in(debts, buyer, shares, worth)
     :taken(taker) => pays_each_owner(debts, taker, shares, worth)
     :sold(price, collector) => pays_each_owner(debts, collector, shares, price)
     :discarded | :returned => debts.is_empty()
   }
+}
+
+// The seller gets what their share is worth, each buyer pays an equal part of that, and nobody else
+// pays or is paid.
+pub spec fn is_fair_buyout(
+  debts: [Payment],
+  seller: PersonId,
+  buyers: [PersonId],
+  shares: Shares,
+  worth: Int,
+) -> Bool {
+  is_fair(net(debts, seller), worth, shares.of(seller), whole) and every person: PersonId {
+    if buyers.has(person) {
+      is_fair(-net(debts, person), worth, shares.of(seller), whole * buyers.size)
+    } else {
+      person == seller or net(debts, person) == 0
+    }
+  }
+}
+
+// The newcomer pays for an equal part of the thing, and the owners divide that by their shares.
+pub spec fn is_fair_buy_in(debts: [Payment], buyer: PersonId, shares: Shares, worth: Int) -> Bool {
+  cost = -net(debts, buyer)
+  is_fair(cost, worth, 1, shares.parts.size + 1) and pays_each_owner(debts, buyer, shares, cost)
 }
 
 pub spec fn pays_each_owner(
@@ -134,10 +157,7 @@ fn buy_out(
   claim succeeds == ((old shares).has(seller) and are_buyers)
   claim if fails { identical(shares, old shares) } else { not shares.has(seller) }
 
-  // The seller gets what their share is worth, to within a cent, and only the buyers pay for it.
-  claim if succeeds {
-    is_fair(net(result, seller), worth, (old shares).of(seller), whole)
-  }
+  claim if succeeds { is_fair_buyout(result, seller, buyers, old shares, worth) }
 
   claim if succeeds {
     every debt in result { buyers.has(debt.from) and debt.to == seller }
@@ -151,6 +171,9 @@ fn buy_out(
   var debts = List<Payment>()
   for at, buyer in buyers {
     invariant net(debts, seller) == costs[..at].sum()
+    invariant every i, other in buyers {
+      net(debts, other) == if i < at { -costs[i] } else { 0 }
+    }
 
     if costs[at] > 0 {
       debts.push(Payment { from: buyer, to: seller, amount: costs[at] })
@@ -169,10 +192,7 @@ fn buy_in(edit shares: Shares, worth: Price, buyer: PersonId) -> List<Payment> {
     shares.of(buyer) == (old shares).newcomers_parts()
   }
 
-  // A newcomer pays for just the share that they get, to within a cent.
-  claim if succeeds {
-    is_fair(-net(result, buyer), worth, 1, (old shares).parts.size + 1)
-  }
+  claim if succeeds { is_fair_buy_in(result, buyer, old shares, worth) }
 
   if shares.has(buyer) { fail BadDeal.already_an_owner }
 
