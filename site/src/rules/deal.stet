@@ -1,11 +1,11 @@
 // What can happen to one thing in a settlement, and who owes whom for it.
 import json { Json }
 import time { Date }
-import ./item { Item }
+import ./item { Asset, Item }
 import ./money { Price, is_fair, split_evenly }
 import ./payments { Payment, net }
 import ./person { PersonId, are_distinct }
-import ./shares { Portions, Shares, whole }
+import ./shares { Portions, Shares, is_diluted, is_passed_on, whole }
 
 pub type Deal =
   // The thing stays, and the buyers take over the seller's share in equal parts.
@@ -90,8 +90,51 @@ pub spec fn pays_each_owner(
   }
 }
 
+// Whether the deal can be made for the item on that day.
+pub spec fn makes_sense(deal: Deal, item: Item, day: Date) -> Bool {
+  item.left_on is none and item.since <= day and match item.tenure {
+    :shared(asset) => can_trade(deal, asset.shares)
+    :lent(_) => deal is :returned
+  }
+}
+
+pub spec fn can_trade(deal: Deal, shares: Shares) -> Bool {
+  match deal {
+    :buyout(seller, buyers) => shares.has(seller)
+      and not buyers.is_empty()
+      and not buyers.has(seller)
+      and are_distinct(buyers)
+    :buy_in(buyer) => not shares.has(buyer)
+    :taken(_) | :sold(_, _) | :discarded => true
+    :returned => false
+  }
+}
+
+// Whether `after` is the item as the deal leaves it. Only its shares change, or else it leaves.
+pub spec fn is_outcome(deal: Deal, day: Date, before: Item, after: Item) -> Bool {
+  match deal {
+    :buyout(_, _) | :buy_in(_) => before.tenure is :shared(was)
+      and after.tenure is :shared(now)
+      and moves_shares(deal, was.shares, now.shares)
+      and identical(after, Item { ..before, tenure: :shared(Asset { ..was, shares: now.shares }) })
+    :taken(_) | :sold(_, _) | :discarded | :returned =>
+      identical(after, Item { ..before, left_on: day })
+  }
+}
+
+pub spec fn moves_shares(deal: Deal, before: Shares, after: Shares) -> Bool {
+  match deal {
+    :buyout(seller, buyers) => is_passed_on(before, after, seller, buyers)
+    :buy_in(buyer) => is_diluted(before, after, buyer)
+    :taken(_) | :sold(_, _) | :discarded | :returned => identical(after, before)
+  }
+}
+
 // Changes the item as the deal says, and returns the debts that it creates.
 pub fn carry_out(deal: Deal, edit item: Item, day: Date) -> List<Payment> {
+  claim succeeds == makes_sense(deal, old item, day)
+  claim if succeeds { is_outcome(deal, day, old item, item) }
+
   // A loan can only be given back, and no money changes hands for it.
   claim if old item.is_lent() and succeeds { deal is :returned and result.is_empty() }
   claim if old item.is_lent() { identical(item.tenure, old item.tenure) }
@@ -124,10 +167,11 @@ pub fn carry_out(deal: Deal, edit item: Item, day: Date) -> List<Payment> {
 }
 
 fn trade(deal: Deal, edit shares: Shares, worth: Price) -> List<Payment> {
+  claim succeeds == can_trade(deal, old shares)
   claim if fails {
     identical(shares, old shares)
   } else {
-    is_fair_deal(deal, old shares, worth, result)
+    is_fair_deal(deal, old shares, worth, result) and moves_shares(deal, old shares, shares)
   }
 
   claim if succeeds and deal is :buyout(seller, _) { not shares.has(seller) }
@@ -158,6 +202,7 @@ fn buy_out(
   claim if fails { identical(shares, old shares) } else { not shares.has(seller) }
 
   claim if succeeds { is_fair_buyout(result, seller, buyers, old shares, worth) }
+  claim if succeeds { is_passed_on(old shares, shares, seller, buyers) }
 
   claim if succeeds {
     every debt in result { buyers.has(debt.from) and debt.to == seller }
@@ -193,6 +238,7 @@ fn buy_in(edit shares: Shares, worth: Price, buyer: PersonId) -> List<Payment> {
   }
 
   claim if succeeds { is_fair_buy_in(result, buyer, old shares, worth) }
+  claim if succeeds { is_diluted(old shares, shares, buyer) }
 
   if shares.has(buyer) { fail BadDeal.already_an_owner }
 

@@ -1,7 +1,7 @@
 // The record of one occasion when things changed hands, with the payments that square it.
 import json { Json }
 import time { Date }
-import ./deal { Deal, carry_out, is_fair_deal }
+import ./deal { Deal, carry_out, is_fair_deal, is_outcome, makes_sense }
 import ./item { Item, ItemId }
 import ./money { Price }
 import ./payments { Balances, Payment, are_equivalent, balances_of, count_unsettled, net, simplify }
@@ -38,7 +38,11 @@ pub spec fn is_fair_line(line: Line, day: Date) -> Bool {
 
 // Carries out the deal on the item, and records it.
 pub fn Line.make(id: ItemId, edit item: Item, deal: Deal, day: Date) -> Line {
-  claim if succeeds { is_fair_line(result, day) }
+  claim succeeds == makes_sense(deal, old item, day)
+  claim if succeeds {
+    is_fair_line(result, day) and is_outcome(deal, day, old item, item)
+  }
+
   claim if succeeds {
     result.id == id and result.deal == deal and identical(result.before, old item)
   }

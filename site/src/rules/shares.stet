@@ -64,19 +64,36 @@ pub fn Shares.divide(self, amount: Int) -> Portions {
   divided
 }
 
-// The seller's share goes to the buyers in equal parts.
+// Whether the seller's share has gone to the buyers in equal parts, and nobody else's has changed.
+pub spec fn is_passed_on(
+  before: Shares,
+  after: Shares,
+  seller: PersonId,
+  buyers: [PersonId],
+) -> Bool {
+  not after.has(seller) and every person: PersonId {
+    gained = Int(after.of(person)) - before.of(person)
+    if buyers.has(person) {
+      is_fair(gained, before.of(seller), 1, buyers.size)
+    } else {
+      person == seller or gained == 0
+    }
+  }
+}
+
+// Whether the newcomer has an equal part of the thing, which came from the owners by their shares.
+pub spec fn is_diluted(before: Shares, after: Shares, newcomer: PersonId) -> Bool {
+  after.of(newcomer) == whole / (before.parts.size + 1) and every person: PersonId {
+    given_up = Int(before.of(person)) - after.of(person)
+    person == newcomer or is_fair(given_up, after.of(newcomer), before.of(person), whole)
+  }
+}
+
 pub fn Shares.without(self, seller: PersonId, buyers: [PersonId]) -> Shares {
   require not buyers.is_empty() and not buyers.has(seller) and are_distinct(buyers)
-  claim not result.has(seller)
+  claim is_passed_on(self, result, seller, buyers)
   claim every buyer in buyers { result.of(buyer) >= @of(buyer) }
-  claim every buyer in buyers {
-    is_fair(Int(result.of(buyer)) - @of(buyer), @of(seller), 1, buyers.size)
-  }
-
   claim every owner, _ in result.parts { @has(owner) or buyers.has(owner) }
-  claim every person: PersonId {
-    person == seller or buyers.has(person) or result.of(person) == @of(person)
-  }
 
   var parts = copy @parts
   sold = parts.swap_remove(seller) else 0
@@ -91,11 +108,8 @@ pub fn Shares.newcomers_parts(self) -> Parts { whole / (@parts.size + 1) }
 pub fn Shares.with_newcomer(self, newcomer: PersonId) -> Shares {
   require not @has(newcomer)
   claim result.of(newcomer) == @newcomers_parts()
+  claim is_diluted(self, result, newcomer)
   claim every owner, _ in result.parts { @has(owner) or owner == newcomer }
-  claim every person: PersonId {
-    given_up = Int(@of(person)) - result.of(person)
-    person == newcomer or is_fair(given_up, @newcomers_parts(), @of(person), whole)
-  }
 
   kept = @divide(whole - @newcomers_parts())
   var parts = Map<PersonId, Parts>()
