@@ -2,7 +2,7 @@
 import json { Json }
 import time { Date }
 import unicode
-import ./deal { BadDeal, Deal }
+import ./deal { BadDeal, Deal, is_outcome, makes_sense }
 import ./item { Item, ItemId, Kind }
 import ./person { Person, PersonId, Stay }
 import ./settlement { Line, Occasion, Settlement, is_fair_line }
@@ -132,10 +132,12 @@ pub fn Household.delete_item(edit self, id: ItemId) {
 
 // Carries out every deal in the proposal, or else none of them.
 pub fn Household.settle(edit self, proposal: Proposal) {
+  claim succeeds == old @accepts(proposal)
   claim if fails {
     identical(self, old self)
   } else {
     @settlements.size == old @settlements.size + 1
+      and identical(@settlements[..old @settlements.size], old @settlements[..])
   }
 
   claim loans_are_untouched(old @items, @items)
@@ -144,11 +146,34 @@ pub fn Household.settle(edit self, proposal: Proposal) {
       and every line in recorded.lines { is_fair_line(line, proposal.day) }
   }
 
-  claim if succeeds and @settlements.last() is some(recorded) { recorded.has_few_payments() }
+  claim if succeeds and @settlements.last() is some(recorded) {
+    is_record_of(proposal, recorded)
+      and recorded.has_few_payments()
+      and follows_lines(recorded.lines, proposal.day, old @items, @items)
+  }
+
+  // The only other change is to the leaver's moving day.
+  claim identical(self, Household {
+    ..old self,
+    people: @people,
+    items: @items,
+    settlements: @settlements,
+  })
+
+  claim if succeeds { follows_occasion(proposal, old @people, @people) }
 
   @check_occasion(proposal)
   var items = copy @items, lines = List<Line>()
-  for (id, deal) in proposal.deals {
+  for at, (id, deal) in proposal.deals {
+    invariant lines.size == at
+    invariant every i, line in lines { (line.id, line.deal) == proposal.deals[i] }
+    invariant proposal.deals[..at].all_distinct(((each, _)) => each)
+    invariant follows_lines(lines, proposal.day, @items, items)
+    invariant every line in lines {
+      makes_sense(line.deal, line.before, proposal.day)
+        and @are_takers_free(line.deal, proposal.day)
+    }
+
     if lines.any(line => line.id == id) { fail Refusal.dealt_twice }
     @check_takers(deal, proposal.day)
     edit item = items.get(id) else fail Refusal.unknown_item
@@ -161,6 +186,69 @@ pub fn Household.settle(edit self, proposal: Proposal) {
   @items = items
   if proposal.occasion is :move_out(leaver, _) {
     @people[Int(leaver)].stay.moved_out = proposal.day
+  }
+}
+
+// Whether a proposal has something to record, deals with each thing once, and makes sense for it.
+pub spec fn Household.accepts(self, proposal: Proposal) -> Bool {
+  @is_occasion_possible(proposal)
+    and proposal.deals.all_distinct(((id, _)) => id)
+    and every (id, deal) in proposal.deals {
+      @items.get(id) is some(item)
+        and makes_sense(deal, item, proposal.day)
+        and @are_takers_free(deal, proposal.day)
+    }
+}
+
+pub spec fn Household.is_occasion_possible(self, proposal: Proposal) -> Bool {
+  :move_out(leaver, _) = proposal.occasion else return not proposal.deals.is_empty()
+  @person(leaver) is some(person)
+    and not person.is_archived
+    and person.stay.moved_in <= proposal.day
+}
+
+// Nobody who's archived gets anything, and nobody who has left buys a share of what stays.
+pub spec fn Household.are_takers_free(self, deal: Deal, day: Date) -> Bool {
+  every id in deal.takers() {
+    @person(id) is some(person)
+      and not person.is_archived
+      and not (deal is :buyout(_, _) | :buy_in(_) and person.stay.has_ended_by(day))
+  }
+}
+
+// Whether the settlement has the proposal's occasion, date and deals, in its order.
+pub spec fn is_record_of(proposal: Proposal, recorded: Settlement) -> Bool {
+  (recorded.occasion, recorded.day) == (proposal.occasion, proposal.day)
+    and recorded.lines.size == proposal.deals.size
+    and every at, line in recorded.lines { (line.id, line.deal) == proposal.deals[at] }
+}
+
+// Whether each line starts from its thing as the register had it, that thing ends as the line says,
+// and every other thing is untouched.
+pub spec fn follows_lines(
+  lines: [Line],
+  day: Date,
+  before: Map<ItemId, Item>,
+  after: Map<ItemId, Item>,
+) -> Bool {
+  after.keys() == before.keys()
+    and (every line in lines {
+      before.has(line.id)
+        and identical(line.before, before[line.id])
+        and is_outcome(line.deal, day, line.before, after[line.id])
+    })
+    and every id, item in before {
+      lines.any(line => line.id == id) or identical(after[id], item)
+    }
+}
+
+pub spec fn follows_occasion(proposal: Proposal, before: [Person], after: [Person]) -> Bool {
+  after.size == before.size and every at, person in before {
+    if proposal.occasion is :move_out(leaver, _) and Int(leaver) == at {
+      after[at] == Person { ..person, stay: Stay { ..person.stay, moved_out: proposal.day } }
+    } else {
+      after[at] == person
+    }
   }
 }
 
@@ -214,6 +302,8 @@ pub fn Household.mark_packed(edit self, number: Int, id: ItemId, is_packed: Bool
 
 // A move-out is worth recording even if nothing changes hands.
 fn Household.check_occasion(self, proposal: Proposal) {
+  claim succeeds == @is_occasion_possible(proposal)
+
   if proposal.occasion is :move_out(leaver, _) {
     @check_active([leaver])
     if proposal.day < @people[Int(leaver)].stay.moved_in { fail Refusal.dates_out_of_order }
@@ -224,6 +314,8 @@ fn Household.check_occasion(self, proposal: Proposal) {
 
 // Someone who has left can still take a thing away or sell it, but can't buy more of one.
 fn Household.check_takers(self, deal: Deal, day: Date) {
+  claim succeeds == @are_takers_free(deal, day)
+
   @check_active(deal.takers())
   if deal.removes_item() { return }
   for buyer in deal.takers() {
