@@ -32,6 +32,7 @@ The rules are in site/src/rules, which knows nothing about the page. These are p
 - **A newcomer is offered only what's for sale:** a shared thing that's in the home on the buy-in's date, or the share in one of someone who has left by then. Whatever they choose, nobody else is made to buy (buy_in.stet).
 - **A thing's value** on any date is right to the nearest cent, for the full months since it was bought. It never rises, or falls below zero (wear.stet, item.stet).
 - **A settlement does what was proposed, and nothing else.** Its lines are the proposal's deals, each thing ends as its line says, a leaver gets their moving day, and every other thing, person and settlement is untouched. One that makes sense is always accepted, and one that's refused changes nothing (household.stet).
+- **History stays put.** No edit changes a recorded settlement. Only making one or taking one back moves a share, apart from correcting or deleting a thing that no settlement has dealt with. Taking one back gives its things back to those who had them, and touches no others (household.stet).
 
 The first four also hold for whatever is loaded: saved data or a backup that breaks one isn't read.
 
@@ -39,7 +40,7 @@ These are only tested:
 
 - Random histories are compared with a plain model (model.tests).
 - That someone can be archived once they've left and have nothing here, shared or lent.
-- That taking a settlement back restores what was there, and that up to five people get the fewest payments possible.
+- That a settlement can be taken back, and that up to five people get the fewest payments possible.
 - Turning a dialog's answers into deals, and all that the page shows, saves and undoes.
 
 ## What the brief left open

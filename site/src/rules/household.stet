@@ -43,10 +43,31 @@ pub type Household {
   // allow(slow-guard): A thing has only a few owners.
   claim every _, item in @items { are_active(@people, item.holders()) }, "an owner is archived"
   claim every id, _ in @items { Int(id) < @items_added }
+  // A settlement stays as it was agreed, whatever is edited later, unless it's taken back.
+  claim every method except [take_back] { keeps_terms(old @settlements, @settlements) }
+  // Only a settlement moves a share or ends a loan. A thing can be corrected or deleted too, but
+  // only until a settlement has dealt with it.
+  claim every method except [settle, take_back, correct_item, delete_item] {
+    every id, item in old @items { @items.get(id) is some(now) and now.is_owned_like(item) }
+  }
+  // Nobody is ever deleted, since their position is their id.
+  claim every method { @people.size >= old @people.size }
 
 pub Household is Json
 
 pub fn Household.new(name: Str) -> Household { Household { name } }
+
+pub spec fn keeps_terms(before: [Settlement], after: [Settlement]) -> Bool {
+  after.size >= before.size
+    and every at, settlement in before { after[at].has_terms_of(settlement) }
+}
+
+// Whether every thing but one is just as it was.
+pub spec fn changes_only(id: ItemId, before: Map<ItemId, Item>, after: Map<ItemId, Item>) -> Bool {
+  every other: ItemId {
+    other == id or identical(after.get(other), before.get(other))
+  }
+}
 
 fn is_active(people: [Person], id: PersonId) -> Bool {
   people.get(Int(id)) is some(person) and not person.is_archived
@@ -57,11 +78,17 @@ fn are_active(people: [Person], ids: [PersonId]) -> Bool { ids.all(id => is_acti
 pub fn Household.person(self, id: PersonId) -> Person? { @people.get(Int(id)) }
 
 pub fn Household.holds_anything(self, id: PersonId) -> Bool {
+  claim result == any _, item in @items { item.holders().has(id) }
+
   @items.any((_, item) => item.holders().has(id))
 }
 
 // Whether any settlement has dealt with the item.
 pub fn Household.has_history(self, id: ItemId) -> Bool {
+  claim result == any settlement in @settlements {
+    any line in settlement.lines { line.id == id }
+  }
+
   @settlements.any(settlement => settlement.lines.any(line => line.id == id))
 }
 
@@ -90,6 +117,13 @@ pub fn Household.archive(edit self, id: PersonId, today: Date) {
     }
   }
 
+  // Nor is anything left that they lent.
+  claim if succeeds {
+    every _, item in @items {
+      item.left_on is not none or item.tenure != :lent(:roommate(id))
+    }
+  }
+
   person = @person(id) else fail Refusal.unknown_person
   if @holds_anything(id) { fail Refusal.still_owns(id) }
   if not person.stay.has_ended_by(today) { fail Refusal.still_lives_here(id) }
@@ -111,6 +145,14 @@ pub fn Household.add_item(edit self, item: Item) -> ItemId {
 
 // Who paid what can be corrected until a settlement has relied on it.
 pub fn Household.correct_item(edit self, id: ItemId, item: Item) {
+  claim if fails {
+    identical(self, old self)
+  } else {
+    not @has_history(id) and @items.get(id) == item
+  }
+
+  claim changes_only(id, old @items, @items)
+
   @check_no_history(id)
   @check_item(item)
   @items[id] = item
@@ -126,6 +168,9 @@ pub fn Household.describe_item(edit self, id: ItemId, name: Str, kind: Kind, rat
 }
 
 pub fn Household.delete_item(edit self, id: ItemId) {
+  claim if fails { identical(self, old self) } else { not @has_history(id) and not @items.has(id) }
+  claim changes_only(id, old @items, @items)
+
   @check_no_history(id)
   @items.retain((other, _) => other != id)
 }
@@ -269,11 +314,23 @@ pub fn Household.preview(self, proposal: Proposal) -> Settlement {
 // Puts everything back as it was before a settlement. Later ones may rely on it, so it has to be
 // the latest.
 pub fn Household.take_back(edit self, settlement: Settlement) {
-  claim if fails { identical(self, old self) }
+  claim if fails {
+    identical(self, old self)
+  } else {
+    old @settlements.last() == settlement
+      and identical(@settlements[..], old @settlements[..old @settlements.size - 1])
+  }
+
+  claim if succeeds { undoes_lines(settlement.lines, old @items, @items) }
+  claim if succeeds and settlement.occasion is :move_out(leaver, planned) {
+    @people[Int(leaver)].stay.moved_out == planned
+  }
 
   if @settlements.last() != settlement { fail Refusal.not_the_latest }
   var items = copy @items
-  for line in reverse settlement.lines {
+  for at, line in reverse settlement.lines {
+    invariant undoes_lines(settlement.lines[at..], @items, items)
+
     @check_active(line.before.holders())
     edit item = items.get(line.id) else fail Refusal.unknown_item
     item.restore_ownership(line.before)
@@ -290,6 +347,20 @@ pub fn Household.take_back(edit self, settlement: Settlement) {
 
   @items = items
   @settlements.pop()
+}
+
+// Whether each line's thing is back with those who had it, and every other thing is untouched.
+pub spec fn undoes_lines(
+  lines: [Line],
+  before: Map<ItemId, Item>,
+  after: Map<ItemId, Item>,
+) -> Bool {
+  after.keys() == before.keys() and every id, item in before {
+    match lines.first_where(line => line.id == id) {
+      some(line) => after[id].is_held_like(line.before)
+      none => identical(after[id], item)
+    }
+  }
 }
 
 pub fn Household.mark_paid(edit self, number: Int, position: Int, is_paid: Bool) {

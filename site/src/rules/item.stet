@@ -79,6 +79,12 @@ pub fn Item.holders(self) -> List<PersonId> {
     every person: PersonId { result.has(person) == asset.shares.has(person) }
   }
 
+  claim if @is_here() and @tenure is :lent(lender) {
+    every person: PersonId { result.has(person) == (lender == :roommate(person)) }
+  }
+
+  claim if not @is_here() { result.is_empty() }
+
   if not @is_here() { return [] }
   match @tenure {
     :shared(asset) => asset.shares.owners()
@@ -87,9 +93,24 @@ pub fn Item.holders(self) -> List<PersonId> {
   }
 }
 
+// Whether two items differ in nothing but their name, picture or rate.
+pub spec fn Item.is_owned_like(self, other: Item) -> Bool {
+  @since == other.since and @is_held_like(other)
+}
+
+pub spec fn Item.is_held_like(self, other: Item) -> Bool {
+  @left_on == other.left_on
+    and if @tenure is :shared(ours) and other.tenure is :shared(theirs) {
+      identical(ours, Asset { ..theirs, rate: ours.rate })
+    } else {
+      identical(@tenure, other.tenure)
+    }
+}
+
 // Gives the item back to those who had it, and keeps any change to its name, picture or rate.
 pub fn Item.restore_ownership(edit self, before: Item) {
   claim @holders() == before.holders()
+  claim @is_held_like(before)
 
   var tenure = copy before.tenure
   if edit tenure is :shared(asset) and @tenure is :shared(current) { asset.rate = current.rate }
