@@ -5,7 +5,7 @@ import ./item { Asset, Item }
 import ./money { Price, is_fair, split_evenly }
 import ./payments { Payment, net }
 import ./person { PersonId, are_distinct }
-import ./shares { Portions, Shares, is_diluted, is_passed_on, whole }
+import ./shares { Parts, Portions, Shares, is_diluted, is_passed_on, whole }
 
 pub type Deal =
   // The thing stays, and the buyers take over the seller's share in equal parts.
@@ -128,6 +128,76 @@ pub spec fn moves_shares(deal: Deal, before: Shares, after: Shares) -> Bool {
     :buy_in(buyer) => is_diluted(before, after, buyer)
     :taken(_) | :sold(_, _) | :discarded | :returned => identical(after, before)
   }
+}
+
+// Said from each person's side: counting both their money and their share of the thing, a deal for
+// one that stays leaves nobody three cents better or worse off. A cent can be lost in setting the
+// price, another in dividing it, and a little in rounding the shares.
+pub proof fn nobody_loses_by_a_deal(
+  deal: Deal,
+  before: Shares,
+  after: Shares,
+  worth: Price,
+  debts: [Payment],
+  person: PersonId,
+) {
+  require not deal.removes_item() and can_trade(deal, before)
+  require is_fair_deal(deal, before, worth, debts) and moves_shares(deal, before, after)
+
+  spec parts_gained = Int(after.of(person)) - before.of(person)
+  claim (net(debts, person) * whole + parts_gained * worth).abs() < 3 * whole
+
+  if deal is :buyout(seller, buyers) and buyers.has(person) {
+    a_buyer_breaks_even(-net(debts, person), parts_gained, worth, before.of(seller), buyers.size)
+  }
+
+  if deal is :buy_in(buyer) {
+    (cost, bought) = (-net(debts, buyer), Int(after.of(buyer)))
+    a_buyer_breaks_even(cost, bought, worth, whole, before.parts.size + 1)
+    if person != buyer {
+      an_owner_breaks_even(
+        net(debts, person),
+        -parts_gained,
+        before.of(person),
+        cost,
+        bought,
+        worth,
+      )
+    }
+  }
+}
+
+// Someone pays `cost` and gains `bought`, as one of `count` who split `share`.
+proof fn a_buyer_breaks_even(cost: Int, bought: Int, worth: Price, share: Int, count: Int) {
+  require count > 0 and is_fair(cost, worth, share, whole * count)
+  require is_fair(bought, share, 1, count)
+  claim (cost * whole - bought * worth).abs() < whole + worth
+
+  mul_monotonic(bought * count, share + count, worth)
+  mul_monotonic(share - count, bought * count, worth)
+  prove (cost * whole - bought * worth) * count < (whole + worth) * count
+  prove (bought * worth - cost * whole) * count < (whole + worth) * count
+}
+
+// An owner of `share` is paid that share of a newcomer's cost, and gives up that share of their
+// part.
+proof fn an_owner_breaks_even(
+  paid: Int,
+  lost: Int,
+  share: Parts,
+  cost: Int,
+  bought: Int,
+  worth: Price,
+) {
+  require (cost * whole - bought * worth).abs() < whole + worth
+  require is_fair(paid, cost, share, whole) and is_fair(lost, bought, share, whole)
+  claim (paid * whole - lost * worth).abs() < 2 * (whole + worth)
+
+  mul_monotonic(cost * whole - bought * worth, whole + worth, share)
+  mul_monotonic(bought * worth - cost * whole, whole + worth, share)
+  mul_monotonic(share, whole, whole + worth)
+  mul_monotonic(lost * whole, bought * share + whole, worth)
+  mul_monotonic(bought * share - whole, lost * whole, worth)
 }
 
 // Changes the item as the deal says, and returns the debts that it creates.
