@@ -30,6 +30,7 @@ The rules are in site/src/rules, which knows nothing about the page. These are p
 - **Each deal is fair to within a cent.** A seller gets their share of the thing's value, and keeps none of the thing. Each buyer pays an equal part of that, and nobody else pays or is paid. When it's taken or sold, every owner gets their share of the value or the price. A newcomer who becomes the fourth owner gets a quarter, and pays for a quarter, which the owners divide by their shares (deal.stet, household.stet).
 - **Nobody loses by a buyout or a buy-in.** Counting both their money and their share, the roundings together leave nobody three cents better or worse off for a thing (deal.stet).
 - **The list of payments is short.** In every settlement that's recorded, only those who owe overall pay, only those who are owed are paid, and there are fewer payments than people with something to settle (payments.stet, settlement.stet, household.stet).
+- **A move-out forgets none of the leaver's shares,** unless it's left for later. Only the leaver is bought out, only by people who are staying, and only the leaver's loans go back (move_out.stet).
 - **A newcomer is offered only what's for sale:** a shared thing that's in the home on the buy-in's date, or the share in one of someone who has left by then. Whatever they choose, nobody else is made to buy (buy_in.stet).
 - **A thing's value** on any date is right to the nearest cent, for the full months since it was bought. It never rises, or falls below zero (wear.stet, item.stet).
 - **A settlement does what was proposed, and nothing else.** Its lines are the proposal's deals, each thing ends as its line says, a leaver gets their moving day, and every other thing, person and settlement is untouched. One that makes sense is always accepted, and one that's refused changes nothing (household.stet).

@@ -39,12 +39,39 @@ pub data MoveOut { leaver: PersonId, day: Date, answers: Map<ItemId, Answer> = M
 
 // Anyone who's staying can buy a share, and so can someone who has yet to move in.
 pub fn MoveOut.possible_buyers(self, home: Household) -> List<PersonId> {
+  claim every id: PersonId { result.has(id) == @is_staying(home, id) }
+
   overview.people_where(home, stay => not stay.has_ended_by(@day)).filter(id => id != @leaver)
+}
+
+pub spec fn MoveOut.is_staying(self, home: Household, id: PersonId) -> Bool {
+  id != @leaver
+    and home.person(id) is some(person)
+    and not person.is_archived
+    and not person.stay.has_ended_by(@day)
+}
+
+pub spec fn MoveOut.is_sound(self, home: Household, question: Question) -> Bool {
+  question.item.is_here()
+    and question.is_leavers == question.item.holders().has(@leaver)
+    and (question.is_leavers or not question.item.is_lent())
+    and question.buyers.all(buyer => @is_staying(home, buyer))
+    and (question.fate != :later or @answers.get(question.id)?.fate == Fate.later)
 }
 
 // It asks about all that the leaver has, and about the other shared things, which they may want to
 // buy. Other people's loans are none of their business.
 pub fn MoveOut.questions(self, home: Household) -> List<Question> {
+  claim every question in result {
+    home.items.has(question.id)
+      and identical(home.items[question.id], question.item)
+      and @is_sound(home, question)
+  }
+
+  claim every id, item in home.items {
+    if item.holders().has(@leaver) { result.any(question => question.id == id) }
+  }
+
   // The order doesn't depend on the date, so that the rows keep still while it's being typed.
   overview.things(home)
     .filter(thing => thing.item.is_here())
@@ -54,8 +81,41 @@ pub fn MoveOut.questions(self, home: Household) -> List<Question> {
 }
 
 pub fn MoveOut.proposal(self, home: Household, occasion: Occasion) -> Proposal fails MissingPrice {
+  claim if succeeds { result.day == @day and result.occasion == occasion }
+
+  // Only the leaver's share is bought out, by people who are staying, and only their loans go back.
+  claim if succeeds {
+    every (id, deal) in result.deals {
+      home.items.get(id) is some(item) and match deal {
+        :buyout(seller, buyers) =>
+          seller == @leaver and not item.is_lent() and buyers.all(buyer => @is_staying(home, buyer))
+        :taken(_) | :sold(_, _) | :discarded => not item.is_lent()
+        :returned => item.tenure == :lent(:roommate(@leaver))
+        :buy_in(_) => false
+      }
+    }
+  }
+
+  // None of the leaver's shares is forgotten, unless they chose to leave it for later.
+  claim if succeeds {
+    every id, item in home.items {
+      if item.holders().has(@leaver)
+          and not item.is_lent()
+          and @answers.get(id)?.fate != Fate.later {
+        result.deals.any(((dealt, _)) => dealt == id)
+      }
+    }
+  }
+
   var deals = List<(ItemId, Deal)>()
-  for question in @questions(home) {
+  questions = @questions(home)
+  for at, question in questions {
+    invariant every asked in questions[..at] {
+      if asked.is_leavers and not asked.item.is_lent() and asked.fate != :later {
+        deals.any(((dealt, _)) => dealt == asked.id)
+      }
+    }
+
     if question.deal(@leaver) is some(deal) { deals.push((question.id, deal)) }
   }
 
@@ -80,6 +140,12 @@ pub fn Question.deal(self, leaver: PersonId) -> Deal? fails MissingPrice {
 }
 
 fn MoveOut.question(self, home: Household, thing: Thing) -> Question {
+  claim result.id == thing.id and identical(result.item, thing.item)
+  claim if thing.item.is_here()
+      and (thing.item.holders().has(@leaver) or not thing.item.is_lent()) {
+    @is_sound(home, result)
+  }
+
   answer = @answers.get(thing.id) else Answer {}
   is_leavers = thing.item.holders().has(@leaver)
   fates = open_fates(thing.item, is_leavers)

@@ -15,7 +15,15 @@ pub fn roommates(home: Household) -> List<Roommate> {
   List.filled_by(home.people.size, at => Roommate { id: PersonId(at), person: home.people[at] })
 }
 
-pub fn things(home: Household) -> List<Thing> { home.items.map((id, item) => Thing { id, item }) }
+pub fn things(home: Household) -> List<Thing> {
+  claim every thing in result {
+    home.items.has(thing.id) and identical(home.items[thing.id], thing.item)
+  }
+
+  claim every id, _ in home.items { result.any(thing => thing.id == id) }
+
+  home.items.map((id, item) => Thing { id, item })
+}
 
 // The most valuable things come first, which leaves the loans for last.
 pub fn things_here(home: Household, day: Date) -> List<Thing> {
