@@ -12,16 +12,16 @@ import ./person { PersonId, Stay }
 import ./shares { Shares, whole }
 import ./wear { Rate }
 
-type Who = Int where 0 <= it <= 3
+pub type Who = Int where 0 <= it <= 3
 type Which = Int where 0 <= it <= 2
-type Step = buyout(Who, [Bool; 4]) | buy_in(Who) | taken(Who) | sold(Price, Who)
+pub type Step = buyout(Who, [Bool; 4]) | buy_in(Who) | taken(Who) | sold(Price, Who)
 
-data Model { price: F64, rate: F64, shares: [F64; 4], is_gone: Bool = false }
+pub data Model { price: F64, rate: F64, shares: [F64; 4], is_gone: Bool = false }
 
 // Returns what each person is owed, or none if the step makes no sense.
-fn Model.apply(edit self, step: Step, years: Int) -> [F64; 4]? {
+pub fn Model.apply(edit self, step: Step, months: Int) -> [F64; 4]? {
   if @is_gone { return none }
-  worth = @price * max(0.0, 1.0 - @rate / 100.0 * F64(years))
+  worth = @price * max(0.0, 1.0 - @rate / 100.0 * F64(months) / 12.0)
   before = copy @shares
   var owed = [0.0; 4]
   match step {
@@ -52,7 +52,7 @@ fn Model.apply(edit self, step: Step, years: Int) -> [F64; 4]? {
   owed
 }
 
-fn deal_of(step: Step) -> Deal {
+pub fn deal_of(step: Step) -> Deal {
   match step {
     :buyout(seller, buys) =>
       :buyout(PersonId(seller), [0, 1, 2, 3].filter(who => buys[who]).map(who => PersonId(who)))
@@ -88,7 +88,7 @@ test "any history pays what a plain model does, and can be saved and taken back"
   for years, (which, step) in steps {
     day = new_year(2020 + years)
     proposal = Proposal { occasion: :clear_out, day, deals: [(ItemId(which), deal_of(step))] }
-    owed = models[which].apply(step, years) else {
+    owed = models[which].apply(step, years * 12) else {
       expect home.settle(proposal) fails _
       continue
     }
