@@ -2,12 +2,14 @@
 // plain model that's written from README.md. model.tests has the model of one thing's shares.
 import json
 import time { Date }
+import ./buy_in { BuyIn }
 import ./deal { Deal }
 import ./fixtures { new_year }
 import ./household { Household, Proposal, Refusal }
 import ./item { Asset, Item, ItemId, Lender, Tenure }
 import ./model { Model, Step, Who, deal_of }
 import ./money { Price }
+import ./move_out { MoveOut }
 import ./payments { Payment }
 import ./person { PersonId, Stay }
 import ./settlement { Occasion }
@@ -30,6 +32,9 @@ type Act = trade(Step) | discard | give_back
 
 type Event =
   | settle(Day, leaver: Who?, acts: [Act?; thing_count])
+  // These two take their deals from the dialogs' usual answers.
+  | move_out(Who, Day)
+  | buy_in(Who, Day)
   | set_moving_day(Who, Day?)
   | archive(Who, today: Day)
   | unarchive(Who)
@@ -112,6 +117,21 @@ fn Act.deal(self) -> Deal {
     :trade(step) => deal_of(step)
     :discard => :discarded
     :give_back => :returned
+  }
+}
+
+fn Act.of(deal: Deal) -> Act {
+  match deal {
+    :buyout(seller, buyers) => {
+      var buys = [false; 4]
+      for buyer in buyers { buys[Int(buyer)] = true }
+      :trade(:buyout(Int(seller), buys))
+    }
+    :buy_in(buyer) => :trade(:buy_in(Int(buyer)))
+    :taken(taker) => :trade(:taken(Int(taker)))
+    :sold(price, collector) => :trade(:sold(price, Int(collector)))
+    :discarded => :discard
+    :returned => :give_back
   }
 }
 
@@ -201,9 +221,33 @@ fn settle(edit home: Household, edit register: Register, day: Date, leaver: Who?
   }
 }
 
+// None of the deals that a dialog proposes may be refused.
+fn settle_all(edit home: Household, edit register: Register, proposal: Proposal, leaver: Who?) {
+  var acts: [Act?; thing_count] = [none; thing_count]
+  for (id, deal) in proposal.deals { acts[Int(id)] = Act.of(deal) }
+  number = home.settlements.size
+  settle(edit home, edit register, proposal.day, leaver, acts)
+  expect home.settlements[number..].sum(made => made.lines.size) == proposal.deals.size
+}
+
 fn run(event: Event, edit home: Household, edit register: Register) {
   match event {
     :settle(day, leaver, acts) => settle(edit home, edit register, day.date(), leaver, acts)
+    :move_out(who, drawn) => {
+      // By 2021 everyone and everything has arrived.
+      plan = MoveOut { leaver: PersonId(who), day: max(drawn.date(), new_year(2021)) }
+      settle_all(edit home, edit register, plan.proposal(home, :move_out(plan.leaver, none)), who)
+      expect not register.entries.any(entry => entry.is_held_by(who))
+    }
+    :buy_in(who, drawn) => {
+      plan = BuyIn { buyer: PersonId(who), day: drawn.date() }
+      if register.people[who].is_archived or register.people[who].has_left(plan.day) { return }
+      settle_all(edit home, edit register, plan.proposal(home), none)
+      for entry in register.entries {
+        is_for_sale = entry.lender is none and not entry.model.is_gone and entry.since <= plan.day
+        if is_for_sale { expect entry.is_held_by(who) }
+      }
+    }
     :set_moving_day(who, day) => {
       edit person = register.people[who]
       stay = Stay { moved_in: person.moved_in, moved_out: day.map(drawn => drawn.date()) }
