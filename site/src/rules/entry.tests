@@ -27,3 +27,31 @@ test "a price can be nothing, but not less, or over a million" {
   expect Entry { ..entry, price: -0.01 }.to_item([ana]) fails Mistake.bad_price
   expect Entry { ..entry, price: 1_000_000.01 }.to_item([ana]) fails Mistake.bad_price
 }
+
+type EighthOfMaxPrice = Int where 0 <= it <= 12_500_000
+type Amounts = List<EighthOfMaxPrice> where 1 <= it.size <= 8
+
+test "a thing remembers what each payer paid, and its form shows that again" (
+  paid: Amounts,
+  rate: Rate,
+  since: Date,
+) {
+  payers = List.filled_by(paid.size, at => PersonId(at))
+  price = paid.sum(cents => Int(cents))
+  item = Entry {
+    name: "Desk",
+    since,
+    price: Money.units(price),
+    is_uneven: true,
+    amounts: Map.of(payers, payer => (payer, Money.units(paid[Int(payer)]))),
+    chosen_rate: rate,
+  }.to_item(payers)
+
+  :shared(asset) = item.tenure else panic("it isn't a loan")
+  expect (item.since, Int(asset.price), asset.rate) == (since, price, rate)
+  portions = asset.shares.divide(price)
+  for at, payer in payers { expect (portions.get(payer) else 0) == paid[at] }
+
+  reopened = Entry.of(item)
+  expect reopened.to_item(reopened.chosen_payers else []) == item
+}

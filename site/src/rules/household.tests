@@ -137,3 +137,37 @@ test "a settlement deals with a thing only once" {
   expect home.settle(proposal) fails Refusal.dealt_twice
   expect home == flat()
 }
+
+test "a saved household in which a loan was bought out isn't read" {
+  var home = flat()
+  home.settle(bens_move())
+  saved = json.encode(home)
+  expect json.try_decode<Household>(saved) == home
+
+  // Throwing a thing out costs nothing either, so the settlement still balances.
+  tampered = saved.replace(json.encode(Deal.returned), json.encode(Deal.discarded))
+  expect tampered != saved and json.try_decode<Household>(tampered) is none
+}
+
+test "a move-out isn't taken back if the planned day would come before moving in" {
+  var home = flat()
+  home.correct_person(ben, "Ben", Stay { moved_in: new_year(2020), moved_out: new_year(2021) })
+  home.settle(Proposal { ..bens_move(), occasion: :move_out(ben, new_year(2021)) })
+  home.correct_person(ben, "Ben", Stay { moved_in: new_year(2022), moved_out: new_year(2022) })
+  settlement = copy home.settlements[0]
+  expect home.take_back(settlement) fails Refusal.dates_out_of_order
+}
+
+test "a payment that isn't ticked doesn't stop someone from being archived" {
+  var home = flat()
+  home.settle(bens_move())
+  home.archive(ben, new_year(2022))
+  expect home.settlements[0].unpaid().size == 2
+}
+
+test "a thing needs a name" {
+  var home = flat()
+  expect home.add_item(Item { ..sofa(), name: " " }) fails Refusal.no_name
+  expect home.describe_item(sofa_id, " ", :sofa, 5) fails Refusal.no_name
+  expect home == flat()
+}

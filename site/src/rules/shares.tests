@@ -26,3 +26,14 @@ test "saved shares that fall short of the whole aren't read" {
   expect json.try_decode<Shares>(`{"parts":[[0,720720000]]}`) is not none
   expect json.try_decode<Shares>(`{"parts":[[0,720719999]]}`) is none
 }
+
+test "saved shares in which an owner has nothing aren't read" {
+  expect json.try_decode<Shares>(`{"parts":[[0,720719999],[1,1]]}`) is not none
+  expect json.try_decode<Shares>(`{"parts":[[0,720720000],[1,0]]}`) is none
+}
+
+test "an odd cent goes to whoever lost the most by rounding, or else to the first of them" {
+  expect Shares.as_paid([ana, ben, cleo], [3, 2, 1]).divide(1_00).values() == [50, 33, 17]
+  expect Shares.evenly([cleo, ana, ben]).divide(1_01).map((owner, cents) => (owner, cents))
+    == [(cleo, 34), (ana, 34), (ben, 33)]
+}
