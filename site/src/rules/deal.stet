@@ -7,6 +7,8 @@ import ./payments { Payment, net }
 import ./person { PersonId, are_distinct }
 import ./shares { Parts, Portions, Shares, is_diluted, is_passed_on, whole }
 
+part proofs/deal
+
 pub type Deal =
   // The thing stays, and the buyers take over the seller's share in equal parts.
   | buyout(seller: PersonId, buyers: List<PersonId>)
@@ -165,39 +167,6 @@ pub proof fn nobody_loses_by_a_deal(
       )
     }
   }
-}
-
-// Someone pays `cost` and gains `bought`, as one of `count` who split `share`.
-proof fn a_buyer_breaks_even(cost: Int, bought: Int, worth: Price, share: Int, count: Int) {
-  require count > 0 and is_fair(cost, worth, share, whole * count)
-  require is_fair(bought, share, 1, count)
-  claim (cost * whole - bought * worth).abs() < whole + worth
-
-  mul_monotonic(bought * count, share + count, worth)
-  mul_monotonic(share - count, bought * count, worth)
-  prove (cost * whole - bought * worth) * count < (whole + worth) * count
-  prove (bought * worth - cost * whole) * count < (whole + worth) * count
-}
-
-// An owner of `share` is paid that share of a newcomer's cost, and gives up that share of their
-// part.
-proof fn an_owner_breaks_even(
-  paid: Int,
-  lost: Int,
-  share: Parts,
-  cost: Int,
-  bought: Int,
-  worth: Price,
-) {
-  require (cost * whole - bought * worth).abs() < whole + worth
-  require is_fair(paid, cost, share, whole) and is_fair(lost, bought, share, whole)
-  claim (paid * whole - lost * worth).abs() < 2 * (whole + worth)
-
-  mul_monotonic(cost * whole - bought * worth, whole + worth, share)
-  mul_monotonic(bought * worth - cost * whole, whole + worth, share)
-  mul_monotonic(share, whole, whole + worth)
-  mul_monotonic(lost * whole, bought * share + whole, worth)
-  mul_monotonic(bought * share - whole, lost * whole, worth)
 }
 
 // Changes the item as the deal says, and returns the debts that it creates.
