@@ -39,6 +39,12 @@ pub fn BuyIn.chances(self, home: Household) -> List<Chance> {
       }
   }
 
+  claim every chance in result {
+    if @choices.get(chance.id) is some(offer) and chance.offers.has(offer) {
+      chance.chosen == offer
+    }
+  }
+
   claim every id, item in home.items {
     if @is_open(home, item, :equal_share) { result.any(chance => chance.id == id) }
   }

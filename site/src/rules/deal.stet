@@ -38,6 +38,10 @@ pub fn Deal.removes_item(self) -> Bool { not (self is :buyout(_, _) | :buy_in(_)
 
 // Everyone whom the deal names, apart from a seller.
 pub fn Deal.takers(self) -> List<PersonId> {
+  claim if self is :buyout(_, buyers) { result == buyers }
+  claim if self is :buy_in(person) | :taken(person) | :sold(_, person) { result == [person] }
+  claim if self is :discarded | :returned { result.is_empty() }
+
   match self {
     :buyout(_, buyers) => buyers
     :buy_in(person) | :taken(person) | :sold(_, person) => [person]

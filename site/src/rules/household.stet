@@ -205,7 +205,11 @@ pub fn Household.settle(edit self, proposal: Proposal) {
     settlements: @settlements,
   })
 
-  claim if succeeds { follows_occasion(proposal, old @people, @people) }
+  claim if succeeds and proposal.occasion is :move_out(leaver, _) {
+    sets_moving_day(leaver, proposal.day, old @people, @people)
+  } else {
+    @people == old @people
+  }
 
   @check_occasion(proposal)
   var items = copy @items, lines = List<Line>()
@@ -287,10 +291,16 @@ pub spec fn follows_lines(
     }
 }
 
-pub spec fn follows_occasion(proposal: Proposal, before: [Person], after: [Person]) -> Bool {
+// Whether the leaver has that moving day, and nothing else about anyone has changed.
+pub spec fn sets_moving_day(
+  leaver: PersonId,
+  day: Date?,
+  before: [Person],
+  after: [Person],
+) -> Bool {
   after.size == before.size and every at, person in before {
-    if proposal.occasion is :move_out(leaver, _) and Int(leaver) == at {
-      after[at] == Person { ..person, stay: Stay { ..person.stay, moved_out: proposal.day } }
+    if at == Int(leaver) {
+      after[at] == Person { ..person, stay: Stay { ..person.stay, moved_out: day } }
     } else {
       after[at] == person
     }
@@ -322,8 +332,12 @@ pub fn Household.take_back(edit self, settlement: Settlement) {
   }
 
   claim if succeeds { undoes_lines(settlement.lines, old @items, @items) }
-  claim if succeeds and settlement.occasion is :move_out(leaver, planned) {
-    @people[Int(leaver)].stay.moved_out == planned
+  claim if succeeds {
+    if settlement.occasion is :move_out(leaver, planned) {
+      sets_moving_day(leaver, planned, old @people, @people)
+    } else {
+      @people == old @people
+    }
   }
 
   if @settlements.last() != settlement { fail Refusal.not_the_latest }

@@ -100,7 +100,17 @@ pub fn Settlement.balances(self) -> Balances {
   balances_of(debts_of(@lines))
 }
 
-pub fn Settlement.outgoing(self) -> List<Line> { @lines.filter(line => line.deal.removes_item()) }
+// The list of what to carry out has every thing that leaves the home, and none that stays.
+pub fn Settlement.outgoing(self) -> List<Line> {
+  claim identical(
+    result[..],
+    @lines.filter(line => {
+      line.deal is :taken(_) | :sold(_, _) | :discarded | :returned
+    })[..],
+  )
+
+  @lines.filter(line => line.deal.removes_item())
+}
 
 pub fn Settlement.is_paid(self, position: Int) -> Bool { @paid.has(position) }
 
