@@ -42,3 +42,12 @@ test "a choice that an earlier date rules out gives way to the usual one" {
   plan.choices[sofa_id] = :take_over(ben)
   expect plan.proposal(home).deals == [(sofa_id, :buy_in(dev))]
 }
+
+test "a newcomer can join or pass, though a former roommate's share is on offer" {
+  var home = flat(), plan = BuyIn { buyer: dev, day }
+  home.correct_person(ben, "Ben", Stay { moved_in: new_year(2020), moved_out: day })
+  plan.choices[sofa_id] = :equal_share
+  expect plan.proposal(home).deals == [(sofa_id, :buy_in(dev))]
+  plan.choices[sofa_id] = :pass
+  expect plan.proposal(home).deals.is_empty()
+}

@@ -1,6 +1,8 @@
 import ./fixtures {
   ana, ben, cleo, dev, flat, lamp_id, lamp_lent_by, new_year, pays, sofa, sofa_id,
 }
+import ./loose_ends { loose_ends }
+import ./story { chapters }
 
 const today = new_year(2024)
 const past_stay = Stay { moved_in: new_year(2020), moved_out: new_year(2023) }
@@ -170,4 +172,35 @@ test "a thing needs a name" {
   expect home.add_item(Item { ..sofa(), name: " " }) fails Refusal.no_name
   expect home.describe_item(sofa_id, " ", :sofa, 5) fails Refusal.no_name
   expect home == flat()
+}
+
+test "a settlement in the middle of a month keeps its date and its values" {
+  var home = flat()
+  home.correct_item(sofa_id, Item { ..sofa(), since: Date { year: 2020, month: 1, day: 20 } })
+  day = Date { year: 2022, month: 1, day: 20 }
+  home.settle(Proposal { ..bens_move(), day })
+  home.describe_item(sofa_id, "Sofa", :sofa, 5)
+  settlement = home.settlements[0]
+  expect settlement.lines.map(line => Int(settlement.worth_of(line))) == [600_00, 0]
+  expect chapters(home, sofa_id).map(chapter => chapter.day) == [day]
+}
+
+test "an earlier settlement has its own ticks, and its payments stay loose ends until then" {
+  var home = flat()
+  home.settle(bens_move())
+  home.settle(Proposal { occasion: :clear_out, day: today, deals: [(sofa_id, :sold(60_00, ana))] })
+  home.mark_paid(0, 1, true)
+  home.mark_packed(0, lamp_id, true)
+  expect home.settlements.map(settlement => settlement.is_packed(lamp_id)) == [true, false]
+  expect loose_ends(home, today)
+    == [:unpaid(0, pays(ana, ben, 100_00)), :unpaid(1, pays(ana, cleo, 20_00))]
+  expect json.try_decode<Household>(json.encode(home)) == home
+}
+
+test "someone who's archived can't take a thing, or collect the money for it" {
+  var home = flat()
+  home.correct_person(dev, "Dev", past_stay)
+  home.archive(dev, today)
+  deals = [(sofa_id, each(Deal.taken(dev), Deal.sold(5_00, dev)))]
+  expect home.settle(Proposal { occasion: :clear_out, day: today, deals }) fails Refusal.archived(_)
 }

@@ -47,3 +47,24 @@ test "whatever is answered, a loan is only ever returned" (answer: Answer) {
   plan.answers[lamp_id] = answer
   expect deals(plan, flat()).all(((id, deal)) => id != lamp_id or deal is :returned)
 }
+
+test "each answer becomes the deal that it says, for the people that it names" {
+  (answer, expected) = each<(Answer, Deal?)>(
+    (Answer { fate: :stays, buyers: [dev, cleo] }, :buyout(ana, [dev, cleo])),
+    (Answer { fate: :leaves }, :taken(ana)),
+    (Answer { fate: :leaves, taker: cleo }, :taken(cleo)),
+    (Answer { fate: :sold, price: 12.34 }, :sold(12_34, ana)),
+    (Answer { fate: :sold, price: 12.34, taker: dev }, :sold(12_34, dev)),
+    (Answer { fate: :later }, none),
+  )
+
+  var plan = MoveOut { leaver: ana, day }
+  plan.answers[sofa_id] = answer
+  expect deals(plan, flat()).first().map(((_, deal)) => deal) == expected
+}
+
+test "a lender can leave their loan behind" {
+  var plan = MoveOut { leaver: ben, day }
+  plan.answers[lamp_id] = Answer { fate: :stays }
+  expect deals(plan, flat()) == [(sofa_id, :buyout(ben, [ana, cleo]))]
+}
