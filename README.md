@@ -21,29 +21,49 @@ It's all saved in this browser, and nowhere else. The Household menu downloads a
 
 ## The rules, and what's proved
 
-The rules are in site/src/rules, which knows nothing about the page. These are proved for every call that returns:
+The rules are in site/src/rules, which knows nothing about the page. What follows is proved for every call that returns.
 
-- **An item's shares always make up the whole,** and each is more than nothing. They start in proportion to what was paid, buyers split a seller's share equally, and a newcomer dilutes the owners in proportion (shares.stet).
+The brief's four rules:
+
+- **An item's shares always make up the whole,** and each is more than nothing (shares.stet).
 - **Each settlement balances to the cent.** Its payments leave every person exactly where its debts for each thing do (settlement.stet).
 - **A loan is never bought out.** A settlement can only give it back, for no money, and can't change its lender (deal.stet, settlement.stet, household.stet).
-- **Nobody who's archived owns a share** of something in the home (household.stet).
-- **Each deal is fair to within a cent.** A seller gets their share of the thing's value, and keeps none of the thing. Each buyer pays an equal part of that, and nobody else pays or is paid. When it's taken or sold, every owner gets their share of the value or the price. A newcomer who becomes the fourth owner gets a quarter, and pays for a quarter, which the owners divide by their shares (deal.stet, household.stet).
-- **Nobody loses by a buyout or a buy-in.** Counting both their money and their share, the roundings together leave nobody three cents better or worse off for a thing (deal.stet).
-- **The list of payments is short.** In every settlement that's recorded, only those who owe overall pay, only those who are owed are paid, and there are fewer payments than people with something to settle (payments.stet, settlement.stet, household.stet).
-- **A move-out forgets none of the leaver's shares,** unless it's left for later. Only the leaver is bought out, only by people who are staying, and only the leaver's loans go back (move_out.stet).
-- **A newcomer is offered only what's for sale:** a shared thing that's in the home on the buy-in's date, or the share in one of someone who has left by then. Whatever they choose, nobody else is made to buy (buy_in.stet).
-- **A thing's value** on any date is right to the nearest cent, for the full months since it was bought. It never rises, or falls below zero (wear.stet, item.stet).
-- **A settlement does what was proposed, and nothing else.** Its lines are the proposal's deals, each thing ends as its line says, a leaver gets their moving day, and every other thing, person and settlement is untouched. One that makes sense is always accepted, and one that's refused changes nothing (household.stet).
-- **History stays put.** No edit changes a recorded settlement. Only making one or taking one back moves a share, apart from correcting or deleting a thing that no settlement has dealt with. Taking one back gives its things back to those who had them, and touches no others (household.stet).
+- **Nobody who's archived owns a share** of something in the home, or has a loan here. Anyone who has left and has neither can be archived (household.stet).
 
-The first four also hold for whatever is loaded: saved data or a backup that breaks one isn't read.
+Values and shares:
 
-These are only tested:
+- **A thing's value** on any date is right to the nearest cent, for the full months since it was bought. It never rises with time, or falls below zero (wear.stet, item.stet).
+- **Shares follow the money.** They start in proportion to what each payer paid, buyers split a seller's share equally, and a newcomer dilutes the owners in proportion, each to within one part in 720,720,000 (shares.stet).
 
-- Random histories are compared with a plain model (model.tests).
-- That someone can be archived once they've left and have nothing here, shared or lent.
-- That a settlement can be taken back, and that up to five people get the fewest payments possible.
-- Turning a dialog's answers into deals, and all that the page shows, saves and undoes.
+Every settlement that's recorded (household.stet, from claims in deal.stet, payments.stet and settlement.stet):
+
+- **It does what was proposed, and nothing else.** Its lines are the proposal's deals, each thing ends as its line says, a leaver gets their moving day, and every other thing, person and settlement is untouched. One that makes sense is always accepted, and one that's refused changes nothing.
+- **Each deal is fair to both sides, to within a cent.** A seller gets their share of the thing's value, each buyer pays an equal part of that, and nobody else pays or is paid. When a thing is taken or sold, every owner gets their share of the value or the price. A newcomer who becomes the fourth owner gets a quarter and pays for a quarter, and the owners divide that payment by their shares.
+- **Roundings don't add up to much.** A buy-in rounds its price and then each owner's part of it, so an owner can be over a cent out. Counting both money and shares, no buyout or buy-in leaves anyone three cents better or worse off. That's for each thing, and not for a whole settlement.
+- **The list of payments is short.** Only those who owe overall pay, only those who are owed are paid, and there are fewer payments than people with something to settle.
+- **The list of what to carry out** has every thing that leaves, and none that stays.
+- **It stays as it was agreed,** whatever is edited or ticked later. Taking it back gives its things back to those who had them, and touches no others. Nothing else moves a share, apart from correcting or deleting a thing that no settlement has dealt with.
+
+What the dialogs propose:
+
+- **A move-out forgets none of the leaver's shares,** unless it's left for later. Of a thing that stays, only the leaver's share is bought, and only by people who are staying. Only the leaver's loans go back (move_out.stet).
+- **A newcomer is offered only what's for sale:** a shared thing that's in the home on the buy-in's date, or a share in one whose owner has left by then. Whatever they choose, nobody else is made to buy (buy_in.stet).
+
+### Where the proofs stop
+
+- **What's loaded is checked at run time, for the brief's four rules alone.** Saved data or a backup that breaks one isn't read. One that was edited by hand can still have an unfair deal, a long list of payments, or a history that doesn't match its shares.
+- **Undo, restoring a backup and starting afresh** replace the whole household, and so aren't among the edits above.
+- **The count of payments** assumes that adding up the balances returns, as `stet prove` notes. Recording a settlement does that same sum.
+
+### What's only tested
+
+- That someone counts as gone from their moving day on. The proofs take that from the same function as the code does.
+- That a settlement can be taken back, and that a leaver then gets back the moving day that they had before.
+- Who gets an odd cent, and that up to five people get the fewest payments possible.
+- That a dialog's usual answers are accepted, that each answer becomes the very deal that it says, and that a thing's form passes on its price and payers.
+- Each owner's stake, the loose ends, the charts, and all that the page shows, saves and undoes.
+
+Random histories are also compared with a plain model. model.tests makes one deal at a time, and history.tests has several to a settlement, on days that are often at a month's end, with loans, move-outs, buy-ins, archiving, new rates and taking back.
 
 ## What the brief left open
 
@@ -51,6 +71,7 @@ These are only tested:
 - A month is full when the day of the purchase comes round. If a month has no such day, it's full on the 1st of the next. So a thing bought on 31 January is a month old on 1 March, and two months old on 31 March.
 - A share is bought at the thing's value on the settlement's date. For someone who left earlier that starts as today, and can be changed.
 - Shares move when a settlement is recorded, even if it's dated ahead, and settlements apply in the order that they're recorded. Editing someone's dates moves no shares.
+- A settlement deals with each thing once at most, and a buyout names each buyer once.
 - An odd cent goes to whoever lost the most by rounding, or else to the first of them.
 - A loan that's still here stops its lender from being archived. An unpaid payment doesn't, and stays on the first screen until it's ticked.
 - A thing's price, date and payers, and whether it's a loan, can be corrected until a settlement has dealt with it. Until then it can be deleted too.
