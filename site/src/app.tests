@@ -89,6 +89,14 @@ test "a backup whose shares or payments were tampered with is refused" {
   expect tab.is_visible("That file isn't a backup, or it's damaged. Nothing was changed.")
 }
 
+test "another program's JSON file isn't taken for a backup" {
+  set_time_limit(120s)
+  tab = open_tab("/")
+  restore(tab, `{"name":"my-app","version":"1.0.0"}`)
+  expect tab.texts(css("h1")) == ["14 Juniper Street"]
+  expect tab.is_visible("That file isn't a backup, or it's damaged. Nothing was changed.")
+}
+
 test "the page says so if what was saved can't be read" {
   tab = open_tab("/")
   tab.store(:local, "whose-sofa", "not JSON")
