@@ -1,15 +1,14 @@
 // The household as a file, to keep safe or to pass to another roommate.
 import browser
-import json
 import uploads
 import widgets/dialog
 import ../refusals { attempt }
-import ../rules/household { Household }
+import ../rules/backup_file { read_backup, write_backup }
 import ../screen
 import ../store
 
 pub fn download_backup() {
-  Files.download(File([json.encode(store.home)], "whose-sofa-{store.today}.json"))
+  Files.download(File([write_backup(store.home)], "whose-sofa-{store.today}.json"))
 }
 
 pub view RestoreDialog(on.close) {
@@ -19,7 +18,7 @@ pub view RestoreDialog(on.close) {
     skip if running
 
     text = await Files.read_text(file) else ""
-    restored = json.try_decode<Household>(text) else {
+    restored = read_backup(text) else {
       @is_refused = true
       return
     }
