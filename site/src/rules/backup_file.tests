@@ -8,8 +8,8 @@ fn full_household() -> Household {
   home
 }
 
-test "a backup reads back as it was written, even that of an empty household" {
-  home = each(full_household(), flat(), Household("Empty"))
+test "a backup reads back as it was written, even that of an empty household" (name: Text) {
+  home = each(full_household(), flat(), Household(name))
   expect read_backup(write_backup(home)) == home
 }
 
@@ -30,4 +30,9 @@ test "a backup is never restored in part, whichever of its names is garbled" {
     if not text.bytes[at..].starts_with(`":`) { continue }
     expect read_backup("{text[..at]}x{text[at..]}") is none
   }
+}
+
+test "a backup in which an owner is archived is refused" {
+  text = write_backup(flat())
+  expect read_backup(text.replace(`"is_archived":false`, `"is_archived":true`)) is none
 }

@@ -2,6 +2,7 @@
 // plain model that's written from README.md. model.tests has the model of one thing's shares.
 import json
 import time { Date }
+import ./backup_file { read_backup, write_backup }
 import ./buy_in { BuyIn }
 import ./deal { Deal }
 import ./fixtures { new_year }
@@ -320,4 +321,5 @@ test "any life of a household goes as a plain model says, and can be saved" (
   }
 
   expect json.try_decode<Household>(json.encode(home)) == home
+  expect read_backup(write_backup(home)) == home
 }
