@@ -97,6 +97,16 @@ test "another program's JSON file isn't taken for a backup" {
   expect tab.is_visible("That file isn't a backup, or it's damaged. Nothing was changed.")
 }
 
+test "restoring the household as it already is doesn't offer to undo the change before" {
+  set_time_limit(120s)
+  tab = open_tab("/?show=roommates")
+  add_roommate(tab, "Sam", "2027-01-01")
+  choose_from_menu(tab, "Download a backup")
+  restore(tab, tab.downloads()[0].text())
+  expect tab.is_visible("14 Juniper Street is restored.")
+  expect not tab.is_visible("Undo")
+}
+
 test "the page says so if what was saved can't be read" {
   tab = open_tab("/")
   tab.store(:local, "whose-sofa", "not JSON")
