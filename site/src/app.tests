@@ -1,27 +1,7 @@
-import test_tabs { BrowserTab, css, open_tab }
-import ./steps { add_roommate, payments }
+import test_tabs { css, open_tab }
+import ./steps { add_roommate, choose_from_menu, payments, restore, start_own_household }
 
 with test_tabs
-
-fn choose_from_menu(tab: BrowserTab, item: Str) {
-  tab.click("Household")
-  tab.click(item)
-}
-
-fn start_own_household() -> BrowserTab {
-  tab = open_tab("/")
-  tab.click("Start your own")
-  tab.type("What do you call your home?", "Flat 3B")
-  tab.type("Currency", "EUR")
-  tab.click("Start")
-  tab
-}
-
-fn restore(tab: BrowserTab, text: Str) {
-  choose_from_menu(tab, "Restore a backup")
-  tab.add_file("backup.json", "application/json", text.bytes)
-  tab.drop_files(css(".drop-zone"), ["backup.json"])
-}
 
 test "a household goes from nothing to its first move-out" {
   tab = start_own_household()

@@ -12,6 +12,26 @@ pub fn add_roommate(tab: BrowserTab, name: Str, moved_in: Str, moved_out: Str = 
   tab.click("Save")
 }
 
+pub fn choose_from_menu(tab: BrowserTab, item: Str) {
+  tab.click("Household")
+  tab.click(item)
+}
+
+pub fn start_own_household() -> BrowserTab {
+  tab = open_tab("/")
+  tab.click("Start your own")
+  tab.type("What do you call your home?", "Flat 3B")
+  tab.type("Currency", "EUR")
+  tab.click("Start")
+  tab
+}
+
+pub fn restore(tab: BrowserTab, text: Str) {
+  choose_from_menu(tab, "Restore a backup")
+  tab.add_file("backup.json", "application/json", text.bytes)
+  tab.drop_files(css(".drop-zone"), ["backup.json"])
+}
+
 pub fn problem(tab: BrowserTab) -> Text { tab.texts(css(".problem")).join(" ") }
 
 // The payments that a settlement's screen or its preview lists, such as "Ana pays Ben $5.00".
