@@ -11,6 +11,9 @@ pub var today = local_today()
 
 var history = undo.History<Household>.new(max_steps: 50)
 
+// A change that leaves everything as it was isn't a step of the history.
+var was_change_a_step = false
+
 // The history is dropped when another tab saves, so that Undo can't erase that tab's work.
 live slot = storage.slot("whose-sofa", example(@today), on.outside_change: forget_history())
 
@@ -28,7 +31,8 @@ pub fn change(make_change: pure fn(edit Household) fails Refusal) fails Refusal 
   })
 
   announce.stop()
-  if before != @home { @history.record(before) }
+  @was_change_a_step = before != @home
+  if @was_change_a_step { @history.record(before) }
 }
 
 pub fn step_back() {
@@ -47,6 +51,7 @@ pub fn step_forward() {
 pub action announce(message: Text) {
   restart if running
 
+  if not @was_change_a_step { return toasts.show(message) }
   if await toasts.show_with_button(message, "Undo", duration: 6s) { step_back() }
 }
 
