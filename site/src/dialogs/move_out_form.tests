@@ -120,6 +120,12 @@ test "Enter in a field doesn't record the settlement" {
   expect tab.is_visible("Record settlement")
 }
 
+test "Enter on a buyer's checkbox doesn't record the settlement" {
+  tab = start_jonas_move()
+  tab.press_in("Buys Fridge: Noor", "enter")
+  expect tab.is_visible("Record settlement")
+}
+
 test "a thing's picture shows the shares as the answer would leave them" {
   tab = start_jonas_move()
   expect tab.count(css(".question[aria-label=Fridge] .stripe.person-3")) == 0
