@@ -1,12 +1,14 @@
 import widgets/dialog
 
 // What every dialog has: a title, a form, and its buttons. A stray click outside doesn't close it,
-// since that would lose what has been entered.
+// since that would lose what has been entered. Without `accepts_on_enter`, only its button accepts
+// it, and Enter in a field doesn't.
 pub view FormDialog(
   title: Str,
   accept: Str,
   problem: Text?,
   can_accept: Bool = true,
+  accepts_on_enter: Bool = true,
   is_wide: Bool = false,
   children: view(),
   on.accept,
@@ -18,13 +20,19 @@ pub view FormDialog(
     aria-label={title}
     on.close={on.close()}
   >
-    <form on.submit={on.accept()}>
+    <form on.submit={if accepts_on_enter { on.accept() }}>
       <h2>{title}</h2>
       <div class="dialog-body">children()</div>
       <footer>
         if problem is some(message) { <p class="problem" role="alert">{message}</p> }
         <button type="button" on.click={on.close()}>"Cancel"</button>
-        <button class="primary" disabled={not can_accept}>{accept}</button>
+        if accepts_on_enter {
+          <button class="primary" disabled={not can_accept}>{accept}</button>
+        } else {
+          <button type="button" class="primary" disabled={not can_accept} on.click={on.accept()}>
+            {accept}
+          </button>
+        }
       </footer>
     </form>
   </dialog.AlertDialog>

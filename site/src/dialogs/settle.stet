@@ -35,15 +35,13 @@ pub view SettleDialog(title: Str, draft: Draft, children: view(), on.close) {
     accept="Record settlement"
     problem={if @preview is :problem(message) { message } else { none }}
     can_accept={@preview is :shown(_)}
+    accepts_on_enter={false}
     is_wide
     on.accept={record()}
     on.close={on.close()}
   >
     <div class="settle">
-      // Enter would otherwise record the whole settlement, when it only meant to finish one field.
-      <div class="questions" on.keydown.enter={if event.in_text_field { event.prevent_default() }}>
-        children()
-      </div>
+      <div class="questions">children()</div>
       <aside class="receipt" aria-label="Preview">
         match @preview {
           :shown(settlement) => <Receipt settlement={settlement}/>

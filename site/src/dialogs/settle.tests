@@ -1,35 +1,39 @@
-import test_tabs { BrowserTab, css, open_tab }
+import test_tabs { css, open_tab }
 
 with test_tabs
 
-// Each of the dialogs that settle something, with every kind of field that it has showing.
-fn open_dialog(clicks: [Text]) -> BrowserTab {
-  tab = open_tab("/")
-  for label in clicks { tab.click(label) }
-  tab
-}
+// The clicks that open a dialog which settles something, and each kind of field that it then has.
+data Case { clicks: List<Text>, fields: List<Text> }
 
-const dialogs: List<List<Text>> = [
-  ["Roommates", "Move out: Noor", "Monstera: Sold"],
-  ["Settle up with Priya"],
-  ["Buy in: Noor"],
-  ["Sofa", "Part with it"],
-  ["Wool rug", "Give it back"],
+const cases = [
+  Case {
+    clicks: ["Roommates", "Move out: Noor", "Monstera: Sold"],
+    fields: [
+      "Moving day",
+      "Monstera: Sold",
+      "Monstera: Sold for",
+      "Buys Floor lamp: Maya",
+      "Monstera: Money goes to",
+    ],
+  },
+  Case {
+    clicks: ["Settle up with Priya"],
+    fields: ["Value things as of", "Sofa: Stays", "Buys Sofa: Noor"],
+  },
+  Case { clicks: ["Buy in: Noor"], fields: ["Value things as of", "Fridge: Join for 1/3"] },
+  Case { clicks: ["Sofa", "Part with it"], fields: ["Date", "Sold", "Sold for", "Money goes to"] },
+  Case { clicks: ["Wool rug", "Give it back"], fields: ["Date"] },
 ]
 
-test "Enter records a settlement on its button, and on no field that Tab comes to" {
+test "Enter records a settlement on its button, and in no field of any dialog" {
   set_time_limit(240s)
-  tab = open_dialog(each(dialogs))
-  key = each("enter", "shift+enter")
-  tab.focus(css("dialog input[type=date]"))
-  for _ in 0..40 {
-    if tab.is_focused("Cancel") { break }
-    if tab.count(css("dialog :is(input, select):focus")) == 1 { tab.press(key) }
-    expect tab.stored(:local, "whose-sofa") is none
-    tab.press("tab")
-  }
+  case = each(cases)
+  (field, key) = (each(case.fields), each("enter", "shift+enter"))
+  tab = open_tab("/")
+  for label in case.clicks { tab.click(label) }
 
-  expect tab.is_focused("Cancel")
+  tab.press_in(field, key)
+  expect tab.stored(:local, "whose-sofa") is none and tab.count(css(".form-dialog")) == 1
   tab.press_in("Record settlement", "enter")
   expect tab.is_visible("The settlement is recorded.")
 }
