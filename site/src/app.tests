@@ -46,6 +46,15 @@ test "starting over warns that a real household is replaced, and can be undone" 
   expect tab.texts(css(".roommate h3")) == ["Ana"]
 }
 
+test "starting over warns that an example which was made one's own is replaced" {
+  tab = open_tab("/?show=roommates")
+  add_roommate(tab, "Sam", "2027-01-01")
+  tab.click("Start your own")
+  expect tab.is_visible(
+    "This replaces 14 Juniper Street. Download a backup first if you want to keep it."
+  )
+}
+
 test "a backup restores the household in another browser" {
   set_time_limit(120s)
   tab = open_tab("/")
