@@ -1,5 +1,6 @@
 import unicode
 import ../refusals { attempt }
+import ../rules/example { example }
 import ../rules/household { Currency, Household }
 import ../screen
 import ../store
@@ -38,7 +39,7 @@ pub view HouseholdForm(is_new: Bool, on.close) {
     </label>
     if not is_new {
       <p class="hint">"Changing the currency doesn't convert any amounts."</p>
-    } else if not store.home.is_example {
+    } else if store.home != example(store.today) {
       <p class="alert warning">
         "This replaces {store.home.name}. Download a backup first if you want to keep it."
       </p>
