@@ -88,6 +88,18 @@ test "two tabs keep each other's changes, and can't undo them" {
   expect names(first)[5..] == ["Sam", "Kit"] and first.is_disabled("Undo last change")
 }
 
+test "a form that was open before another tab recorded a move-out doesn't erase the moving day" {
+  first = open_roommates()
+  second = open_roommates()
+  first.click("Edit Jonas")
+  second.click("Move out: Jonas")
+  second.click("Record settlement")
+  first.type("Name", "Jon")
+  first.click("Save")
+  second.click("Roommates")
+  expect second.texts(css(".dates"))[3] == "Sep 1, 2025 to Mar 1, 2027"
+}
+
 test "the timeline has a bar for each stay, from the first arrival to three months ahead" {
   tab = open_roommates()
 
