@@ -4,6 +4,18 @@ import test_tabs { BrowserTab, css, open_tab }
 // The simulated calendar starts on 1 March 2027.
 pub fn open_roommates() -> BrowserTab { open_tab("/?show=roommates") }
 
+// Something to click, or a field and what to type in it.
+pub type Step = click(Text) | fill(Text, Text)
+
+pub fn follow(tab: BrowserTab, steps: [Step]) {
+  for step in steps {
+    match step {
+      :click(label) => tab.click(label)
+      :fill(label, text) => tab.type(label, text)
+    }
+  }
+}
+
 pub fn add_roommate(tab: BrowserTab, name: Str, moved_in: Str, moved_out: Str = "") {
   tab.click("Add a roommate")
   tab.type("Name", name)

@@ -1,5 +1,8 @@
 import test_tabs { BrowserTab, open_tab }
-import ./steps { add_roommate, choose_from_menu, open_roommates, restore, start_own_household }
+import ./steps {
+  Step, add_roommate, choose_from_menu, follow, open_roommates, problem, restore,
+  start_own_household,
+}
 
 with test_tabs
 
@@ -57,4 +60,64 @@ test "a toast's Undo takes back just what the toast says, and never the change b
   expect tab.is_visible("Undo") == (saved(tab) != before)
   if tab.is_visible("Undo") { tab.click("Undo") }
   expect saved(tab) == before
+}
+
+type Subject = jonas | sofa | household
+
+// The steps of one change, but for the press of its last button.
+data Edit { subjects: List<Subject>, steps: List<Step>, button: Text = "Save" }
+
+const open_jonas: List<Step> = [:click("Roommates"), :click("Edit Jonas")]
+const open_sofa: List<Step> = [:click("Sofa"), :click("Edit")]
+const open_household: List<Step> = [:click("Household"), :click("Name and currency")]
+
+// One for each form that starts from what's saved.
+const corrections = [
+  Edit { subjects: [:jonas], steps: open_jonas + [:fill("Name", "Jon")] },
+  Edit { subjects: [:sofa], steps: open_sofa + [:fill("Price", "2000")] },
+  Edit { subjects: [:household], steps: open_household + [:fill("Currency", "EUR")] },
+]
+
+const changes_meanwhile = [
+  Edit { subjects: [:jonas], steps: open_jonas + [:fill("Moved in", "2025-08-15")] },
+  Edit { subjects: [:sofa], steps: open_sofa + [:fill("Loses % a year", "5")] },
+  Edit {
+    subjects: [:household],
+    steps: open_household + [:fill("What do you call your home?", "The Burrow")],
+  },
+  Edit {
+    subjects: [:jonas],
+    steps: [:click("Roommates"), :click("Move out: Jonas")],
+    button: "Record settlement",
+  },
+  Edit { subjects: [:sofa], steps: [:click("Settle up with Priya")], button: "Record settlement" },
+  Edit { subjects: [:sofa], steps: [:click("Sofa")], button: "Delete" },
+  Edit {
+    subjects: Subject.all,
+    steps: [:click("Start your own"), :fill("What do you call your home?", "Flat 3B")],
+    button: "Start",
+  },
+]
+
+fn make(tab: BrowserTab, change: Edit) {
+  tab.visit("/")
+  follow(tab, change.steps)
+  tab.click(change.button)
+}
+
+test "a form keeps what another tab did while it was open, and is saved unless they clash" {
+  set_time_limit(120s)
+  (ours, theirs) = (each(corrections), each(changes_meanwhile))
+  (first, second) = (open_tab("/"), open_tab("/"))
+  follow(first, ours.steps)
+  make(second, theirs)
+  first.click(ours.button)
+
+  // In another browser, the changes are made one after the other.
+  in_turn = open_tab("/", browser: "phone")
+  make(in_turn, theirs)
+  do_clash = ours.subjects.any(subject => theirs.subjects.has(subject))
+  if not do_clash { make(in_turn, ours) }
+  expect saved(first) == saved(in_turn)
+  expect problem(first).starts_with("This has changed since the form was opened.") == do_clash
 }

@@ -1,9 +1,7 @@
 import test_tabs { css, open_tab }
+import ../steps { Step, follow }
 
 with test_tabs
-
-// Something to click, or a field and what to type in it.
-type Step = click(Text) | fill(Text, Text)
 
 // One for each part of a household that can be changed.
 const changes: List<List<Step>> = [
@@ -19,13 +17,7 @@ test "starting over warns after any change to the example, unless that was undon
   set_time_limit(120s)
   (change, is_undone) = (each(changes), each(false, true))
   tab = open_tab("/")
-  for step in change {
-    match step {
-      :click(label) => tab.click(label)
-      :fill(label, text) => tab.type(label, text)
-    }
-  }
-
+  follow(tab, change)
   if is_undone { tab.click("Undo last change") }
   tab.reload()
   tab.click("Start your own")
