@@ -37,6 +37,7 @@ pub fn explain(refusal: Refusal) -> Text {
     :dealt_twice => "A settlement can only deal with each thing once."
     :nothing_to_settle => "There's nothing to settle yet."
     :not_the_latest => "Only the latest settlement can be taken back."
+    :changed_meanwhile => "This has changed since the form was opened. Cancel, and open it again."
   }
 }
 

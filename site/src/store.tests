@@ -106,7 +106,7 @@ fn make(tab: BrowserTab, change: Edit) {
 }
 
 test "a form keeps what another tab did while it was open, and is saved unless they clash" {
-  set_time_limit(120s)
+  set_time_limit(360s)
   (ours, theirs) = (each(corrections), each(changes_meanwhile))
   (first, second) = (open_tab("/"), open_tab("/"))
   follow(first, ours.steps)

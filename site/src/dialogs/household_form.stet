@@ -1,26 +1,36 @@
 import unicode
-import ../refusals { attempt }
+import ../refusals { attempt, explain }
 import ../rules/example { example }
-import ../rules/household { Currency, Household }
+import ../rules/household { Currency, Household, check_unchanged }
 import ../screen
 import ../store
 import ./frame { FormDialog }
 
 // Renames the household, or starts an empty one in its place.
 pub view HouseholdForm(is_new: Bool, on.close) {
+  var seen = label_of(store.home)
   var name = if is_new { "" } else { store.home.name }
   var currency = store.home.currency
+  var problem: Text? = none
 
   fn save() {
     chosen = unicode.trim(@name)
-    if is_new { start_afresh(chosen, @currency) } else { rename(chosen, @currency) }
+    if is_new {
+      start_afresh(chosen, @currency)
+    } else {
+      rename(@seen, chosen, @currency) catch refusal {
+        @problem = explain(refusal)
+        return
+      }
+    }
+
     on.close()
   }
 
   <FormDialog
     title={if is_new { "Start a new household" } else { "Name and currency" }}
     accept={if is_new { "Start" } else { "Save" }}
-    problem={none}
+    problem={@problem}
     can_accept={not unicode.trim(@name).is_empty()}
     on.accept={save()}
     on.close={on.close()}
@@ -47,8 +57,11 @@ pub view HouseholdForm(is_new: Bool, on.close) {
   </FormDialog>
 }
 
-fn rename(name: Str, currency: Currency) {
-  attempt(home => {
+fn label_of(home: Household) -> (Text, Currency) { (home.name, home.currency) }
+
+fn rename(seen: (Text, Currency), name: Str, currency: Currency) {
+  store.change(home => {
+    check_unchanged(seen, label_of(home))
     home.name = name
     home.currency = currency
   })

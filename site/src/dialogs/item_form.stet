@@ -4,6 +4,7 @@ import ../parts/people { PeoplePicker, PersonSelect }
 import ../parts/switcher { Choice }
 import ../refusals { explain }
 import ../rules/entry { Entry, Mistake }
+import ../rules/household { check_unchanged }
 import ../rules/item { Item, ItemId, Kind }
 import ../rules/money { Money, max_price }
 import ../rules/overview
@@ -14,7 +15,8 @@ import ../words { amount, name_of }
 import ./frame { FormDialog }
 
 pub view ItemForm(id: ItemId? = none, on.close) {
-  var entry = first_entry(id)
+  var seen: Item? = if id is some(known) { store.home.items.get(known) } else { none }
+  var entry = if @seen is some(item) { Entry.of(item) } else { Entry { since: store.today } }
   var problem: Text? = none
   live is_locked = id is some(known) and store.home.has_history(known)
   live payers =
@@ -27,7 +29,7 @@ pub view ItemForm(id: ItemId? = none, on.close) {
       return
     }
 
-    save_item(id, item, @entry.rate(), @is_locked) catch refusal {
+    save_item(id, @seen, item, @entry.rate(), @is_locked) catch refusal {
       @problem = explain(refusal)
       return
     }
@@ -171,16 +173,14 @@ view LoanFields(edit entry: Entry) {
   <p class="hint">"A loan is never bought out. It only goes back to its lender."</p>
 }
 
-fn first_entry(id: ItemId?) -> Entry {
-  if id is some(known) and store.home.items.get(known) is some(item) { return Entry.of(item) }
-  Entry { since: store.today }
-}
-
-fn save_item(id: ItemId?, item: Item, rate: Rate, is_locked: Bool) {
-  store.change(home => match id {
-    none => _ = home.add_item(item)
-    some(known) if is_locked => home.describe_item(known, item.name, item.kind, rate)
-    some(known) => home.correct_item(known, item)
+fn save_item(id: ItemId?, seen: Item?, item: Item, rate: Rate, is_locked: Bool) {
+  store.change(home => {
+    if id is some(known) { check_unchanged<Item?>(seen, home.items.get(known)) }
+    match id {
+      none => _ = home.add_item(item)
+      some(known) if is_locked => home.describe_item(known, item.name, item.kind, rate)
+      some(known) => home.correct_item(known, item)
+    }
   })
 }
 

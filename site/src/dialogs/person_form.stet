@@ -1,20 +1,21 @@
 import time { Date }
 import ../refusals { explain }
-import ../rules/person { PersonId, Stay }
+import ../rules/household { check_unchanged }
+import ../rules/person { Person, PersonId, Stay }
 import ../store
 import ./frame { FormDialog }
 
 // Adds a roommate, or corrects the one that has this id.
 pub view PersonForm(id: PersonId? = none, on.close) {
-  live saved = if id is some(known) { store.home.person(known) } else { none }
-  var name = @saved?.name else ""
-  var moved_in: Date? = @saved?.stay.moved_in else store.today
-  var moved_out: Date? = @saved?.stay.moved_out
+  var seen = if id is some(known) { store.home.person(known) } else { none }
+  var name = @seen?.name else ""
+  var moved_in: Date? = @seen?.stay.moved_in else store.today
+  var moved_out: Date? = @seen?.stay.moved_out
   var problem: Text? = none
 
   fn save() {
     stay = Stay { moved_in: @moved_in else return, moved_out: @moved_out }
-    save_person(id, @name, stay) catch refusal {
+    save_person(id, @seen, @name, stay) catch refusal {
       @problem = explain(refusal)
       return
     }
@@ -40,9 +41,10 @@ pub view PersonForm(id: PersonId? = none, on.close) {
   </FormDialog>
 }
 
-fn save_person(id: PersonId?, name: Str, stay: Stay) {
+fn save_person(id: PersonId?, seen: Person?, name: Str, stay: Stay) {
   store.change(home => {
     if id is some(known) {
+      check_unchanged(seen, home.person(known))
       home.correct_person(known, name, stay)
     } else {
       _ = home.add_person(name, stay)

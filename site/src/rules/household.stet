@@ -26,6 +26,12 @@ pub type Refusal =
   | dealt_twice
   | nothing_to_settle
   | not_the_latest
+  | changed_meanwhile
+
+// A form saves all of its fields, so it would erase any change since it was filled from `seen`.
+pub fn check_unchanged<T: Equal>(seen: T, now: T) fails Refusal {
+  if seen != now { fail Refusal.changed_meanwhile }
+}
 
 // A settlement that hasn't been agreed yet.
 pub data Proposal { occasion: Occasion, day: Date, deals: List<(ItemId, Deal)> }
