@@ -1,4 +1,4 @@
-import test_tabs { css, open_tab }
+import test_tabs { BrowserTab, css, open_tab }
 import ../steps { parcels, payments }
 
 with test_tabs
@@ -67,4 +67,16 @@ test "only the latest settlement can be taken back, and only after a yes" {
 test "a link to a settlement that isn't there shows the list" {
   number = each("0", "4", "-9223372036854775808", "x")
   expect open_tab("/?show=settlements&settlement={number}").texts(css("h1")) == ["Settlements"]
+}
+
+// The row of totals has nothing but amounts, so it's one line high unless one of them is split.
+fn height_of_totals(tab: BrowserTab, width: Int) -> F64 {
+  tab.resize(width, 800)
+  tab.bounding_boxes(css(".workings tbody tr")).last()?.height else panic("there are totals")
+}
+
+test "on a tablet, a minus sign stays beside its amount" {
+  set_time_limit(120s)
+  tab = open_tab("/?settlement=3")
+  expect height_of_totals(tab, 820) == height_of_totals(tab, 2000)
 }
