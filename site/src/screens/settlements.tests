@@ -80,3 +80,19 @@ test "on a tablet, a minus sign stays beside its amount" {
   tab = open_tab("/?settlement=3")
   expect height_of_totals(tab, 820) == height_of_totals(tab, 2000)
 }
+
+test "no total is split over two lines, at any width of the table, on a screen or on paper" {
+  set_time_limit(240s)
+  tab = open_tab("/?show=roommates")
+  for label in ["Move out: Jonas", "1 thing that Jonas has no share in", "Sofa: Leaves"] {
+    tab.click(label)
+  }
+
+  tab.click("Record settlement")
+
+  // On a narrower screen, the table turns into a card for each row.
+  (is_printing, narrowest) = each((false, 820), (true, 720))
+  tab.set_printing(is_printing)
+  one_line = height_of_totals(tab, 2000)
+  for width in narrowest..=1280 by 40 { expect height_of_totals(tab, width) == one_line }
+}
