@@ -142,7 +142,9 @@ dialog.form-dialog.wide { width: min(66rem, 100vw - 1rem) }
 a.cover { color: inherit; text-decoration: none }
 a.cover::after { content: ""; position: absolute; inset: 0 }
 
+/* Words may wrap, but an amount stays with its sign. */
 .workings td { white-space: normal }
+.workings td:nth-child(n + 3) { white-space: nowrap }
 @media screen and (width >= 50rem) {
   .workings tbody tr > :nth-child(-n + 2) { min-width: 12rem }
 }
