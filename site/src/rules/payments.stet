@@ -36,9 +36,7 @@ pub fn balances_of(payments: [Payment]) -> Balances {
 
 // Whether two lists of payments come to the same for everyone.
 pub fn are_equivalent(some_payments: [Payment], others: [Payment]) -> Bool {
-  claim if result {
-    every person: PersonId { net(some_payments, person) == net(others, person) }
-  }
+  claim result == every person: PersonId { net(some_payments, person) == net(others, person) }
 
   (ours, theirs) = (balances_of(some_payments), balances_of(others))
   ours.all((person, cents) => cents == (theirs.get(person) else 0))
