@@ -7,6 +7,20 @@ It's a web page with no server, written in Stet. **Stet's pages are experimental
     stet run --watch    # serves it at http://127.0.0.1:8080, and needs Node 22.15 or later
     stet release        # writes the site to site/dist, which works from any folder of a host
 
+## Open questions for the owner
+
+The brief doesn't settle these, and the proofs allow each of them. The figures are from the example household.
+
+1. **May a settlement be dated before an earlier one for the same thing?** It may, and it uses today's shares at that day's value. Noor can buy into the TV for $100, and be paid $200 when it's then taken as of the day that it was bought. Refusing that would also stop a move-out in April once one has been recorded for June.
+2. **Should a settlement that's dated ahead wait for its day?** It takes effect at once. So Priya can be archived as soon as next year's sale of the sofa is recorded.
+3. **Should a new rate apply only from when it's set?** It applies from the purchase, with no record of the old one. Setting the sofa's to 40% cuts Priya's buyout from $231 to nothing.
+4. **Is someone who left earlier owed today's value, or that of their moving day?** The dialog starts at today's, which gives Priya $231 and not $325.50.
+5. **Should the usual buyers have to live here today?** They're whoever hasn't left by the settlement's date. That can be someone who moves in next year, or with an earlier date, someone who has since left. They can be unticked.
+6. **May a loan be edited into a purchase, and then bought out?** It may, as a correction, until it has been given back. The alternative is to have it deleted and added again.
+7. **Should the currency be fixed once there's a settlement?** Changing it shows a past debt of $107 as ₹107.
+8. **Should a backup's settlements be worked out again as it's restored?** They only have to balance, so a file that's edited by hand can turn a payment of $107 into $207.
+9. **Should odd cents be evened out over a settlement?** Each thing is rounded by itself, and ties go to the same person, who can be out by a cent or so for every thing.
+
 ## Using it
 
 A first visit shows an example household to play with. **Start your own** replaces it.
@@ -17,7 +31,9 @@ A first visit shows an example household to play with. **Start your own** replac
 4. A newcomer can **buy in**, as one more owner or by taking over a former roommate's share.
 5. Each **settlement** has a short list of payments and a list of what to carry out, to tick off, print or copy to a chat.
 
-It's all saved in this browser, and nowhere else. The Household menu downloads and restores a backup. Undo lasts until a reload or a change in another tab, and the latest settlement can be taken back later too.
+It's all saved in this browser, and nowhere else. The Household menu downloads and restores a backup, and refuses a file that lacks any part of one, or has a part that it doesn't know. Undo lasts until a reload or a change in another tab, and the latest settlement can be taken back later too. A form isn't saved if what it edits has changed since it was opened.
+
+A browser that's killed can lose the last minute's changes. If what was saved can't be read, the page says so and shows the example. The next change moves the unread text to the storage key `whose-sofa.unread`, which the page doesn't show.
 
 ## The rules, and what's proved
 
@@ -42,7 +58,7 @@ Every settlement that's recorded (household.stet, from claims in deal.stet, paym
 - **Roundings don't add up to much.** A buy-in rounds its price and then each owner's part of it, so an owner can be over a cent out. Counting both money and shares, no buyout or buy-in leaves anyone three cents better or worse off. That's for each thing, and not for a whole settlement.
 - **The list of payments is short.** Only those who owe overall pay, only those who are owed are paid, and there are fewer payments than people with something to settle.
 - **The list of what to carry out** has every thing that leaves, and none that stays.
-- **It stays as it was agreed,** whatever is edited or ticked later. Taking it back gives its things back to those who had them, and touches no others. Nothing else moves a share, apart from correcting or deleting a thing that no settlement has dealt with.
+- **Its deals and amounts stay as they were agreed,** whatever is edited or ticked later. They're shown with today's currency and names of roommates. Taking it back gives its things back to those who had them, and touches no others. Nothing else moves a share, apart from correcting or deleting a thing that no settlement has dealt with.
 
 What the dialogs propose:
 
@@ -51,7 +67,8 @@ What the dialogs propose:
 
 ### Where the proofs stop
 
-- **What's loaded is checked at run time, for the brief's four rules alone.** Saved data or a backup that breaks one isn't read. One that was edited by hand can still have an unfair deal, a long list of payments, or a history that doesn't match its shares.
+- **What's loaded is checked at run time, for the brief's four rules alone.** Saved data or a backup that breaks one isn't read. One that was edited by hand can still have an unfair deal, a long list of payments, a history that doesn't match its shares, or a count of things so large that no more can be added.
+- **A thing is out of the home once its leaving is recorded,** even for a later date, and is a loan for as long as the register says so.
 - **Undo, restoring a backup and starting afresh** replace the whole household, and so aren't among the edits above.
 - **The count of payments** assumes that adding up the balances returns, as `stet prove` notes. Recording a settlement does that same sum.
 
@@ -61,6 +78,7 @@ What the dialogs propose:
 - That a settlement can be taken back, and that a leaver then gets back the moving day that they had before.
 - Who gets an odd cent, and that up to five people get the fewest payments possible.
 - That a dialog's usual answers are accepted, that each answer becomes the very deal that it says, and that a thing's form passes on its price and payers.
+- That a backup is restored whole or not at all, and that a form doesn't erase another tab's change.
 - Each owner's stake, the loose ends, the charts, and all that the page shows, saves and undoes.
 
 Random histories are also compared with a plain model. model.tests makes one deal at a time, and history.tests has several to a settlement, on days that are often at a month's end, with loans, move-outs, buy-ins, archiving, new rates and taking back.
@@ -71,6 +89,7 @@ Random histories are also compared with a plain model. model.tests makes one dea
 - A month is full when the day of the purchase comes round. If a month has no such day, it's full on the 1st of the next. So a thing bought on 31 January is a month old on 1 March, and two months old on 31 March.
 - A share is bought at the thing's value on the settlement's date. For someone who left earlier that starts as today, and can be changed.
 - Shares move when a settlement is recorded, even if it's dated ahead, and settlements apply in the order that they're recorded. Editing someone's dates moves no shares.
+- A settlement is recorded only by its button, and not by Enter in a field.
 - A settlement deals with each thing once at most, and a buyout names each buyer once.
 - An odd cent goes to whoever lost the most by rounding, or else to the first of them.
 - A loan that's still here stops its lender from being archived. An unpaid payment doesn't, and stays on the first screen until it's ticked.
