@@ -136,3 +136,16 @@ test "a new screen starts at its top, after a link or a dialog" {
   tab.click("Record settlement")
   expect tab.bounding_box(css("h1")).y > 0.0
 }
+
+// An earlier version of the page wrote this. Noor buys into the TV on 1 March 2027, and Maya then
+// takes it as of 1 September 2024.
+const out_of_order_backup: Str = embed "out_of_order_backup.json"
+
+test "a household whose settlements are out of order restores and opens, just as it was" {
+  set_time_limit(120s)
+  tab = open_tab("/")
+  restore(tab, out_of_order_backup)
+  tab.visit("/?settlement=5")
+  expect payments(tab) == ["Maya pays Jonas $200.00", "Maya pays Noor $200.00"]
+  expect tab.stored(:local, "whose-sofa") == out_of_order_backup
+}

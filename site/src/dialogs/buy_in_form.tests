@@ -52,3 +52,16 @@ test "the share of someone who only plans to leave isn't on offer until their mo
   tab.type("Value things as of", "2027-09-01")
   expect tab.is_checked("Fridge: Jonas's share")
 }
+
+test "a buy-in can come before a settlement only for the things that it didn't touch" {
+  tab = start_noors_buy_in()
+  tab.type("Value things as of", "2026-11-30")
+  for label in ["Pass on all", "Oak table: Join for 1/3", "Fridge: Join for 1/3"] {
+    tab.click(label)
+  }
+
+  expect tab.is_disabled("Record settlement")
+  expect problem(tab).starts_with("Fridge was last in a settlement on Dec 1, 2026.")
+  for label in ["Fridge: Pass", "Record settlement"] { tab.click(label) }
+  expect payments(tab) == ["Noor pays Maya $52.22", "Noor pays Jonas $52.22"]
+}

@@ -147,3 +147,36 @@ test "a planned moving day is offered, and comes back if the settlement is taken
   tab.click("Roommates")
   expect tab.is_visible("Jan 1, 2027 to Jun 30, 2027")
 }
+
+test "a move-out can't come before one that dealt with the same things, until that's taken back" {
+  tab = start_jonas_move()
+  tab.type("Moving day", "2027-06-01")
+  for label in ["Record settlement", "Roommates", "Move out: Noor"] { tab.click(label) }
+  tab.type("Moving day", "2027-04-01")
+  expect tab.is_disabled("Record settlement")
+  expect problem(tab).starts_with("Monstera was last in a settlement on Jun 1, 2027.")
+
+  for label in ["Cancel", "Settlements", "Jonas moves out", "Take back", "Take it back"] {
+    tab.click(label)
+  }
+
+  for label in ["Roommates", "Move out: Noor"] { tab.click(label) }
+  tab.type("Moving day", "2027-04-01")
+  tab.click("Record settlement")
+  expect payments(tab) == ["Jonas pays Noor $66.00", "Maya pays Noor $7.50"]
+}
+
+test "settling up can't come before another tab's deal, unless the thing is left for later" {
+  (first, second) = (open_roommates(), open_roommates())
+  first.click("Settle up with Priya")
+  first.type("Value things as of", "2027-02-01")
+  for label in ["Settle up with Theo", "Record settlement"] { second.click(label) }
+  expect first.is_disabled("Record settlement")
+  expect problem(first).starts_with("Sofa was last in a settlement on Mar 1, 2027.")
+
+  for label in ["Cancel", "Move out: Maya"] { first.click(label) }
+  first.type("Moving day", "2027-02-01")
+  expect first.is_disabled("Record settlement")
+  first.click("Sofa: Later")
+  expect not first.is_disabled("Record settlement")
+}

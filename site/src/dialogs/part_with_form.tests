@@ -44,3 +44,24 @@ test "a loan can only be given back" {
   tab.click("Record settlement")
   expect parcels(tab) == ["Wool rug: Goes back to Maya's aunt"]
 }
+
+test "a thing can't be taken as of a date before someone bought into it" {
+  tab = open_tab("/")
+  for label in ["Buy in: Noor", "Pass on all", "TV: Join for 1/3", "Record settlement"] {
+    tab.click(label)
+  }
+
+  expect payments(tab) == ["Noor pays Jonas $50.00", "Noor pays Maya $50.00"]
+  for label in ["Belongings", "TV", "Part with it", "Taken"] { tab.click(label) }
+  tab.type("Goes with", "Maya")
+  for day in ["2024-09-01", "2027-02-28"] {
+    tab.type("Date", day)
+    expect tab.is_disabled("Record settlement") and payments(tab).is_empty()
+    expect problem(tab)
+      == "TV was last in a settlement on Mar 1, 2027. Choose that date or later, or take that settlement back."
+  }
+
+  tab.type("Date", "2027-03-01")
+  tab.click("Record settlement")
+  expect payments(tab) == ["Maya pays Jonas $100.00", "Maya pays Noor $100.00"]
+}
