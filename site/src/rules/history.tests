@@ -44,8 +44,8 @@ type Event =
 
 data Roommate { moved_in: Date, moved_out: Date? = none, is_archived: Bool = false }
 
-// A loan has a lender, and a model with no shares.
-data Entry { since: Date, lender: Lender?, model: Model }
+// A loan has a lender, and a model with no shares. `dealt_on` has the dates of its settlements.
+data Entry { since: Date, lender: Lender?, model: Model, dealt_on: List<Date> = [] }
 
 // What taking a settlement back has to restore.
 data Undo { entries: List<Entry>, dealt: List<Int>, leaver: Who?, planned: Date? }
@@ -78,6 +78,7 @@ fn Entry.is_held_by(self, who: Int) -> Bool {
 fn Register.apply(edit self, which: Int, act: Act, day: Date) -> [F64; 4]? {
   edit entry = @entries[which]
   if entry.model.is_gone or day < entry.since { return none }
+  if entry.dealt_on.any(recorded => day < recorded) { return none }
   if (entry.lender is not none) != (act is :give_back) { return none }
   :trade(step) = act else {
     entry.model.is_gone = true
@@ -106,6 +107,7 @@ fn Register.take_back(edit self, undo: Undo) -> Bool {
 
   for which in undo.dealt {
     @entries[which].model = Model { ..undo.entries[which].model, rate: @entries[which].model.rate }
+    @entries[which].dealt_on.pop()
   }
 
   if undo.leaver is some(who) { @people[who].moved_out = undo.planned }
@@ -186,6 +188,7 @@ fn settle(edit home: Household, edit register: Register, day: Date, leaver: Who?
     act = drawn else continue
     proposal.deals.push((ItemId(which), act.deal()))
     if after.apply(which, act, day) is some(amounts) {
+      after.entries[which].dealt_on.push(day)
       dealt.push(which)
       owed.push(amounts)
     } else {
@@ -222,7 +225,15 @@ fn settle(edit home: Household, edit register: Register, day: Date, leaver: Who?
   }
 }
 
-// None of the deals that a dialog proposes may be refused.
+// A proposal that's dated too early has to be refused. This returns the date to try next, if so.
+fn later_day(home: Household, register: Register, proposal: Proposal) -> Date? {
+  days = proposal.deals.flat_map(((id, _)) => register.entries[Int(id)].dealt_on)
+  latest = try days.filter(day => day > proposal.day).max()
+  expect home.preview(proposal) fails _
+  latest
+}
+
+// Once its date is late enough, none of the deals that a dialog proposes may be refused.
 fn settle_all(edit home: Household, edit register: Register, proposal: Proposal, leaver: Who?) {
   var acts: [Act?; thing_count] = [none; thing_count]
   for (id, deal) in proposal.deals { acts[Int(id)] = Act.of(deal) }
@@ -236,12 +247,17 @@ fn run(event: Event, edit home: Household, edit register: Register) {
     :settle(day, leaver, acts) => settle(edit home, edit register, day.date(), leaver, acts)
     :move_out(who, drawn) => {
       // By 2021 everyone and everything has arrived.
-      plan = MoveOut { leaver: PersonId(who), day: max(drawn.date(), new_year(2021)) }
-      settle_all(edit home, edit register, plan.proposal(home, :move_out(plan.leaver, none)), who)
+      var plan = MoveOut { leaver: PersonId(who), day: max(drawn.date(), new_year(2021)) }
+      occasion = Occasion.move_out(plan.leaver, none)
+      if later_day(home, register, plan.proposal(home, occasion)) is some(day) { plan.day = day }
+      settle_all(edit home, edit register, plan.proposal(home, occasion), who)
       expect not register.entries.any(entry => entry.is_held_by(who))
     }
     :buy_in(who, drawn) => {
-      plan = BuyIn { buyer: PersonId(who), day: drawn.date() }
+      var plan = BuyIn { buyer: PersonId(who), day: drawn.date() }
+
+      // More things may have arrived by a later date.
+      while later_day(home, register, plan.proposal(home)) is some(day) { plan.day = day }
       if register.people[who].is_archived or register.people[who].has_left(plan.day) { return }
       settle_all(edit home, edit register, plan.proposal(home), none)
       for entry in register.entries {

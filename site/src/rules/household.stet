@@ -51,6 +51,13 @@ pub type Household {
   claim every id, _ in @items { Int(id) < @items_added }
   // A settlement stays as it was agreed, whatever is edited later, unless it's taken back.
   claim every method except [take_back] { keeps_terms(old @settlements, @settlements) }
+  // No new settlement deals with a thing at an earlier date than a recorded one did. This is a rule
+  // for changes and not for the list, since a saved household may have some that are out of order.
+  claim every method {
+    every at in (old @settlements.size)..@settlements.size {
+      every recorded in old @settlements { not is_backdated(@settlements[at], recorded) }
+    }
+  }
   // Only a settlement moves a share or ends a loan. A thing can be corrected or deleted too, but
   // only until a settlement has dealt with it.
   claim every method except [settle, take_back, correct_item, delete_item] {
@@ -66,6 +73,12 @@ pub fn Household.new(name: Str) -> Household { Household { name } }
 pub spec fn keeps_terms(before: [Settlement], after: [Settlement]) -> Bool {
   after.size >= before.size
     and every at, settlement in before { after[at].has_terms_of(settlement) }
+}
+
+// Whether a settlement has an earlier date than a recorded one, and they have a thing in common.
+pub spec fn is_backdated(added: Settlement, recorded: Settlement) -> Bool {
+  added.day < recorded.day
+    and any line in added.lines { recorded.lines.any(other => other.id == line.id) }
 }
 
 // Whether every thing but one is just as it was.
