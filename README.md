@@ -11,7 +11,6 @@ It's a web page with no server, written in Stet. **Stet's pages are experimental
 
 The brief doesn't settle these, and the proofs allow each of them. The figures are from the example household.
 
-1. **May a settlement be dated before an earlier one for the same thing?** It may, and it uses today's shares at that day's value. Noor can buy into the TV for $100, and be paid $200 when it's then taken as of the day that it was bought. Refusing that would also stop a move-out in April once one has been recorded for June.
 2. **Should a settlement that's dated ahead wait for its day?** It takes effect at once. So Priya can be archived as soon as next year's sale of the sofa is recorded.
 3. **Should a new rate apply only from when it's set?** It applies from the purchase, with no record of the old one. Setting the sofa's to 40% cuts Priya's buyout from $231 to nothing.
 4. **Is someone who left earlier owed today's value, or that of their moving day?** The dialog starts at today's, which gives Priya $231 and not $325.50.
@@ -54,6 +53,7 @@ Values and shares:
 Every settlement that's recorded (household.stet, from claims in deal.stet, payments.stet and settlement.stet):
 
 - **It does what was proposed, and nothing else.** Its lines are the proposal's deals, each thing ends as its line says, a leaver gets their moving day, and every other thing, person and settlement is untouched. One that makes sense is always accepted, and one that's refused changes nothing.
+- **It never deals with a thing at an earlier date than a recorded settlement did.** The same date is fine, and a thing that either of them left untouched doesn't count.
 - **Each deal is fair to both sides, to within a cent.** A seller gets their share of the thing's value, each buyer pays an equal part of that, and nobody else pays or is paid. When a thing is taken or sold, every owner gets their share of the value or the price. A newcomer who becomes the fourth owner gets a quarter and pays for a quarter, and the owners divide that payment by their shares.
 - **Roundings don't add up to much.** A buy-in rounds its price and then each owner's part of it, so an owner can be over a cent out. Counting both money and shares, no buyout or buy-in leaves anyone three cents better or worse off. That's for each thing, and not for a whole settlement.
 - **The list of payments is short.** Only those who owe overall pay, only those who are owed are paid, and there are fewer payments than people with something to settle.
@@ -76,6 +76,7 @@ What the dialogs propose:
 
 - That someone counts as gone from their moving day on. The proofs take that from the same function as the code does.
 - That a settlement can be taken back, and that a leaver then gets back the moving day that they had before.
+- Which thing and date are named when a settlement is dated too early, and that a household whose settlements are out of order still opens.
 - Who gets an odd cent, and that up to five people get the fewest payments possible.
 - That a dialog's usual answers are accepted, that each answer becomes the very deal that it says, and that a thing's form passes on its price and payers.
 - That a backup is restored whole or not at all, and that a form doesn't erase another tab's change.
@@ -89,6 +90,7 @@ Random histories are also compared with a plain model. model.tests makes one dea
 - A month is full when the day of the purchase comes round. If a month has no such day, it's full on the 1st of the next. So a thing bought on 31 January is a month old on 1 March, and two months old on 31 March.
 - A share is bought at the thing's value on the settlement's date. For someone who left earlier that starts as today, and can be changed.
 - Shares move when a settlement is recorded, even if it's dated ahead, and settlements apply in the order that they're recorded. Editing someone's dates moves no shares.
+- A settlement that's dated before another for one of its things can't be recorded. The dialog names the thing with the latest such date, and says to choose that date or later, or to take that settlement back, which lifts the limit. A saved household whose settlements are out of order still opens and restores, with its amounts unchanged.
 - A settlement is recorded only by its button, and not by Enter in a field.
 - A settlement deals with each thing once at most, and a buyout names each buyer once.
 - An odd cent goes to whoever lost the most by rounding, or else to the first of them.

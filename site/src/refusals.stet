@@ -35,6 +35,10 @@ pub fn explain(refusal: Refusal) -> Text {
     :has_history => "A settlement relies on this thing, so its price and payers have to stay."
     :bad_deal(id, problem) => explain_deal(id, problem)
     :dealt_twice => "A settlement can only deal with each thing once."
+    :backdated(id, day) => {
+      item = store.home.items.get(id) else return explain(:unknown_item)
+      "{item.name} was last in a settlement on {locale.date(day)}. Choose that date or later, or take that settlement back."
+    }
     :nothing_to_settle => "There's nothing to settle yet."
     :not_the_latest => "Only the latest settlement can be taken back."
     :changed_meanwhile => "This has changed since the form was opened. Cancel, and open it again."

@@ -24,6 +24,7 @@ pub type Refusal =
   | has_history
   | bad_deal(ItemId, BadDeal)
   | dealt_twice
+  | backdated(ItemId, last_dealt_on: Date)
   | nothing_to_settle
   | not_the_latest
   | changed_meanwhile
@@ -231,6 +232,7 @@ pub fn Household.settle(edit self, proposal: Proposal) {
   }
 
   @check_occasion(proposal)
+  @check_order(proposal)
   var items = copy @items, lines = List<Line>()
   for at, (id, deal) in proposal.deals {
     invariant lines.size == at
@@ -257,9 +259,11 @@ pub fn Household.settle(edit self, proposal: Proposal) {
   }
 }
 
-// Whether a proposal has something to record, deals with each thing once, and makes sense for it.
+// Whether a proposal has something to record, comes in order, deals with each thing once, and makes
+// sense for it.
 pub spec fn Household.accepts(self, proposal: Proposal) -> Bool {
   @is_occasion_possible(proposal)
+    and comes_after(proposal, @settlements)
     and proposal.deals.all_distinct(((id, _)) => id)
     and every (id, deal) in proposal.deals {
       @items.get(id) is some(item)
@@ -273,6 +277,15 @@ pub spec fn Household.is_occasion_possible(self, proposal: Proposal) -> Bool {
   @person(leaver) is some(person)
     and not person.is_archived
     and person.stay.moved_in <= proposal.day
+}
+
+// Whether none of the proposal's things is in a settlement with a later date.
+pub spec fn comes_after(proposal: Proposal, settlements: [Settlement]) -> Bool {
+  every settlement in settlements {
+    settlement.day <= proposal.day or every line in settlement.lines {
+      every (id, _) in proposal.deals { id != line.id }
+    }
+  }
 }
 
 // Nobody who's archived gets anything, and nobody who has left buys a share of what stays.
@@ -414,6 +427,20 @@ fn Household.check_occasion(self, proposal: Proposal) {
   } else if proposal.deals.is_empty() {
     fail Refusal.nothing_to_settle
   }
+}
+
+// A deal uses a thing's shares as they are now, which they weren't before its last settlement. The
+// refusal has the latest date of all, so that choosing it suits every thing.
+fn Household.check_order(self, proposal: Proposal) {
+  claim succeeds == comes_after(proposal, @settlements)
+
+  obstacles = @settlements.filter_map(settlement => {
+    if settlement.day <= proposal.day { return none }
+    dealt = settlement.lines.map(line => line.id)
+    (try dealt.first_where(id => proposal.deals.any(((other, _)) => other == id)), settlement.day)
+  })
+
+  if obstacles.max_by(((_, day)) => day) is some((id, day)) { fail Refusal.backdated(id, day) }
 }
 
 // Someone who has left can still take a thing away or sell it, but can't buy more of one.

@@ -204,3 +204,34 @@ test "someone who's archived can't take a thing, or collect the money for it" {
   deals = [(sofa_id, each(Deal.taken(dev), Deal.sold(5_00, dev)))]
   expect home.settle(Proposal { occasion: :clear_out, day: today, deals }) fails Refusal.archived(_)
 }
+
+fn sale_on(day: Date, ids: [ItemId]) -> Proposal {
+  Proposal { occasion: :clear_out, day, deals: ids.map(id => (id, Deal.taken(ana))) }
+}
+
+fn devs_buy_in(day: Date, id: ItemId) -> Proposal {
+  Proposal { occasion: :buy_in(dev), day, deals: [(id, :buy_in(dev))] }
+}
+
+test "a backdated settlement is refused with the one date that suits all of its things" {
+  var home = flat()
+  (second, third) = (home.add_item(sofa()), home.add_item(sofa()))
+  for (id, year) in [(sofa_id, 2023), (second, 2025), (third, 2024)] {
+    home.settle(devs_buy_in(new_year(year), id))
+  }
+
+  expect home.settle(sale_on(new_year(2022), [sofa_id, second, third])) fails Refusal.backdated(
+    id, day,
+  ) and (id, day) == (second, new_year(2025))
+  home.settle(sale_on(new_year(2025), [sofa_id, second, third]))
+}
+
+test "among saved settlements that are out of order, a thing's latest date is the limit" {
+  var home = flat()
+  home.settle(bens_move())
+  home.settle(devs_buy_in(new_year(2023), sofa_id))
+  home = json.decode<Household>(json.encode(home).replace("2023-01-01", "2021-01-01"))
+  expect home.settle(sale_on(new_year(2021), [sofa_id])) fails Refusal.backdated(_, day)
+    and day == new_year(2022)
+  home.settle(sale_on(new_year(2022), [sofa_id]))
+}

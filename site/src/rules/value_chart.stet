@@ -23,7 +23,7 @@ pub fn value_chart(item: Item, asset: Asset, chapters: [Chapter], today: Date) -
 
   var bands = List<Band>(), from = span.first
   for chapter in chapters {
-    // A settlement may have been given an earlier date than the one before it.
+    // In a saved household, a settlement may have an earlier date than the one before it.
     to = max(from, chapter.day)
     bands += bands_between(from, to, chapter.line.before.shares() else continue, item, asset, span)
     from = to
