@@ -1,5 +1,7 @@
 import test_tabs { BrowserTab, css }
-import ../steps { open_roommates, owners_of, parcels, payments, problem }
+import ../steps {
+  add_roommate, open_roommates, owners_of, parcels, payments, problem, start_own_household,
+}
 
 with test_tabs
 
@@ -179,4 +181,59 @@ test "settling up can't come before another tab's deal, unless the thing is left
   expect first.is_disabled("Record settlement")
   first.click("Sofa: Later")
   expect not first.is_disabled("Record settlement")
+}
+
+// Each of these has to be offered as a buyer. It returns those who are ticked.
+fn ticked(tab: BrowserTab, thing: Str, offered: [Text]) -> List<Text> {
+  offered.filter(name => tab.is_checked("Buys {thing}: {name}"))
+}
+
+test "someone who has left since the settlement's date only buys if they're ticked by hand" {
+  tab = open_roommates()
+  tab.click("Settle up with Priya")
+  tab.type("Value things as of", "2025-09-01")
+  expect ticked(tab, "Sofa", ["Maya", "Theo", "Jonas", "Noor"]) == ["Maya"]
+  expect payments(tab) == ["Maya pays Priya $325.50"]
+  tab.click("Buys Sofa: Theo")
+  expect payments(tab) == ["Maya pays Priya $162.75", "Theo pays Priya $162.75"]
+}
+
+test "someone who moves in next year is offered as a buyer, but isn't ticked" {
+  tab = open_roommates()
+  add_roommate(tab, "Zed", "2028-03-01")
+  tab.click("Move out: Maya")
+  expect ticked(tab, "Sofa", ["Jonas", "Noor", "Zed"]) == ["Jonas", "Noor"]
+  expect payments(tab) == ["Jonas pays Maya $1,032.00", "Noor pays Maya $123.00"]
+}
+
+test "if nobody else lives here, a shared thing stays and the dialog asks who buys" {
+  tab = start_own_household()
+  add_roommate(tab, "Ana", "2026-01-01")
+  add_roommate(tab, "Ben", "2026-01-01", moved_out: "2026-06-01")
+  add_roommate(tab, "Cy", "2027-04-01")
+  for label in ["Belongings", "Add a thing"] { tab.click(label) }
+  tab.type("What is it?", "Lamp")
+  tab.type("Price", "100")
+  tab.type("Bought on", "2026-01-01")
+  tab.type("Loses % a year", "0")
+  for label in ["Save", "Roommates", "Move out: Ana"] { tab.click(label) }
+
+  expect tab.is_checked("Lamp: Stays") and ticked(tab, "Lamp", ["Cy"]).is_empty()
+  expect problem(tab) == "Choose who buys the share of Lamp."
+  tab.click("Buys Lamp: Cy")
+  expect payments(tab) == ["Cy pays Ana €50.00"]
+}
+
+test "a new date unticks someone who wasn't here then, unless they were ticked by hand" {
+  tab = open_roommates()
+  add_roommate(tab, "Zed", "2028-03-01")
+  tab.click("Move out: Maya")
+  tab.type("Moving day", "2028-03-01")
+  tab.click("Buys Sofa: Noor")
+  expect ticked(tab, "Sofa", ["Jonas", "Noor", "Zed"]) == ["Jonas", "Zed"]
+  tab.type("Moving day", "2028-02-29")
+  expect ticked(tab, "Sofa", ["Jonas", "Noor", "Zed"]) == ["Jonas"]
+  tab.click("Buys Sofa: Zed")
+  tab.type("Moving day", "2027-03-01")
+  expect ticked(tab, "Sofa", ["Jonas", "Noor", "Zed"]) == ["Jonas", "Zed"]
 }
