@@ -24,7 +24,7 @@ pub view MoveOutForm(leaver: PersonId, on.close) {
   live has_left = @last_day is some(last) and last <= store.today
   var day: Date? = if @has_left { store.today } else { @last_day else store.today }
   var answers = Map<ItemId, Answer>()
-  live plan = MoveOut { leaver, day: @day else store.today, answers: @answers }
+  live plan = MoveOut { leaver, day: @day else store.today, today: store.today, answers: @answers }
   live questions = @plan.questions(store.home)
   live others = @questions.filter(question => not question.is_leavers)
   live occasion: Occasion = if @has_left {

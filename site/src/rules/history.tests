@@ -10,7 +10,7 @@ import ./household { Household, Proposal, Refusal }
 import ./item { Asset, Item, ItemId, Lender, Tenure }
 import ./model { Model, Step, Who, deal_of }
 import ./money { Price }
-import ./move_out { MoveOut }
+import ./move_out { Answer, MoveOut }
 import ./payments { Payment }
 import ./person { PersonId, Stay }
 import ./settlement { Occasion }
@@ -34,7 +34,7 @@ type Act = trade(Step) | discard | give_back
 type Event =
   | settle(Day, leaver: Who?, acts: [Act?; thing_count])
   // These two take their deals from the dialogs' usual answers.
-  | move_out(Who, Day)
+  | move_out(Who, Day, today: Day)
   | buy_in(Who, Day)
   | set_moving_day(Who, Day?)
   | archive(Who, today: Day)
@@ -233,7 +233,26 @@ fn later_day(home: Household, register: Register, proposal: Proposal) -> Date? {
   latest
 }
 
-// Once its date is late enough, none of the deals that a dialog proposes may be refused.
+// The usual buyers have to be the model's. Where it has none, someone is ticked by hand.
+fn check_buyers(home: Household, register: Register, edit plan: MoveOut) {
+  residents = [0, 1, 2, 3].filter(who => {
+    person = register.people[who]
+    is_gone = person.is_archived or person.has_left(plan.day) or person.has_left(plan.today)
+    who != Int(plan.leaver) and person.moved_in <= plan.day and not is_gone
+  })
+
+  for (id, deal) in plan.proposal(home, :move_out(plan.leaver, none)).deals {
+    :buyout(_, buyers) = deal else continue
+    owners = residents.filter(who => register.entries[Int(id)].is_held_by(who))
+    expect buyers.map(buyer => Int(buyer)) == if owners.is_empty() { residents } else { owners }
+    if buyers.is_empty() {
+      offered = plan.possible_buyers(home)
+      plan.answers[id] = Answer { buyers: offered, ticked_by_hand: offered }
+    }
+  }
+}
+
+// Once it has its buyers and a late enough date, none of a dialog's deals may be refused.
 fn settle_all(edit home: Household, edit register: Register, proposal: Proposal, leaver: Who?) {
   var acts: [Act?; thing_count] = [none; thing_count]
   for (id, deal) in proposal.deals { acts[Int(id)] = Act.of(deal) }
@@ -245,11 +264,17 @@ fn settle_all(edit home: Household, edit register: Register, proposal: Proposal,
 fn run(event: Event, edit home: Household, edit register: Register) {
   match event {
     :settle(day, leaver, acts) => settle(edit home, edit register, day.date(), leaver, acts)
-    :move_out(who, drawn) => {
+    :move_out(who, drawn, today) => {
       // By 2021 everyone and everything has arrived.
-      var plan = MoveOut { leaver: PersonId(who), day: max(drawn.date(), new_year(2021)) }
+      var plan = MoveOut {
+        leaver: PersonId(who),
+        day: max(drawn.date(), new_year(2021)),
+        today: today.date(),
+      }
+
       occasion = Occasion.move_out(plan.leaver, none)
       if later_day(home, register, plan.proposal(home, occasion)) is some(day) { plan.day = day }
+      check_buyers(home, register, edit plan)
       settle_all(edit home, edit register, plan.proposal(home, occasion), who)
       expect not register.entries.any(entry => entry.is_held_by(who))
     }

@@ -16,6 +16,8 @@ pub type Fate = stays | leaves | sold | later
 pub data Answer {
   fate: Fate? = none,
   buyers: List<PersonId>? = none,
+  // Any other buyers were ticked to begin with, and were only left that way.
+  ticked_by_hand: List<PersonId> = [],
   // Whoever takes the thing, or collects the money for it.
   taker: PersonId? = none,
   price: Money? = none,
@@ -35,7 +37,7 @@ pub data Question {
 
 pub data MissingPrice { item: ItemId }
 
-pub data MoveOut { leaver: PersonId, day: Date, answers: Map<ItemId, Answer> = Map() }
+pub data MoveOut { leaver: PersonId, day: Date, today: Date, answers: Map<ItemId, Answer> = Map() }
 
 // Anyone who's staying can buy a share, and so can someone who has yet to move in.
 pub fn MoveOut.possible_buyers(self, home: Household) -> List<PersonId> {
@@ -51,11 +53,39 @@ pub spec fn MoveOut.is_staying(self, home: Household, id: PersonId) -> Bool {
     and not person.stay.has_ended_by(@day)
 }
 
+// Whether someone else lives here on the settlement's date, and hasn't since left.
+pub spec fn MoveOut.lives_here(self, home: Household, id: PersonId) -> Bool {
+  id != @leaver
+    and home.person(id) is some(person)
+    and not person.is_archived
+    and person.stay.moved_in <= @day
+    and if person.stay.moved_out is some(last) { @day < last and @today < last }
+}
+
+// Whether each buyer of a thing either lives here or was ticked by hand.
+pub spec fn MoveOut.may_bill(self, home: Household, id: ItemId, buyers: [PersonId]) -> Bool {
+  every buyer in buyers {
+    @lives_here(home, buyer)
+      or (@answers.get(id) is some(answer) and answer.ticked_by_hand.has(buyer))
+  }
+}
+
+// Whether the buyers are the owners who live here, or else everyone who does, if no owner does.
+pub spec fn MoveOut.are_usual(self, home: Household, item: Item, buyers: [PersonId]) -> Bool {
+  has_owner_here = any owner in item.holders() { @lives_here(home, owner) }
+  every id: PersonId {
+    buyers.has(id) == (@lives_here(home, id) and (item.holders().has(id) or not has_owner_here))
+  }
+}
+
 pub spec fn MoveOut.is_sound(self, home: Household, question: Question) -> Bool {
   question.item.is_here()
     and question.is_leavers == question.item.holders().has(@leaver)
     and (question.is_leavers or not question.item.is_lent())
     and question.buyers.all(buyer => @is_staying(home, buyer))
+    and @may_bill(home, question.id, question.buyers)
+    and (@answers.get(question.id)?.buyers is not none
+      or @are_usual(home, question.item, question.buyers))
     and (question.fate != :later or @answers.get(question.id)?.fate == Fate.later)
 }
 
@@ -93,6 +123,14 @@ pub fn MoveOut.proposal(self, home: Household, occasion: Occasion) -> Proposal f
         :returned => item.tenure == :lent(:roommate(@leaver))
         :buy_in(_) => false
       }
+    }
+  }
+
+  // Nobody is billed for a share of a home that they don't live in, unless they were picked by
+  // hand.
+  claim if succeeds {
+    every (id, deal) in result.deals {
+      if deal is :buyout(_, buyers) { @may_bill(home, id, buyers) }
     }
   }
 

@@ -2,6 +2,7 @@ import ./fixtures { ana, ben, cleo, dev, flat, lamp_id, new_year, sofa_id }
 import ./person { Stay }
 
 const day = new_year(2022)
+const today = day
 
 fn deals(plan: MoveOut, home: Household) -> List<(ItemId, Deal)> {
   plan.proposal(home, :move_out(plan.leaver, none)).deals
@@ -13,29 +14,29 @@ fn move_out_early(edit home: Household, id: PersonId) {
 }
 
 test "unless told otherwise, the other owners buy a share and a loan goes with its lender" {
-  expect deals(MoveOut { leaver: ben, day }, flat())
+  expect deals(MoveOut { leaver: ben, day, today }, flat())
     == [(sofa_id, :buyout(ben, [ana, cleo])), (lamp_id, :returned)]
 }
 
 test "owners who have left don't buy, and a newcomer does if no owner is staying" {
   var home = flat()
   move_out_early(edit home, cleo)
-  expect deals(MoveOut { leaver: ana, day }, home) == [(sofa_id, :buyout(ana, [ben]))]
+  expect deals(MoveOut { leaver: ana, day, today }, home) == [(sofa_id, :buyout(ana, [ben]))]
   move_out_early(edit home, ben)
-  expect deals(MoveOut { leaver: ana, day }, home) == [(sofa_id, :buyout(ana, [dev]))]
+  expect deals(MoveOut { leaver: ana, day, today }, home) == [(sofa_id, :buyout(ana, [dev]))]
   move_out_early(edit home, dev)
-  expect deals(MoveOut { leaver: ana, day }, home) == [(sofa_id, :taken(ana))]
+  expect deals(MoveOut { leaver: ana, day, today }, home) == [(sofa_id, :taken(ana))]
 }
 
 test "someone with no share has nothing to settle, but can buy a thing to take along" {
-  var plan = MoveOut { leaver: dev, day }
+  var plan = MoveOut { leaver: dev, day, today }
   expect deals(plan, flat()).is_empty()
   plan.answers[sofa_id] = Answer { fate: :leaves }
   expect deals(plan, flat()) == [(sofa_id, :taken(dev))]
 }
 
 test "a sale needs a price, and one for nothing is giving it away" {
-  var plan = MoveOut { leaver: ana, day }
+  var plan = MoveOut { leaver: ana, day, today }
   plan.answers[sofa_id] = Answer { fate: :sold }
   expect deals(plan, flat()) fails MissingPrice { .. }
   plan.answers[sofa_id].price = 0.00
@@ -43,7 +44,7 @@ test "a sale needs a price, and one for nothing is giving it away" {
 }
 
 test "whatever is answered, a loan is only ever returned" (answer: Answer) {
-  var plan = MoveOut { leaver: ben, day }
+  var plan = MoveOut { leaver: ben, day, today }
   plan.answers[lamp_id] = answer
   expect deals(plan, flat()).all(((id, deal)) => id != lamp_id or deal is :returned)
 }
@@ -58,13 +59,13 @@ test "each answer becomes the deal that it says, for the people that it names" {
     (Answer { fate: :later }, none),
   )
 
-  var plan = MoveOut { leaver: ana, day }
+  var plan = MoveOut { leaver: ana, day, today }
   plan.answers[sofa_id] = answer
   expect deals(plan, flat()).first().map(((_, deal)) => deal) == expected
 }
 
 test "a lender can leave their loan behind" {
-  var plan = MoveOut { leaver: ben, day }
+  var plan = MoveOut { leaver: ben, day, today }
   plan.answers[lamp_id] = Answer { fate: :stays }
   expect deals(plan, flat()) == [(sofa_id, :buyout(ben, [ana, cleo]))]
 }
