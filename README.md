@@ -14,7 +14,6 @@ The brief doesn't settle these, and the proofs allow each of them. The figures a
 2. **Should a settlement that's dated ahead wait for its day?** It takes effect at once. So Priya can be archived as soon as next year's sale of the sofa is recorded.
 3. **Should a new rate apply only from when it's set?** It applies from the purchase, with no record of the old one. Setting the sofa's to 40% cuts Priya's buyout from $231 to nothing.
 4. **Is someone who left earlier owed today's value, or that of their moving day?** The dialog starts at today's, which gives Priya $231 and not $325.50.
-5. **Should the usual buyers have to live here today?** They're whoever hasn't left by the settlement's date. That can be someone who moves in next year, or with an earlier date, someone who has since left. They can be unticked.
 6. **May a loan be edited into a purchase, and then bought out?** It may, as a correction, until it has been given back. The alternative is to have it deleted and added again.
 7. **Should the currency be fixed once there's a settlement?** Changing it shows a past debt of $107 as ₹107.
 8. **Should a backup's settlements be worked out again as it's restored?** They only have to balance, so a file that's edited by hand can turn a payment of $107 into $207.
@@ -63,6 +62,7 @@ Every settlement that's recorded (household.stet, from claims in deal.stet, paym
 What the dialogs propose:
 
 - **A move-out forgets none of the leaver's shares,** unless it's left for later. Of a thing that stays, only the leaver's share is bought, and only by people who are staying. Only the leaver's loans go back (move_out.stet).
+- **Nobody is ticked as a buyer for you unless they live here** on the settlement's date, and haven't left by today. At first, the ticks are the thing's other owners among those people, or all of them if none is an owner. Anyone else who's billed for a share was ticked by hand (move_out.stet).
 - **A newcomer is offered only what's for sale:** a shared thing that's in the home on the buy-in's date, or a share in one whose owner has left by then. Whatever they choose, nobody else is made to buy (buy_in.stet).
 
 ### Where the proofs stop
@@ -78,7 +78,8 @@ What the dialogs propose:
 - That a settlement can be taken back, and that a leaver then gets back the moving day that they had before.
 - Which thing and date are named when a settlement is dated too early, and that a household whose settlements are out of order still opens.
 - Who gets an odd cent, and that up to five people get the fewest payments possible.
-- That a dialog's usual answers are accepted, that each answer becomes the very deal that it says, and that a thing's form passes on its price and payers.
+- That the move-out dialog gives the rules today's date, and tells them which ticks were made by hand.
+- That a dialog's usual answers are accepted, given a buyer and a late enough date, that each answer becomes the very deal that it says, and that a thing's form passes on its price and payers.
 - That a backup is restored whole or not at all, and that a form doesn't erase another tab's change.
 - Each owner's stake, the loose ends, the charts, and all that the page shows, saves and undoes.
 
@@ -91,6 +92,7 @@ Random histories are also compared with a plain model. model.tests makes one dea
 - A share is bought at the thing's value on the settlement's date. For someone who left earlier that starts as today, and can be changed.
 - Shares move when a settlement is recorded, even if it's dated ahead, and settlements apply in the order that they're recorded. Editing someone's dates moves no shares.
 - A settlement that's dated before another for one of its things can't be recorded. The dialog names the thing with the latest such date, and says to choose that date or later, or to take that settlement back, which lifts the limit. A saved household whose settlements are out of order still opens and restores, with its amounts unchanged.
+- If there's nobody to tick as a buyer, the dialog asks who buys. Anyone who isn't archived and hasn't left by the settlement's date can be ticked by hand, even before they move in. A new date keeps those ticks while they're possible, and drops any other that's for someone who doesn't live here then.
 - A settlement is recorded only by its button, and not by Enter in a field.
 - A settlement deals with each thing once at most, and a buyout names each buyer once.
 - An odd cent goes to whoever lost the most by rounding, or else to the first of them.

@@ -113,7 +113,7 @@ view QuestionRow(question: Question, plan: MoveOut, edit answers: Map<ItemId, An
             label="Buys {@name}"
             options={plan.possible_buyers(store.home)}
             chosen={question.buyers}
-            on.change={answer(it => it.buyers = copy value)}
+            on.change={answer(it => it.choose_buyers(question.buyers, value))}
           />
         </div>
       }

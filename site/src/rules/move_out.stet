@@ -23,6 +23,18 @@ pub data Answer {
   price: Money? = none,
 }
 
+// `shown` is who was ticked until now.
+pub fn Answer.choose_buyers(edit self, shown: [PersonId], chosen: [PersonId]) {
+  claim @buyers is some(buyers) and buyers[..] == chosen
+  claim every id: PersonId {
+    is_newly_ticked = chosen.has(id) and not shown.has(id)
+    @ticked_by_hand.has(id) == (is_newly_ticked or (old @ticked_by_hand).has(id))
+  }
+
+  @buyers = chosen
+  @ticked_by_hand += chosen.filter(id => not shown.has(id))
+}
+
 // One thing, with the fates that are open to it and its answer filled in.
 pub data Question {
   key id: ItemId,
@@ -103,11 +115,15 @@ pub fn MoveOut.questions(self, home: Household) -> List<Question> {
   }
 
   // The order doesn't depend on the date, so that the rows keep still while it's being typed.
-  overview.things(home)
+  asked = overview.things(home)
     .filter(thing => thing.item.is_here())
     .filter(thing => thing.item.holders().has(@leaver) or not thing.item.is_lent())
     .sorted_by(thing => thing.item.is_lent())
-    .map(thing => @question(home, thing))
+  prove every id, item in home.items {
+    if item.holders().has(@leaver) { asked.any(thing => thing.id == id) }
+  }
+
+  asked.map(thing => @question(home, thing))
 }
 
 pub fn MoveOut.proposal(self, home: Household, occasion: Occasion) -> Proposal fails MissingPrice {
@@ -188,7 +204,8 @@ fn MoveOut.question(self, home: Household, thing: Thing) -> Question {
   is_leavers = thing.item.holders().has(@leaver)
   fates = open_fates(thing.item, is_leavers)
   possible = @possible_buyers(home)
-  buyers = answer.buyers else @usual_buyers(home, thing.item)
+  residents = @residents(home)
+  buyers = answer.buyers else usual_buyers(residents, thing.item)
   Question {
     id: thing.id,
     item: thing.item,
@@ -199,7 +216,10 @@ fn MoveOut.question(self, home: Household, thing: Thing) -> Question {
     } else {
       @usual_fate(home, thing.item)
     },
-    buyers: buyers.filter(buyer => possible.has(buyer)),
+    // The date may have changed since they were ticked.
+    buyers: buyers.filter(buyer => {
+      if answer.ticked_by_hand.has(buyer) { possible.has(buyer) } else { residents.has(buyer) }
+    }),
     taker: answer.taker else @leaver,
     price: answer.price,
   }
@@ -216,9 +236,17 @@ fn MoveOut.usual_fate(self, home: Household, item: Item) -> Fate {
   if item.holders().size == 1 or @possible_buyers(home).is_empty() { :leaves } else { :stays }
 }
 
-// The other owners who are staying buy the share. If there are none, everyone who's staying does.
-fn MoveOut.usual_buyers(self, home: Household, item: Item) -> List<PersonId> {
-  possible = @possible_buyers(home)
-  co_owners = possible.filter(id => item.holders().has(id))
-  if co_owners.is_empty() { possible } else { co_owners }
+// The others who live here on the settlement's date, and haven't since left.
+fn MoveOut.residents(self, home: Household) -> List<PersonId> {
+  claim every id: PersonId { result.has(id) == @lives_here(home, id) }
+
+  overview
+    .people_where(home, stay => stay.includes(@day) and not stay.has_ended_by(@today))
+    .filter(id => id != @leaver)
+}
+
+// The other owners who live here buy the share. If there are none, everyone who lives here does.
+fn usual_buyers(residents: [PersonId], item: Item) -> List<PersonId> {
+  co_owners = residents.filter(id => item.holders().has(id))
+  if co_owners.is_empty() { residents } else { co_owners }
 }

@@ -69,3 +69,23 @@ test "a lender can leave their loan behind" {
   plan.answers[lamp_id] = Answer { fate: :stays }
   expect deals(plan, flat()) == [(sofa_id, :buyout(ben, [ana, cleo]))]
 }
+
+test "someone is a usual buyer from the day that they move in, until the day that they leave" {
+  (eve, later) = (Date { year: 2021, month: 12, day: 31 }, new_year(2023))
+  morrow = Date { year: 2023, month: 1, day: 2 }
+  (stay, dated, now, is_ticked) = each<(Stay, Date, Date, Bool)>(
+    (Stay { moved_in: day }, day, later, true),
+    (Stay { moved_in: day }, eve, later, false),
+    (Stay { moved_in: day }, day, eve, true),
+    (Stay { moved_in: day, moved_out: later }, day, later, false),
+    (Stay { moved_in: day, moved_out: morrow }, day, later, true),
+    (Stay { moved_in: day, moved_out: later }, later, day, false),
+    (Stay { moved_in: day, moved_out: morrow }, later, day, true),
+  )
+
+  var home = flat()
+  home.correct_person(ben, "Ben", stay)
+  buyers: List<PersonId> = if is_ticked { [ben, cleo] } else { [cleo] }
+  expect deals(MoveOut { leaver: ana, day: dated, today: now }, home)
+    == [(sofa_id, :buyout(ana, buyers))]
+}
