@@ -78,6 +78,30 @@ test "a backup whose shares or payments were tampered with is refused" {
   expect tab.is_visible("That file isn't a backup, or it's damaged. Nothing was changed.")
 }
 
+test "things can be added to a restored household, however many its backup says there have been" {
+  set_time_limit(120s)
+  count = each(72057594037927936, 72057594037927935)
+  tab = open_tab("/")
+  choose_from_menu(tab, "Download a backup")
+  restore(tab, tab.downloads()[0].text().replace(`"items_added":11`, `"items_added":` + "{count}"))
+  expect (tab.stored(:local, "whose-sofa") else "").contains("{count}")
+
+  before = tab.count(css(".thing"))
+  for name in ["Kettle", "Toaster"] {
+    tab.click("Add a thing")
+    tab.type("What is it?", name)
+    tab.type("Price", "30")
+    tab.click("Save")
+  }
+
+  for name in ["Kettle", "Toaster"] {
+    tab.visit("/")
+    expect tab.count(css(".thing")) == before + 2
+    tab.click(name)
+    expect tab.texts(css("h1")) == [name]
+  }
+}
+
 test "another program's JSON file isn't taken for a backup" {
   set_time_limit(120s)
   tab = open_tab("/")
