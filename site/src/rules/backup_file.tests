@@ -1,5 +1,7 @@
 import ./example { example }
-import ./fixtures { flat, new_year }
+import ./fixtures { ana, flat, lamp_lent_by, new_year }
+import ./household { Proposal }
+import ./person { Stay }
 
 // It has something in every field, so that none can go missing unnoticed.
 fn full_household() -> Household {
@@ -35,4 +37,38 @@ test "a backup is never restored in part, whichever of its names is garbled" {
 test "a backup in which an owner is archived is refused" {
   text = write_backup(flat())
   expect read_backup(text.replace(`"is_archived":false`, `"is_archived":true`)) is none
+}
+
+// Where each number in the text starts and ends, leaving out those in dates.
+fn numbers_in(text: Str) -> List<(Int, Int)> {
+  var found = List<(Int, Int)>()
+  for at in 1..text.size {
+    if text[at].is_digit() and text[at - 1] is ':' | ',' | '[' {
+      found.push((at, text.bytes.skip(at, digits)))
+    }
+  }
+
+  found
+}
+
+const digits = ascii_set("0123456789")
+const max_size = 2.pow(56)
+
+test "whatever number is put anywhere in a backup, it's refused or else can go on being used" {
+  set_time_limit(120s)
+  number = each(Int.min_value(), -1, 0, max_size - 1, max_size, max_size + 1, Int.max_value())
+  text = write_backup(full_household())
+  for (start, end) in numbers_in(text) {
+    var home = read_backup("{text[..start]}{number}{text[end..]}") else continue
+    count = home.items.size
+    for name in ["Ana", "Ben"] {
+      _ = home.add_person(name, Stay { moved_in: new_year(2027) })
+      id = home.add_item(lamp_lent_by(ana))
+      expect not home.has_history(id)
+      home.settle(Proposal { occasion: :clear_out, day: new_year(2027), deals: [(id, :returned)] })
+    }
+
+    expect home.items.size == count + 2
+    expect read_backup(write_backup(home)) == home
+  }
 }

@@ -156,6 +156,16 @@ pub fn Household.unarchive(edit self, id: PersonId) {
 }
 
 pub fn Household.add_item(edit self, item: Item) -> ItemId {
+  claim succeeds == (not unicode.trim(item.name).is_empty() and are_active(@people, item.holders()))
+  claim if succeeds {
+    not (old @items).has(result)
+      and @items.get(result) == item
+      and changes_only(result, old @items, @items)
+  }
+
+  // A backup can bring any count that its type allows.
+  claim never panics
+
   @check_item(item)
   id = ItemId(@items_added)
   @items_added += 1
