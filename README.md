@@ -44,6 +44,8 @@ The brief's four rules:
 - **A loan is never bought out.** A settlement can only give it back, for no money, and can't change its lender (deal.stet, settlement.stet, household.stet).
 - **Nobody who's archived owns a share** of something in the home, or has a loan here. Anyone who has left and has neither can be archived (household.stet).
 
+**A thing can always be added,** if it has a name and its owners or lender are roommates who aren't archived, and it takes no other's place. That holds whatever count of things a backup brings, and only a register that held 2^56 things could crash it (household.stet).
+
 Values and shares:
 
 - **A thing's value** on any date is right to the nearest cent, for the full months since it was bought. It never rises with time, or falls below zero (wear.stet, item.stet).
@@ -67,7 +69,7 @@ What the dialogs propose:
 
 ### Where the proofs stop
 
-- **What's loaded is checked at run time, for the brief's four rules alone.** Saved data or a backup that breaks one isn't read. One that was edited by hand can still have an unfair deal, a long list of payments, a history that doesn't match its shares, or a count of things so large that no more can be added.
+- **What's loaded is checked at run time, for the brief's four rules alone.** Saved data or a backup that breaks one isn't read. One that was edited by hand can still have an unfair deal, a long list of payments, or a history that doesn't match its shares.
 - **A thing is out of the home once its leaving is recorded,** even for a later date, and is a loan for as long as the register says so.
 - **Undo, restoring a backup and starting afresh** replace the whole household, and so aren't among the edits above.
 - **The count of payments** assumes that adding up the balances returns, as `stet prove` notes. Recording a settlement does that same sum.

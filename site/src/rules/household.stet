@@ -164,13 +164,35 @@ pub fn Household.add_item(edit self, item: Item) -> ItemId {
   }
 
   // A backup can bring any count that its type allows.
-  claim never panics
+  claim never panics except [run_out_of_ids]
 
   @check_item(item)
-  id = ItemId(@items_added)
-  @items_added += 1
+  id = @allot_id()
   @items[id] = item
   id
+}
+
+// Ids count up, so that a deleted thing's isn't used again. Only an edited backup can bring the
+// count to its end, and then the first id that's free will do.
+fn Household.allot_id(edit self) -> ItemId {
+  if Size.of(Int(@items_added) + 1) is some(count) {
+    @items_added = count
+    return ItemId(count - 1)
+  }
+
+  for number in 0..@items_added {
+    invariant every taken in 0..number { @items.has(ItemId(taken)) }
+
+    if not @items.has(ItemId(number)) { return ItemId(number) }
+  }
+
+  run_out_of_ids(@items)
+}
+
+fn run_out_of_ids(items: Map<ItemId, Item>) -> never {
+  proved require every number in 0..2.pow(56) { items.has(ItemId(number)) }
+
+  panic("no browser can hold 2^56 things")
 }
 
 // Who paid what can be corrected until a settlement has relied on it.
