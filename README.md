@@ -31,7 +31,7 @@ A first visit shows an example household to play with. **Start your own** replac
 
 It's all saved in this browser, and nowhere else. The Household menu downloads and restores a backup, and refuses a file that lacks any part of one, or has a part that it doesn't know. Undo lasts until a reload or a change in another tab, and the latest settlement can be taken back later too. A form isn't saved if what it edits has changed since it was opened.
 
-A browser that's killed can lose the last minute's changes. If what was saved can't be read, the page says so and shows the example. The next change moves the unread text to the storage key `whose-sofa.unread`, which the page doesn't show.
+A browser that's killed can lose the last minute's changes. If what was saved can't be read, the page says so and shows the example. **Download what was saved,** in that warning, gives a file with exactly the unread text, and changes nothing. The next change sets the text aside and ends the warning, and the Household menu then offers the same for as long as the browser keeps it. If other texts can't be read later, that item gives the last to be set aside, and the menu lists each older one below it.
 
 ## The rules, and what's proved
 
@@ -83,6 +83,7 @@ What the dialogs propose:
 - That the move-out dialog gives the rules today's date, and tells them which ticks were made by hand.
 - That a dialog's usual answers are accepted, given a buyer and a late enough date, that each answer becomes the very deal that it says, and that a thing's form passes on its price and payers.
 - That a backup is restored whole or not at all, and that a form doesn't erase another tab's change.
+- That saved text which can't be read can be downloaded.
 - Each owner's stake, the loose ends, the charts, and all that the page shows, saves and undoes.
 
 Random histories are also compared with a plain model. model.tests makes one deal at a time, and history.tests has several to a settlement, on days that are often at a month's end, with loans, move-outs, buy-ins, archiving, new rates and taking back.

@@ -42,7 +42,7 @@ section:has(> h2) { display: grid; gap: 0.5rem; align-content: start }
   background: var(--wall);
 }
 
-.banner button { background: var(--card) }
+.banner button, .alert button { background: var(--card) }
 
 /* Each roommate has one color, wherever they or their shares appear. */
 .person-0 { --person: #ee8b6a }

@@ -4,6 +4,7 @@ import widgets/dialog
 import widgets/shortcuts
 import widgets/toasts
 import widgets/tooltips
+import ./dialogs/backup { download_unread }
 import ./dialogs/current { CurrentDialog }
 import ./screen
 import ./screens/belongings { Belongings }
@@ -66,9 +67,17 @@ view CurrentScreen() {
 
 view Banner() {
   if store.is_unreadable {
-    <p class="alert danger" role="alert">
-      "What was saved in this browser couldn't be read, so this is the example. If you have a backup, restore it from the Household menu."
-    </p>
+    <div class="alert danger row" role="alert">
+      <p>
+        "What was saved in this browser couldn't be read, so this is the example. If you have a backup, restore it from the Household menu."
+      </p>
+      <button
+        class="small"
+        on.click={if store.unread_text() is some(text) { download_unread(text) }}
+      >
+        "Download what was saved"
+      </button>
+    </div>
   } else if store.home.is_example {
     <div class="banner screen-only">
       <span>

@@ -7,6 +7,8 @@ import widgets/toasts
 import ./rules/example { example }
 import ./rules/household { Household, Refusal }
 
+const storage_key = "whose-sofa"
+
 pub var today = local_today()
 
 var history = undo.History<Household>.new(max_steps: 50)
@@ -15,7 +17,7 @@ var history = undo.History<Household>.new(max_steps: 50)
 var was_change_a_step = false
 
 // The history is dropped when another tab saves, so that Undo can't erase that tab's work.
-live slot = storage.slot("whose-sofa", example(@today), on.outside_change: forget_history())
+live slot = storage.slot(storage_key, example(@today), on.outside_change: forget_history())
 
 pub live home = @slot.value
 pub live is_unreadable = @slot.is_unreadable
@@ -53,6 +55,22 @@ pub action announce(message: Text) {
 
   if not @was_change_a_step { return toasts.show(message) }
   if await toasts.show_with_button(message, "Undo", duration: 6s) { step_back() }
+}
+
+// The latest saved text that couldn't be read. It stays in the slot until something is saved.
+pub fn unread_text() -> Text? {
+  @slot.read_again()
+  if @is_unreadable { Storage.get(:local, storage_key) } else { texts_set_aside().first() }
+}
+
+// The unreadable texts that have been saved over, latest first. The slot keeps them under
+// "KEY.unread", "KEY.unread.2" and so on.
+pub fn texts_set_aside() -> List<Text> {
+  Storage.keys(:local)
+    .filter(key => key.starts_with("{storage_key}.unread"))
+    .sorted_by(key => (key.size, key[..]))
+    .reversed()
+    .filter_map(key => Storage.get(:local, key))
 }
 
 fn forget_history() {

@@ -1,6 +1,6 @@
 import icons { Icon }
 import widgets/menus
-import ./dialogs/backup { download_backup }
+import ./dialogs/backup { download_backup, download_unread }
 import ./dialogs/current
 import ./screen { Screen }
 import ./store
@@ -50,7 +50,20 @@ view HouseholdMenu() {
     view label() { <Icon name={icons.settings}/> }
     <menus.MenuItem on.click={current.open(:rename_household)}>"Name and currency"</menus.MenuItem>
     <menus.MenuItem on.click={download_backup()}>"Download a backup"</menus.MenuItem>
+    <UnreadItems/>
     <menus.MenuItem on.click={current.open(:restore)}>"Restore a backup"</menus.MenuItem>
     <menus.MenuItem on.click={current.open(:new_household)}>"Start a new household"</menus.MenuItem>
   </menus.Menu>
+}
+
+// It looks for them each time that the menu opens. While there's a warning, that has the latest.
+view UnreadItems() {
+  var texts = store.texts_set_aside()
+
+  for position, text in @texts key position {
+    age = if store.is_unreadable { position + 1 } else { position }
+    <menus.MenuItem on.click={download_unread(text)}>
+      if age == 0 { "Download what was saved" } else { "Download an older unread save ({age})" }
+    </menus.MenuItem>
+  }
 }

@@ -11,6 +11,10 @@ pub fn download_backup() {
   Files.download(File([write_backup(store.home)], "whose-sofa-{store.today}.json"))
 }
 
+pub fn download_unread(text: Str) {
+  Files.download(File([text], "whose-sofa-unread-{store.today}.txt"))
+}
+
 pub view RestoreDialog(on.close) {
   var is_refused = false
 
