@@ -7,18 +7,6 @@ It's a web page with no server, written in Stet. **Stet's pages are experimental
     stet run --watch    # serves it at http://127.0.0.1:8080, and needs Node 22.15 or later
     stet release        # writes the site to site/dist, which works from any folder of a host
 
-## Open questions for the owner
-
-The brief doesn't settle these, and the proofs allow each of them. The figures are from the example household.
-
-2. **Should a settlement that's dated ahead wait for its day?** It takes effect at once. So Priya can be archived as soon as next year's sale of the sofa is recorded.
-3. **Should a new rate apply only from when it's set?** It applies from the purchase, with no record of the old one. Setting the sofa's to 40% cuts Priya's buyout from $231 to nothing.
-4. **Is someone who left earlier owed today's value, or that of their moving day?** The dialog starts at today's, which gives Priya $231 and not $325.50.
-6. **May a loan be edited into a purchase, and then bought out?** It may, as a correction, until it has been given back. The alternative is to have it deleted and added again.
-7. **Should the currency be fixed once there's a settlement?** Changing it shows a past debt of $107 as ₹107.
-8. **Should a backup's settlements be worked out again as it's restored?** They only have to balance, so a file that's edited by hand can turn a payment of $107 into $207.
-9. **Should odd cents be evened out over a settlement?** Each thing is rounded by itself, and ties go to the same person, who can be out by a cent or so for every thing.
-
 ## Using it
 
 A first visit shows an example household to play with. **Start your own** replaces it.
@@ -53,7 +41,7 @@ Values and shares:
 
 Every settlement that's recorded (household.stet, from claims in deal.stet, payments.stet and settlement.stet):
 
-- **It does what was proposed, and nothing else.** Its lines are the proposal's deals, each thing ends as its line says, a leaver gets their moving day, and every other thing, person and settlement is untouched. One that makes sense is always accepted, and one that's refused changes nothing.
+- **It does what was proposed, and nothing else.** Its lines are the proposal's deals, each thing ends as its line says, a leaver gets their moving day, and every other thing, person and settlement is untouched. One that makes sense and isn't dated too early is always accepted, and one that's refused changes nothing.
 - **It never deals with a thing at an earlier date than a recorded settlement did.** The same date is fine, and a thing that either of them left untouched doesn't count.
 - **Each deal is fair to both sides, to within a cent.** A seller gets their share of the thing's value, each buyer pays an equal part of that, and nobody else pays or is paid. When a thing is taken or sold, every owner gets their share of the value or the price. A newcomer who becomes the fourth owner gets a quarter and pays for a quarter, and the owners divide that payment by their shares.
 - **Roundings don't add up to much.** A buy-in rounds its price and then each owner's part of it, so an owner can be over a cent out. Counting both money and shares, no buyout or buy-in leaves anyone three cents better or worse off. That's for each thing, and not for a whole settlement.
@@ -76,7 +64,7 @@ What the dialogs propose:
 
 ### What's only tested
 
-- That someone counts as gone from their moving day on. The proofs take that from the same function as the code does.
+- That someone counts as gone from their moving day on. Apart from who's ticked as a buyer, the proofs take that from the same function as the code does.
 - That a settlement can be taken back, and that a leaver then gets back the moving day that they had before.
 - Which thing and date are named when a settlement is dated too early, and that a household whose settlements are out of order still opens.
 - Who gets an odd cent, and that up to five people get the fewest payments possible.
@@ -88,19 +76,21 @@ What the dialogs propose:
 
 Random histories are also compared with a plain model. model.tests makes one deal at a time, and history.tests has several to a settlement, on days that are often at a month's end, with loans, move-outs, buy-ins, archiving, new rates and taking back.
 
-## What the brief left open
+## The other rules
 
-- A thing loses a fixed percentage of its *price* each year, a twelfth for each full month, down to nothing. A new rate applies from the purchase, but never changes a past settlement.
-- A month is full when the day of the purchase comes round. If a month has no such day, it's full on the 1st of the next. So a thing bought on 31 January is a month old on 1 March, and two months old on 31 March.
-- A share is bought at the thing's value on the settlement's date. For someone who left earlier that starts as today, and can be changed.
-- Shares move when a settlement is recorded, even if it's dated ahead, and settlements apply in the order that they're recorded. Editing someone's dates moves no shares.
-- A settlement that's dated before another for one of its things can't be recorded. The dialog names the thing with the latest such date, and says to choose that date or later, or to take that settlement back, which lifts the limit. A saved household whose settlements are out of order still opens and restores, with its amounts unchanged.
+- A thing loses a fixed percentage of its *price* each year, a twelfth for each full month, down to nothing. A new rate applies from the purchase, with no record of the old one, but never changes a past settlement.
+- A month is full when the day of the purchase comes round. If a month has no such day, it's full on the 1st of the next. So a month from 31 January is full on 1 March, and two months on 31 March.
+- A share is bought at the thing's value on the settlement's date. Settling up with someone who left earlier starts at today's value, and the date can be changed.
+- A settlement that's dated ahead takes effect at once, and settlements apply in the order that they're recorded. Editing someone's dates moves no shares.
+- A settlement that's dated before another for one of its things can't be recorded. The dialog names the thing with the latest such date, and says to choose that date or later, or to take that settlement back, which lifts the limit. Any that were recorded after it have to be taken back first. A saved household whose settlements are out of order still opens and restores, with its amounts unchanged.
 - If there's nobody to tick as a buyer, the dialog asks who buys. Anyone who isn't archived and hasn't left by the settlement's date can be ticked by hand, even before they move in. A new date keeps those ticks while they're possible, and drops any other that's for someone who doesn't live here then.
 - A settlement is recorded only by its button, and not by Enter in a field.
 - A settlement deals with each thing once at most, and a buyout names each buyer once.
-- An odd cent goes to whoever lost the most by rounding, or else to the first of them.
+- Odd cents are rounded for each thing, and aren't evened out over a settlement. The bound of three cents for each thing is accepted. An odd cent goes to whoever lost the most by rounding, or else to the first of them.
 - A loan that's still here stops its lender from being archived. An unpaid payment doesn't, and stays on the first screen until it's ticked.
-- A thing's price, date and payers, and whether it's a loan, can be corrected until a settlement has dealt with it. Until then it can be deleted too.
+- A thing's price, date and payers, and whether it's a loan, can be corrected until a settlement has dealt with it. Until then it can be deleted too. So a loan can be corrected into a purchase until it has been given back.
+- The currency can be changed at any time, and converts nothing, even in past settlements.
+- A backup's settlements have to balance, and aren't worked out again as it's restored.
 - A roommate has one stay, and is archived and never deleted. A price can be up to a million.
 
 ## Stet's parts
