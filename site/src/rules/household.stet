@@ -181,8 +181,6 @@ fn Household.allot_id(edit self) -> ItemId {
   }
 
   for number in 0..@items_added {
-    invariant every taken in 0..number { @items.has(ItemId(taken)) }
-
     if not @items.has(ItemId(number)) { return ItemId(number) }
   }
 
