@@ -16,6 +16,7 @@ A first visit shows an example household to play with. **Start your own** replac
 3. When **someone's moving out**, say whether each thing stays, leaves or is sold, or leave it for later. The payments follow as you choose. Someone who left earlier can **settle up** in the same way.
 4. A newcomer can **buy in**, as one more owner or by taking over a former roommate's share.
 5. Each **settlement** has a short list of payments and a list of what to carry out, to tick off, print or copy to a chat.
+6. **Record a part** of a payment that isn't made all at once, or **combine payments** from several settlements into one shorter list. Roommates shows what each person owes or is owed overall.
 
 It's all saved in this browser, and nowhere else. The Household menu downloads and restores a backup, and refuses a file that lacks any part of one, or has a part that it doesn't know. Undo lasts until a reload or a change in another tab, and the latest settlement can be taken back later too. A form isn't saved if what it edits has changed since it was opened.
 
@@ -87,11 +88,30 @@ Random histories are also compared with a plain model. model.tests makes one dea
 - A settlement is recorded only by its button, and not by Enter in a field.
 - A settlement deals with each thing once at most, and a buyout names each buyer once.
 - Odd cents are rounded for each thing, and aren't evened out over a settlement. The bound of three cents for each thing is accepted. An odd cent goes to whoever lost the most by rounding, or else to the first of them.
-- A loan that's still here stops its lender from being archived. An unpaid payment doesn't, and stays on the first screen until it's ticked.
+- A loan that's still here stops its lender from being archived. An unpaid payment doesn't, and stays on the first screen until it's ticked or combined.
 - A thing's price, date and payers, and whether it's a loan, can be corrected until a settlement has dealt with it. Until then it can be deleted too. So a loan can be corrected into a purchase until it has been given back.
 - The currency can be changed at any time, and converts nothing, even in past settlements.
 - A backup's settlements have to balance, and aren't worked out again as it's restored.
 - A roommate has one stay, and is archived and never deleted. A price can be up to a million.
+- A passing message leaves a dialog's buttons free.
+
+### Parts and combinations
+
+Two rules always hold:
+
+- Combining payments, or taking a combination back, never changes by a cent what anyone owes or is owed overall.
+- No cent is asked for twice or forgotten. Each payment's agreed amount is exactly what's been paid on it, plus what's either left or carried into one combination.
+
+And the rest:
+
+- A payment is *open* until it's ticked or combined. The first screen, the list of settlements and Roommates count only what's left of the open ones. Roommates includes archived people, and shows nothing for someone who's even.
+- A part runs from one cent to what's left, and can have any date. Paying exactly what's left ticks the payment, and records no part. Ticking pays the rest, and unticking keeps the parts. Parts are added and removed only while their payment is open.
+- A combination takes two or more open payments, and is dated today. In its list, only those who owe overall pay, and only those who are owed are paid, going by the chosen payments alone. It has fewer payments than people with something to settle, and never more than were chosen. It may have none.
+- A combined payment keeps its agreed amount and its parts, and can't be ticked. A combination's own payments are like any others.
+- A combination moves no shares, limits no later date, and leaves archived people archived.
+- Neither a part nor a combination is recorded if one of its payments has changed since the dialog was opened. A change to any other payment doesn't matter.
+- Taking a combination back reopens the old payments just as they were. It's refused while one of its own payments has a tick or a part. Any other settlement can be taken back whatever has been paid, and its parts go with it.
+- Saved data or a backup is damaged if it breaks the second rule, or if a combination doesn't balance. So is one whose parts come to the whole of a payment, since the page saves that as a tick.
 
 ## Stet's parts
 
