@@ -94,6 +94,10 @@ dialog.form-dialog.wide { width: min(66rem, 100vw - 1rem) }
 .tools { --gap: 0.1rem }
 :root:has(:modal) { overflow: hidden }
 
+/* A dialog's buttons are at its foot, so messages move to the top, where the newest has room. */
+:root:has(:modal) .toasts { --toasts-inset: 0.25rem 0.5rem auto auto }
+:root:has(:modal) .toast ~ .toast { display: none }
+
 /* A radio button that's drawn as its label still takes the clicks and the keys. */
 :is(.switcher, .kinds) input { position: absolute; inset: 0; width: 100%; height: 100%; margin: 0; opacity: 0; cursor: pointer }
 :is(.switcher, .kinds) label:has(:focus-visible) { outline: 2px solid var(--ring); outline-offset: 1px }
