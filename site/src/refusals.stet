@@ -6,7 +6,7 @@ import ./rules/household { Household, Refusal }
 import ./rules/item { ItemId }
 import ./rules/overview
 import ./store
-import ./words { name_of }
+import ./words { amount, name_of }
 
 // Makes a change that has no form to show a refusal in, and says whether it was made.
 pub fn attempt(make_change: pure fn(edit Household) fails Refusal) -> ignorable Bool {
@@ -41,6 +41,9 @@ pub fn explain(refusal: Refusal) -> Text {
     }
     :nothing_to_settle => "There's nothing to settle yet."
     :not_the_latest => "Only the latest settlement can be taken back."
+    :not_open => "That payment is no longer open."
+    :bad_part(left) => "A part can be from {amount(1)} to {amount(left)}, which is what's left to pay."
+    :unknown_part => "That part is no longer in the register."
     :changed_meanwhile => "This has changed since the form was opened. Cancel, and open it again."
   }
 }

@@ -4,6 +4,8 @@ import time { Date }
 import unicode
 import ./deal { BadDeal, Deal, is_outcome, makes_sense }
 import ./item { Item, ItemId, Kind }
+import ./money { Cents }
+import ./payments { Part }
 import ./person { Person, PersonId, Stay }
 import ./settlement { Line, Occasion, Settlement, is_fair_line }
 import ./wear { Rate }
@@ -27,6 +29,9 @@ pub type Refusal =
   | backdated(ItemId, last_dealt_on: Date)
   | nothing_to_settle
   | not_the_latest
+  | not_open
+  | bad_part(left: Cents)
+  | unknown_part
   | changed_meanwhile
 
 // A form saves all of its fields, so it would erase any change since it was filled from `seen`.
@@ -48,7 +53,7 @@ pub type Household {
 }
   // Whoever owns a share, or has something on loan here, is a roommate who isn't archived.
   // allow(slow-guard): A thing has only a few owners.
-  claim every _, item in @items { are_active(@people, item.holders()) }, "an owner is archived"
+  claim every _, item in @items { are_active(@people, item.holders()) }
   claim every id, _ in @items { Int(id) < @items_added }
   // A settlement stays as it was agreed, whatever is edited later, unless it's taken back.
   claim every method except [take_back] { keeps_terms(old @settlements, @settlements) }
@@ -441,6 +446,24 @@ pub spec fn undoes_lines(
 
 pub fn Household.mark_paid(edit self, number: Int, position: Int, is_paid: Bool) {
   if edit @settlements.get(number) is some(settlement) { settlement.mark_paid(position, is_paid) }
+}
+
+pub fn Household.pay_part(edit self, number: Int, position: Int, amount: Cents, day: Date) {
+  left = @left_to_pay(number, position) else fail Refusal.not_open
+  if not (1 <= amount <= left) { fail Refusal.bad_part(left) }
+  @settlements[number].pay_part(position, Part { amount, day })
+}
+
+// `part` is the one that was seen in that place, so that no other goes by mistake.
+pub fn Household.remove_part(edit self, number: Int, position: Int, at: Int, part: Part) {
+  if @left_to_pay(number, position) is none { fail Refusal.not_open }
+  if @settlements[number].parts[position].get(at) != part { fail Refusal.unknown_part }
+  @settlements[number].remove_part(position, at)
+}
+
+// It's none for a payment that isn't open.
+pub fn Household.left_to_pay(self, number: Int, position: Int) -> Cents? {
+  (try (try @settlements.get(number)).rest_of(position)).amount
 }
 
 pub fn Household.mark_packed(edit self, number: Int, id: ItemId, is_packed: Bool) {

@@ -235,3 +235,53 @@ test "among saved settlements that are out of order, a thing's latest date is th
     and day == new_year(2022)
   home.settle(sale_on(new_year(2022), [sofa_id]))
 }
+
+// Ana and Cleo each owe Ben $100.
+fn after_bens_move() -> Household {
+  var home = flat()
+  home.settle(bens_move())
+  home
+}
+
+test "a part runs from one cent to what's left, and all that's left is a tick" {
+  var home = after_bens_move()
+  home.pay_part(0, 1, 1, today)
+  var ticked = copy home
+  for amount in [Int.min_value(), -1, 0, 100_00, Int.max_value()] {
+    expect home.pay_part(0, 1, amount, today) fails Refusal.bad_part(99_99)
+  }
+
+  expect home == ticked
+  home.pay_part(0, 1, 99_99, today)
+  ticked.mark_paid(0, 1, true)
+  expect home == ticked and home.left_to_pay(0, 0) == 100_00
+}
+
+test "parts can't be changed while their payment is ticked, and are kept for when it isn't" {
+  var home = after_bens_move()
+  part = Part { amount: 40_00, day: today }
+  home.pay_part(0, 1, part.amount, part.day)
+  home.mark_paid(0, 1, true)
+  expect home.pay_part(0, 1, 1, today) fails Refusal.not_open
+  expect home.remove_part(0, 1, 0, part) fails Refusal.not_open
+  home.mark_paid(0, 1, false)
+  expect home.left_to_pay(0, 1) == 60_00
+  home.remove_part(0, 1, 0, part)
+  expect home == after_bens_move()
+}
+
+test "only the very part that was seen is removed" {
+  var home = after_bens_move()
+  for amount in [40_00, 5_00, 40_00] { home.pay_part(0, 0, amount, today) }
+  part = Part { amount: 40_00, day: today }
+  expect home.remove_part(0, 0, 1, part) fails Refusal.unknown_part
+  home.remove_part(0, 0, 2, part)
+  expect home.settlements[0].parts[0] == [part, Part { amount: 5_00, day: today }]
+  expect home.remove_part(0, 0, 2, part) fails Refusal.unknown_part
+}
+
+test "a payment that isn't there takes no part" {
+  var home = after_bens_move()
+  (number, position) = each((-1, 0), (1, 0), (0, -1), (0, 2))
+  expect home.pay_part(number, position, 1, today) fails Refusal.not_open
+}

@@ -1,5 +1,6 @@
 // Turns a tangle of debts into a short list of payments.
 import json { Json }
+import time { Date }
 import ./money { Cents }
 import ./person { PersonId }
 
@@ -8,6 +9,10 @@ pub type Amount = Cents where 1 <= it <= 1_000_000_000_000
 
 pub data Payment { from: PersonId, to: PersonId, amount: Amount }
 pub Payment is Json
+
+// Some of a payment, which was handed over ahead of the rest.
+pub data Part { amount: Amount, day: Date }
+pub Part is Json
 
 // What each person is owed. It's negative for someone who owes.
 pub type Balances = Map<PersonId, Cents>

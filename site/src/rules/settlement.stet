@@ -3,8 +3,10 @@ import json { Json }
 import time { Date }
 import ./deal { Deal, carry_out, is_fair_deal, is_outcome, makes_sense }
 import ./item { Item, ItemId }
-import ./money { Price }
-import ./payments { Balances, Payment, are_equivalent, balances_of, count_unsettled, net, simplify }
+import ./money { Cents, Price }
+import ./payments {
+  Balances, Part, Payment, are_equivalent, balances_of, count_unsettled, net, simplify,
+}
 import ./person { PersonId }
 
 pub type Occasion =
@@ -59,6 +61,8 @@ pub type Settlement {
   pub readonly day: Date,
   pub readonly lines: List<Line>,
   pub readonly payments: List<Payment>,
+  // The parts of each payment, in the order that they were recorded.
+  pub readonly parts: List<List<Part>>,
   // The positions of the payments that have been made, and the things that have been carried out.
   paid: Set<Int>,
   packed: Set<ItemId>,
@@ -67,8 +71,16 @@ pub type Settlement {
   claim every person: PersonId {
     net(@payments, person) == net(@lines.flat_map(line => line.debts), person)
   }
+  // Parts never come to a whole payment, since paying the rest ticks it.
+  claim leaves_some_of_each(@parts, @payments)
   // Ticking things off never changes what was agreed.
   claim every method { @has_terms_of(old self) }
+
+pub spec fn leaves_some_of_each(parts: [List<Part>], payments: [Payment]) -> Bool {
+  parts.size == payments.size and every position, payment in payments {
+    parts[position].sum(part => part.amount) < payment.amount
+  }
+}
 
 pub spec fn Settlement.has_terms_of(self, other: Settlement) -> Bool {
   identical(@lines, other.lines)
@@ -89,8 +101,18 @@ pub fn Settlement.new(occasion: Occasion, day: Date, take lines: List<Line>) -> 
   claim result.has_few_payments()
 
   payments = simplify(debts_of(lines))
-  Settlement { occasion, day, lines, payments, paid: Set(), packed: Set() }
+  Settlement {
+    occasion,
+    day,
+    lines,
+    payments,
+    parts: no_parts(payments),
+    paid: Set(),
+    packed: Set(),
+  }
 }
+
+fn no_parts(payments: [Payment]) -> List<List<Part>> { List.filled(payments.size, List<Part>()) }
 
 pub fn Settlement.worth_of(self, line: Line) -> Price { line.before.worth_on(@day) }
 
@@ -116,10 +138,17 @@ pub fn Settlement.is_paid(self, position: Int) -> Bool { @paid.has(position) }
 
 pub fn Settlement.is_packed(self, id: ItemId) -> Bool { @packed.has(id) }
 
+// What's left of a payment after its parts. It's none for one that's ticked, or isn't there.
+pub fn Settlement.rest_of(self, position: Int) -> Payment? {
+  payment = try @payments.get(position)
+  if @is_paid(position) { return none }
+  Payment { ..payment, amount: payment.amount - @parts[position].sum(part => part.amount) }
+}
+
 pub fn Settlement.unpaid(self) -> List<Payment> {
   var unpaid = List<Payment>()
-  for position, payment in @payments {
-    if not @is_paid(position) { unpaid.push(payment) }
+  for position in 0..@payments.size {
+    if @rest_of(position) is some(rest) { unpaid.push(rest) }
   }
 
   unpaid
@@ -127,6 +156,23 @@ pub fn Settlement.unpaid(self) -> List<Payment> {
 
 pub fn Settlement.mark_paid(edit self, position: Int, is_paid: Bool) {
   if is_paid { @paid.add(position) } else { @paid.swap_remove(position) }
+}
+
+// Paying exactly what's left is the same as ticking.
+pub fn Settlement.pay_part(edit self, position: Int, part: Part) {
+  require @rest_of(position) is some(rest) and part.amount <= rest.amount
+
+  if @rest_of(position)?.amount == part.amount {
+    @paid.add(position)
+  } else {
+    @parts[position].push(part)
+  }
+}
+
+pub fn Settlement.remove_part(edit self, position: Int, at: Int) {
+  require @parts.get(position) is some(parts) and 0 <= at < parts.size
+
+  @parts[position].remove(at)
 }
 
 pub fn Settlement.mark_packed(edit self, id: ItemId, is_packed: Bool) {
@@ -138,11 +184,13 @@ pub data SavedSettlement {
   day: Date,
   lines: List<Line>,
   payments: List<Payment>,
+  // It's left out if there are none, as it was before there could be any.
+  parts: List<List<Part>>? = none,
   paid: Set<Int>,
   packed: Set<ItemId>,
 }
 
-// A saved settlement is read only if it still balances.
+// A saved settlement is read only if it still balances, and its parts fit its payments.
 pub Settlement is StandIn {
   fn stand_in(self) -> SavedSettlement {
     SavedSettlement {
@@ -150,14 +198,22 @@ pub Settlement is StandIn {
       day: @day,
       lines: @lines,
       payments: @payments,
+      parts: if @parts == no_parts(@payments) { none } else { @parts },
       paid: @paid,
       packed: @packed,
     }
   }
 
   fn from_stand_in(take saved: SavedSettlement) -> Settlement? {
-    SavedSettlement { occasion, day, lines, payments, paid, packed } = take saved
+    SavedSettlement { occasion, day, lines, payments, parts: saved_parts, paid, packed } =
+      take saved
     if not are_equivalent(payments, debts_of(lines)) { return none }
-    Settlement { occasion, day, lines, payments, paid, packed }
+    parts = saved_parts else no_parts(payments)
+    if parts.size != payments.size { return none }
+    for position, payment in payments {
+      if parts[position].sum(part => part.amount) >= payment.amount { return none }
+    }
+
+    Settlement { occasion, day, lines, payments, parts, paid, packed }
   }
 }

@@ -33,3 +33,14 @@ test "a saved settlement that's a cent out isn't read" {
   saved.payments[0].amount += 1
   expect Settlement.from_stand_in(saved) is none
 }
+
+test "saved parts are read only if they leave some of their payment" {
+  var settlement = bens_move()
+  for amount in [60_00, 39_99] { settlement.pay_part(1, Part { amount, day }) }
+  saved = settlement.stand_in()
+  expect Settlement.from_stand_in(saved) == settlement
+
+  cent = Part { amount: 1, day }
+  damaged: List<List<List<Part>>> = [[[], settlement.parts[1] + [cent]], [[cent]], [[], [], [cent]]]
+  expect Settlement.from_stand_in(SavedSettlement { ..saved, parts: each(damaged) }) is none
+}
