@@ -48,11 +48,16 @@ pub fn as_message(settlement: Settlement) -> Text {
   var message = "{title_of(settlement)} ({locale.date(settlement.day)})\n\n"
   message += if settlement.payments.is_empty() { "Nobody owes anything.\n" } else { "Payments:\n" }
   for position, payment in settlement.payments {
-    mark = if settlement.is_paid(position) { " (paid)" } else { "" }
-    message += "- {describe_payment(payment)}{mark}\n"
+    message += "- {describe_payment(payment)}{mark_of(settlement, position)}\n"
   }
 
   if not settlement.outgoing().is_empty() { message += "\nTo carry out:\n" }
   for line in settlement.outgoing() { message += "- {line.before.name}: {destination_of(line)}\n" }
   message
+}
+
+fn mark_of(settlement: Settlement, position: Int) -> Text {
+  rest = settlement.rest_of(position) else return " (paid)"
+  paid = settlement.payments[position].amount - rest.amount
+  if paid == 0 { "" } else { " ({amount(paid)} paid, {amount(rest.amount)} left)" }
 }

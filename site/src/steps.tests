@@ -66,3 +66,19 @@ pub fn owners_of(tab: BrowserTab, name: Str) -> List<Text> {
   position = tab.texts(css(".thing h3")).find(name) else return []
   tab.texts(css(".thing:nth-child({position + 1}) .owner"))
 }
+
+// What a settlement's screen says under its payments: their parts, and what's left.
+pub fn progress(tab: BrowserTab) -> List<Text> { tab.texts(css(".so-far :is(.part span, .rest)")) }
+
+// `payment` is one of those that `payments` lists.
+pub fn pay_part(tab: BrowserTab, payment: Str, amount: Str) {
+  tab.click("Record a part: {payment}")
+  tab.type("Amount", amount)
+  tab.click("Record part")
+}
+
+// The payments on the first screen, such as "Ana still owes Ben $5.00."
+pub fn debts(tab: BrowserTab) -> List<Text> {
+  tab.click("Belongings")
+  tab.texts(css(".reminders p")).filter(text => text.contains(" still owes "))
+}

@@ -62,7 +62,7 @@ test "a toast's Undo takes back just what the toast says, and never the change b
   expect saved(tab) == before
 }
 
-type Subject = jonas | sofa | household
+type Subject = jonas | sofa | household | payment
 
 // The steps of one change, but for the press of its last button.
 data Edit { subjects: List<Subject>, steps: List<Step>, button: Text = "Save" }
@@ -70,12 +70,15 @@ data Edit { subjects: List<Subject>, steps: List<Step>, button: Text = "Save" }
 const open_jonas: List<Step> = [:click("Roommates"), :click("Edit Jonas")]
 const open_sofa: List<Step> = [:click("Sofa"), :click("Edit")]
 const open_household: List<Step> = [:click("Household"), :click("Name and currency")]
+const open_settlement: List<Step> = [:click("Settlements"), :click("Theo moves out")]
+const open_part: List<Step> = open_settlement + [:click("Record a part: Jonas pays Theo $107.00")]
 
 // One for each form that starts from what's saved.
 const corrections = [
   Edit { subjects: [:jonas], steps: open_jonas + [:fill("Name", "Jon")] },
   Edit { subjects: [:sofa], steps: open_sofa + [:fill("Price", "2000")] },
   Edit { subjects: [:household], steps: open_household + [:fill("Currency", "EUR")] },
+  Edit { subjects: [:payment], steps: open_part + [:fill("Amount", "40")], button: "Record part" },
 ]
 
 const changes_meanwhile = [
@@ -92,6 +95,8 @@ const changes_meanwhile = [
   },
   Edit { subjects: [:sofa], steps: [:click("Settle up with Priya")], button: "Record settlement" },
   Edit { subjects: [:sofa], steps: [:click("Sofa")], button: "Delete" },
+  Edit { subjects: [:payment], steps: open_part + [:fill("Amount", "40")], button: "Record part" },
+  Edit { subjects: [:payment], steps: open_settlement, button: "Jonas pays Theo $107.00" },
   Edit {
     subjects: Subject.all,
     steps: [:click("Start your own"), :fill("What do you call your home?", "Flat 3B")],
@@ -106,7 +111,7 @@ fn make(tab: BrowserTab, change: Edit) {
 }
 
 test "a form keeps what another tab did while it was open, and is saved unless they clash" {
-  set_time_limit(360s)
+  set_time_limit(600s)
   (ours, theirs) = (each(corrections), each(changes_meanwhile))
   (first, second) = (open_tab("/"), open_tab("/"))
   follow(first, ours.steps)

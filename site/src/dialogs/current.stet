@@ -7,6 +7,7 @@ import ./buy_in_form { BuyInForm }
 import ./household_form { HouseholdForm }
 import ./item_form { ItemForm }
 import ./move_out_form { MoveOutForm }
+import ./part_form { PartForm }
 import ./part_with_form { PartWithForm }
 import ./person_form { PersonForm }
 
@@ -18,6 +19,7 @@ pub type Request =
   | part_with(ItemId)
   | move_out(PersonId)
   | buy_in(PersonId)
+  | pay_part(settlement: Int, position: Int)
   | new_household
   | rename_household
   | restore
@@ -41,6 +43,7 @@ pub view CurrentDialog() {
     }
     :move_out(id) => <MoveOutForm leaver={id} on.close={close()}/>
     :buy_in(id) => <BuyInForm buyer={id} on.close={close()}/>
+    :pay_part(number, position) => <PartForm number={number} position={position} on.close={close()}/>
     :new_household => <HouseholdForm is_new on.close={close()}/>
     :rename_household => <HouseholdForm is_new={false} on.close={close()}/>
     :restore => <RestoreDialog on.close={close()}/>

@@ -466,6 +466,16 @@ pub fn Household.left_to_pay(self, number: Int, position: Int) -> Cents? {
   (try (try @settlements.get(number)).rest_of(position)).amount
 }
 
+// Another settlement may have taken the place of the one that was seen, with the same amounts.
+pub fn Household.check_payment_unchanged(self, seen: Household, number: Int, position: Int) fails Refusal {
+  was = seen.settlements.get(number) else fail Refusal.changed_meanwhile
+  now = @settlements.get(number) else fail Refusal.changed_meanwhile
+  check_unchanged((was.occasion, was.day, was.lines), (now.occasion, now.day, now.lines))
+  check_unchanged(was.payments.get(position), now.payments.get(position))
+  check_unchanged(was.parts.get(position), now.parts.get(position))
+  check_unchanged(seen.left_to_pay(number, position), @left_to_pay(number, position))
+}
+
 pub fn Household.mark_packed(edit self, number: Int, id: ItemId, is_packed: Bool) {
   if edit @settlements.get(number) is some(settlement) { settlement.mark_packed(id, is_packed) }
 }

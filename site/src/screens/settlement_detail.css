@@ -15,3 +15,9 @@
 .to-do:hover { background: var(--wall) }
 .to-do input { margin: 0 }
 .to-do:has(:checked) :global(:is(.amount, .parcel b)) { color: var(--muted-foreground); text-decoration: line-through }
+
+.so-far { display: grid; gap: 0.2rem; padding-inline-start: 1.8rem; font-size: 0.92rem }
+.so-far:has(*) { padding-bottom: 0.5rem }
+.so-far p { display: flex; align-items: center; gap: 0.5rem }
+.so-far button { flex: none; margin-inline-start: auto }
+.part { color: var(--muted-foreground) }

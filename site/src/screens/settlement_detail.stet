@@ -3,14 +3,17 @@ import icons { Icon }
 import locale
 import widgets/dialog
 import widgets/toasts
+import ../dialogs/current
 import ../parts/receipt { ParcelRow, PaymentRow }
 import ../parts/workings { Workings }
 import ../refusals { attempt }
 import ../rules/item { ItemId }
+import ../rules/payments { Part }
 import ../rules/settlement { Settlement }
 import ../screen
 import ../statement { as_message, describe_payment, title_of }
 import ../store
+import ../words { amount }
 
 pub view SettlementDetail(number: Int, settlement: Settlement) {
   <title>"{title_of(settlement)} · Whose Sofa?"</title>
@@ -60,8 +63,48 @@ view Payments(number: Int, settlement: Settlement) {
         />
         <PaymentRow payment={payment}/>
       </label>
+      <SoFar number={number} settlement={settlement} position={position}/>
     }
   </section>
+}
+
+// A payment's parts, and what has become of the rest.
+view SoFar(number: Int, settlement: Settlement, position: Int) {
+  payment = describe_payment(settlement.payments.get(position) else return)
+  parts = settlement.parts[position]
+  left = store.home.left_to_pay(number, position)
+
+  <div class="so-far">
+    for at, part in parts key at {
+      words = "{amount(part.amount)} paid on {locale.date(part.day)}"
+      <p class="part">
+        <span>{words}</span>
+        if left is not none {
+          <button
+            class="small ghost screen-only"
+            aria-label="Remove {words}: {payment}"
+            on.click={remove_part(number, position, at, part)}
+          >
+            "Remove"
+          </button>
+        }
+      </p>
+    }
+    if left is some(cents) {
+      <p>
+        if not parts.is_empty() { <b class="rest">"{amount(cents)} left"</b> }
+        <button
+          class="small screen-only"
+          aria-label="Record a part: {payment}"
+          on.click={current.open(:pay_part(number, position))}
+        >
+          "Record a part"
+        </button>
+      </p>
+    } else if not parts.is_empty() {
+      <p class="rest">"The rest is paid"</p>
+    }
+  </div>
 }
 
 view Parcels(number: Int, settlement: Settlement) {
@@ -84,6 +127,10 @@ view Parcels(number: Int, settlement: Settlement) {
 
 fn mark_paid(number: Int, position: Int, is_paid: Bool) {
   attempt(home => home.mark_paid(number, position, is_paid))
+}
+
+fn remove_part(number: Int, position: Int, at: Int, part: Part) {
+  attempt(home => home.remove_part(number, position, at, part))
 }
 
 fn mark_packed(number: Int, id: ItemId, is_packed: Bool) {

@@ -1,0 +1,68 @@
+import test_tabs { BrowserTab, css, open_tab }
+import ../steps { debts, pay_part, payments, problem, progress }
+
+with test_tabs
+
+const to_theo = "Jonas pays Theo $107.00"
+const remove_part = "Remove $40.00 paid on Feb 15, 2027: Jonas pays Theo $107.00"
+
+fn with_a_part() -> BrowserTab {
+  tab = open_tab("/?settlement=3")
+  tab.click("Record a part: {to_theo}")
+  expect tab.value("Date") == "2027-03-01"
+  tab.type("Amount", "40")
+  tab.type("Date", "2027-02-15")
+  tab.click("Record part")
+  tab
+}
+
+test "after a part, the settlement has both amounts, and the other screens have what's left" {
+  tab = with_a_part()
+  tab.reload()
+  expect payments(tab) == ["Maya pays Theo $272.00", to_theo]
+  expect progress(tab) == ["$40.00 paid on Feb 15, 2027", "$67.00 left"]
+  tab.click("Copy for the group chat")
+  expect (tab.copied() else "").contains("- {to_theo} ($40.00 paid, $67.00 left)\n")
+  tab.click("Settlements")
+  expect tab.texts(css(".progress")) == ["$67.00 to pay", "All done", "All done"]
+  expect debts(tab) == ["Jonas still owes Theo $67.00."]
+}
+
+test "a printout has the agreed amount, the parts and what's left, and none of their buttons" {
+  set_time_limit(120s)
+  tab = with_a_part()
+  tab.set_printing(true)
+  expect payments(tab)[1] == to_theo
+  expect progress(tab) == ["$40.00 paid on Feb 15, 2027", "$67.00 left"]
+  expect not tab.is_visible(remove_part) and not tab.is_visible("Record a part: {to_theo}")
+}
+
+test "a part that isn't from one cent to what's left is refused, with the reason" {
+  tab = with_a_part()
+  saved = tab.stored(:local, "whose-sofa")
+  pay_part(tab, to_theo, each("0.00", "67.01", "-5", "", "1.2345", "ten", "99999999999999999999"))
+  expect problem(tab) == "A part can be from $0.01 to $67.00, which is what's left to pay."
+  expect tab.stored(:local, "whose-sofa") == saved
+}
+
+test "paying what's left ticks the payment, and unticking keeps the parts before it" {
+  tab = with_a_part()
+  pay_part(tab, to_theo, "67.00")
+  expect tab.is_checked(to_theo)
+  expect progress(tab) == ["$40.00 paid on Feb 15, 2027", "The rest is paid"]
+  expect not tab.is_visible(remove_part) and not tab.is_visible("Record a part: {to_theo}")
+  tab.click(to_theo)
+  expect progress(tab) == ["$40.00 paid on Feb 15, 2027", "$67.00 left"]
+  tab.click(remove_part)
+  expect progress(tab).is_empty()
+  expect debts(tab) == ["Jonas still owes Theo $107.00."]
+}
+
+test "Undo covers a part, and its removal" {
+  tab = with_a_part()
+  tab.click(remove_part)
+  tab.click("Undo last change")
+  expect debts(tab) == ["Jonas still owes Theo $67.00."]
+  tab.click("Undo last change")
+  expect debts(tab) == ["Jonas still owes Theo $107.00."]
+}
