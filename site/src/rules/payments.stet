@@ -117,3 +117,29 @@ fn next_pair(balances: Balances) -> (PersonId, PersonId)? {
   creditor = try balances.keys().max_by(person => balances[person])
   if balances[debtor] < 0 < balances[creditor] { (debtor, creditor) } else { none }
 }
+
+// Like `simplify`, but never gives more payments than there were debts. `simplify` can, by having
+// someone pay a person they've had no dealings with, so this also tries each circle by itself.
+pub fn shorten(debts: [Payment]) -> List<Payment> {
+  var rest: List<Payment> = debts, apart = List<Payment>()
+  while not rest.is_empty() {
+    circle = take_circle(edit rest)
+    apart.append(simplify(circle))
+  }
+
+  together = simplify(debts)
+  if together.size < apart.size { together } else { apart }
+}
+
+// Takes out the first debt, and each that's linked to it by a chain of people.
+fn take_circle(edit debts: List<Payment>) -> List<Payment> {
+  var people = Set.of([debts[0].from]), circle = List<Payment>()
+  while debts.find_where(debt => people.has(debt.from) or people.has(debt.to)) is some(at) {
+    linked = debts.remove(at)
+    people.add(linked.from)
+    people.add(linked.to)
+    circle.push(linked)
+  }
+
+  circle
+}

@@ -35,3 +35,28 @@ test "five people never need fewer payments than they're given" (
 }
 
 expect not are_equivalent([payment(0, 1, 5)], [payment(0, 1, 4)])
+
+test "two circles settle by themselves, where mixing them would take more payments" {
+  debts = [payment(0, 1, 60), payment(0, 2, 40), payment(3, 4, 70), payment(3, 5, 20)]
+  expect simplify(debts).size == 5 and shorten(debts) == debts
+}
+
+test "two circles are mixed, where that saves a payment" {
+  debts = [payment(0, 2, 5), payment(1, 2, 5), payment(3, 4, 5), payment(3, 5, 5)]
+  expect shorten(debts).size == 3
+}
+
+type OneOfTwelve = Int where 0 <= it <= 11
+type SomeCents = Int where 1 <= it <= 100
+
+test "a shortened list comes to the same, goes from debtors to creditors, and is never longer" (
+  drawn: List<(OneOfTwelve, OneOfTwelve, SomeCents)>,
+) {
+  // Unless it's 12, people only owe their neighbors, which makes several circles.
+  size = each(3, 4, 12)
+  debts = drawn.map(((from, to, amount)) => payment(from, from - from % size + to % size, amount))
+  (payments, balances) = (shorten(debts), balances_of(debts))
+  expect are_equivalent(payments, debts) and payments.size <= debts.size
+  expect payments.all(made => balances[made.from] < 0 < balances[made.to])
+  expect payments.size < max(1, balances.count((_, cents) => cents != 0))
+}
