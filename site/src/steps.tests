@@ -82,3 +82,22 @@ pub fn debts(tab: BrowserTab) -> List<Text> {
   tab.click("Belongings")
   tab.texts(css(".reminders p")).filter(text => text.contains(" still owes "))
 }
+
+// Where Roommates says that these people stand, with "" for anyone who's even.
+pub fn standings(tab: BrowserTab, names: [Text]) -> List<Text> {
+  tab.click("Roommates")
+  names.map(name => {
+    buttons = "[aria-label='Edit {name}'], [aria-label='Bring back {name}']"
+    tab.texts(css("li:has({buttons}) .standing")).join(" ")
+  })
+}
+
+// Jonas moves out, and then Noor buys in, both with the usual answers.
+pub fn after_changeover() -> BrowserTab {
+  tab = open_roommates()
+  for label in ["Move out: Jonas", "Buy in: Noor"] {
+    follow(tab, [:click("Roommates"), :click(label), :click("Record settlement")])
+  }
+
+  tab
+}

@@ -467,7 +467,8 @@ pub fn Household.left_to_pay(self, number: Int, position: Int) -> Cents? {
 }
 
 // Another settlement may have taken the place of the one that was seen, with the same amounts.
-pub fn Household.check_payment_unchanged(self, seen: Household, number: Int, position: Int) fails Refusal {
+pub fn Household.check_payment_unchanged(self, seen: Household, number: Int, position: Int)
+    fails Refusal {
   was = seen.settlements.get(number) else fail Refusal.changed_meanwhile
   now = @settlements.get(number) else fail Refusal.changed_meanwhile
   check_unchanged((was.occasion, was.day, was.lines), (now.occasion, now.day, now.lines))

@@ -1,6 +1,7 @@
 import ./fixtures {
   ana, ben, cleo, dev, flat, lamp_id, lamp_lent_by, new_year, pays, sofa, sofa_id,
 }
+import ./ledger
 import ./loose_ends { loose_ends }
 import ./story { chapters }
 
@@ -164,7 +165,7 @@ test "a payment that isn't ticked doesn't stop someone from being archived" {
   var home = flat()
   home.settle(bens_move())
   home.archive(ben, new_year(2022))
-  expect home.settlements[0].unpaid().size == 2
+  expect ledger.open_payments(home.settlements).size == 2
 }
 
 test "a thing needs a name" {

@@ -1,6 +1,7 @@
 // What the household has yet to see to.
 import time { Date }
 import ./household { Household }
+import ./ledger { open_payments }
 import ./overview
 import ./payments { Payment }
 import ./person { PersonId }
@@ -24,10 +25,7 @@ pub fn loose_ends(home: Household, today: Date) -> List<LooseEnd> {
     if could_buy_in(home, id, today) { all.push(:newcomer(id)) }
   }
 
-  for number, settlement in home.settlements {
-    for payment in settlement.unpaid() { all.push(:unpaid(number, payment)) }
-  }
-
+  for due in open_payments(home.settlements) { all.push(:unpaid(due.id.settlement, due.rest)) }
   all
 }
 

@@ -9,6 +9,12 @@ import ./payments {
 }
 import ./person { PersonId }
 
+// A settlement's position in the household's list, and a payment's in that settlement.
+pub data PaymentId { settlement: Int, position: Int }
+
+// What's left of one payment.
+pub data Due { id: PaymentId, rest: Payment }
+
 pub type Occasion =
   // `planned` is the moving day that was on record until then, if any.
   | move_out(leaver: PersonId, planned: Date?)
@@ -143,15 +149,6 @@ pub fn Settlement.rest_of(self, position: Int) -> Payment? {
   payment = try @payments.get(position)
   if @is_paid(position) { return none }
   Payment { ..payment, amount: payment.amount - @parts[position].sum(part => part.amount) }
-}
-
-pub fn Settlement.unpaid(self) -> List<Payment> {
-  var unpaid = List<Payment>()
-  for position in 0..@payments.size {
-    if @rest_of(position) is some(rest) { unpaid.push(rest) }
-  }
-
-  unpaid
 }
 
 pub fn Settlement.mark_paid(edit self, position: Int, is_paid: Bool) {

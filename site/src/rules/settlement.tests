@@ -22,9 +22,9 @@ test "what someone is owed for one thing counts against what they owe for anothe
 test "a payment can be ticked off, and unticked" {
   var settlement = bens_move()
   settlement.mark_paid(0, true)
-  expect settlement.unpaid() == [pays(ben, cleo, 100_00)]
+  expect settlement.rest_of(0) is none and settlement.rest_of(1) == pays(ben, cleo, 100_00)
   settlement.mark_paid(0, false)
-  expect settlement.unpaid().size == 2
+  expect settlement == bens_move()
 }
 
 test "a saved settlement that's a cent out isn't read" {

@@ -14,6 +14,7 @@
 .heading h3 { font-size: 1.15rem }
 .dates, .holdings { color: var(--muted-foreground) }
 .dates { font-size: 0.87rem }
+.standing { width: fit-content; font-size: 0.92rem }
 .holdings .amount { color: var(--foreground); font-size: 1.15rem }
 
 .shelf {

@@ -6,6 +6,7 @@ import ../parts/drawing { Drawing }
 import ../parts/people { Face, color_class }
 import ../parts/timeline { Timeline }
 import ../refusals { attempt }
+import ../rules/ledger { standings }
 import ../rules/overview { Roommate }
 import ../rules/person { PersonId, Stay }
 import ../store
@@ -13,6 +14,8 @@ import ../words { amount, name_of }
 
 // A card has room for this many pictures.
 const shelf_size = 12
+
+live balances = standings(store.home.settlements)
 
 pub view Roommates() {
   live everyone = overview.roommates(store.home)
@@ -65,6 +68,7 @@ view Card(roommate: Roommate) {
         <Icon name={icons.pencil}/>
       </button>
     </div>
+    <Standing id={id}/>
     <Holdings id={id}/>
     <Actions id={id} name={person.name} has_left={person.stay.has_ended_by(store.today)}/>
   </li>
@@ -90,6 +94,16 @@ view Actions(id: PersonId, name: Str, has_left: Bool) {
       </button>
     }
   </div>
+}
+
+view Standing(id: PersonId) {
+  cents = @balances.get(id) else 0
+
+  if cents < 0 {
+    <span class="standing badge warning">"Owes {amount(-cents)} overall"</span>
+  } else if cents > 0 {
+    <span class="standing badge success">"Is owed {amount(cents)} overall"</span>
+  }
 }
 
 view Holdings(id: PersonId) {
@@ -119,7 +133,11 @@ view Holdings(id: PersonId) {
 view ArchivedRow(roommate: Roommate) {
   <li>
     <Face id={roommate.id}/>
-    <div>{roommate.person.name} <small>{describe(roommate.person.stay)}</small></div>
+    <div>
+      {roommate.person.name} <small>{describe(roommate.person.stay)}</small> <Standing
+        id={roommate.id}
+      />
+    </div>
     <button
       class="small"
       aria-label="Bring back {roommate.person.name}"

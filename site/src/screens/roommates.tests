@@ -1,5 +1,5 @@
 import test_tabs { BrowserTab, css }
-import ../steps { add_roommate, open_roommates, problem }
+import ../steps { add_roommate, after_changeover, open_roommates, pay_part, problem }
 
 with test_tabs
 
@@ -109,4 +109,24 @@ test "the timeline has a bar for each stay, from the first arrival to three mont
   expect tab.count(css(".stay.ongoing")) == 3
   expect tab.attribute(css(".today"), "style") == "left: 92.25%;"
   expect tab.attribute(css(".year", text: "2025"), "style") == "left: 25.78%;"
+}
+
+test "everyone who isn't even has what they owe or are owed overall, archived or not" {
+  tab = after_changeover()
+  tab.click("Roommates")
+  tab.click("Archive Priya")
+  expect steps.standings(tab, ["Maya", "Noor", "Jonas", "Theo", "Priya"]) == [
+    "Owes $109.50 overall",
+    "Owes $1,308.75 overall",
+    "Is owed $1,080.25 overall",
+    "Is owed $107.00 overall",
+    "Is owed $231.00 overall",
+  ]
+
+  // Maya then owes just what she's owed, and Theo has no open payment.
+  tab.visit("/?settlement=4")
+  pay_part(tab, "Maya pays Jonas $1,120.50", "109.50")
+  tab.visit("/?settlement=3")
+  tab.click("Jonas pays Theo $107.00")
+  expect steps.standings(tab, ["Maya", "Jonas", "Theo"]) == ["", "Is owed $1,077.75 overall", ""]
 }

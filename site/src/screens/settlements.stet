@@ -1,13 +1,16 @@
 // Every settlement so far, newest first.
 import locale
 import ../parts/drawing { Drawing }
-import ../rules/settlement { Settlement }
+import ../rules/ledger { open_payments }
+import ../rules/settlement { Due, Settlement }
 import ../screen { Screen }
 import ../statement { title_of }
 import ../store
 import ../words { amount }
 
 pub view Settlements() {
+  live dues = open_payments(store.home.settlements).group_by(due => due.id.settlement)
+
   <title>"Settlements · Whose Sofa?"</title>
   <header>
     <hgroup>
@@ -20,13 +23,13 @@ pub view Settlements() {
   }
   <ul class="settlements">
     for number, settlement in reverse store.home.settlements key number {
-      <Summary number={number} settlement={settlement}/>
+      <Summary number={number} settlement={settlement} dues={@dues.get(number) else []}/>
     }
   </ul>
 }
 
-view Summary(number: Int, settlement: Settlement) {
-  unpaid = settlement.unpaid().sum(payment => payment.amount)
+view Summary(number: Int, settlement: Settlement, dues: List<Due>) {
+  unpaid = dues.sum(due => due.rest.amount)
   unpacked = settlement.outgoing().count(line => not settlement.is_packed(line.id))
 
   <li class="panel clickable">
