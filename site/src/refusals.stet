@@ -42,8 +42,13 @@ pub fn explain(refusal: Refusal) -> Text {
     :nothing_to_settle => "There's nothing to settle yet."
     :not_the_latest => "Only the latest settlement can be taken back."
     :not_open => "That payment is no longer open."
-    :bad_part(left) => "A part can be from {amount(1)} to {amount(left)}, which is what's left to pay."
+    :bad_part(left) =>
+      "A part can be from {amount(1)} to {amount(left)}, which is what's left to pay."
     :unknown_part => "That part is no longer in the register."
+    :too_few_to_combine => "Choose at least two payments."
+    :chosen_twice => "A payment can only be combined once."
+    :too_much_to_combine => "Those payments come to more than one payment can be. Choose fewer."
+    :combination_is_paid_on => "This combination can't be taken back while one of its payments has a tick or a part, since that money would be forgotten."
     :changed_meanwhile => "This has changed since the form was opened. Cancel, and open it again."
   }
 }

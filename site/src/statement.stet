@@ -11,6 +11,7 @@ pub fn title_of(settlement: Settlement) -> Text {
     :settle_up(person) => "Settling up with {name_of(person)}"
     :buy_in(buyer) => "{name_of(buyer)} buys in"
     :clear_out => "Parting with {locale.list(settlement.lines.map(line => line.before.name))}"
+    :combination(_) => "Combined payments"
   }
 }
 

@@ -43,7 +43,11 @@ pub view CurrentDialog() {
     }
     :move_out(id) => <MoveOutForm leaver={id} on.close={close()}/>
     :buy_in(id) => <BuyInForm buyer={id} on.close={close()}/>
-    :pay_part(number, position) => <PartForm number={number} position={position} on.close={close()}/>
+    :pay_part(number, position) => <PartForm
+      number={number}
+      position={position}
+      on.close={close()}
+    />
     :new_household => <HouseholdForm is_new on.close={close()}/>
     :rename_household => <HouseholdForm is_new={false} on.close={close()}/>
     :restore => <RestoreDialog on.close={close()}/>

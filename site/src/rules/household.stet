@@ -4,10 +4,11 @@ import time { Date }
 import unicode
 import ./deal { BadDeal, Deal, is_outcome, makes_sense }
 import ./item { Item, ItemId, Kind }
+import ./ledger { combined_into, is_accounted_for, left_of }
 import ./money { Cents }
-import ./payments { Part }
+import ./payments { Part, max_amount }
 import ./person { Person, PersonId, Stay }
-import ./settlement { Line, Occasion, Settlement, is_fair_line }
+import ./settlement { Due, Line, Occasion, PaymentId, Settlement, is_fair_line }
 import ./wear { Rate }
 
 // These are all counted in hundredths.
@@ -32,6 +33,10 @@ pub type Refusal =
   | not_open
   | bad_part(left: Cents)
   | unknown_part
+  | too_few_to_combine
+  | chosen_twice
+  | too_much_to_combine
+  | combination_is_paid_on
   | changed_meanwhile
 
 // A form saves all of its fields, so it would erase any change since it was filled from `seen`.
@@ -55,6 +60,9 @@ pub type Household {
   // allow(slow-guard): A thing has only a few owners.
   claim every _, item in @items { are_active(@people, item.holders()) }
   claim every id, _ in @items { Int(id) < @items_added }
+  // No cent is asked for twice or forgotten.
+  // allow(slow-guard): A household combines few payments.
+  claim is_accounted_for(@settlements)
   // A settlement stays as it was agreed, whatever is edited later, unless it's taken back.
   claim every method except [take_back] { keeps_terms(old @settlements, @settlements) }
   // No new settlement deals with a thing at an earlier date than a recorded one did. This is a rule
@@ -308,6 +316,7 @@ pub spec fn Household.accepts(self, proposal: Proposal) -> Bool {
 }
 
 pub spec fn Household.is_occasion_possible(self, proposal: Proposal) -> Bool {
+  if proposal.occasion is :combination(_) { return false }
   :move_out(leaver, _) = proposal.occasion else return not proposal.deals.is_empty()
   @person(leaver) is some(person)
     and not person.is_archived
@@ -388,6 +397,25 @@ pub fn Household.preview(self, proposal: Proposal) -> Settlement {
   trial.settlements.pop() else panic("a settlement was just added")
 }
 
+// Replaces some open payments with a list that comes to the same.
+pub fn Household.combine(edit self, chosen: [PaymentId], today: Date) {
+  @settlements.push(@combination_of(chosen, today))
+}
+
+// What `combine` would record.
+pub fn Household.combination_of(self, chosen: [PaymentId], today: Date) -> Settlement {
+  if chosen.size < 2 { fail Refusal.too_few_to_combine }
+  var replaced = List<Due>()
+  for at, id in chosen {
+    if chosen[..at].has(id) { fail Refusal.chosen_twice }
+    replaced.push(Due { id, rest: left_of(@settlements, id) else fail Refusal.not_open })
+  }
+
+  // They may all become one payment. Only an edited backup has amounts that wouldn't fit in it.
+  if replaced.sum(due => due.rest.amount) > max_amount { fail Refusal.too_much_to_combine }
+  Settlement.combining(replaced, today)
+}
+
 // Puts everything back as it was before a settlement. Later ones may rely on it, so it has to be
 // the latest.
 pub fn Household.take_back(edit self, settlement: Settlement) {
@@ -408,6 +436,10 @@ pub fn Household.take_back(edit self, settlement: Settlement) {
   }
 
   if @settlements.last() != settlement { fail Refusal.not_the_latest }
+  if settlement.occasion is :combination(_) and settlement.has_tick_or_part() {
+    fail Refusal.combination_is_paid_on
+  }
+
   var items = copy @items
   for at, line in reverse settlement.lines {
     invariant undoes_lines(settlement.lines[at..], @items, items)
@@ -445,6 +477,8 @@ pub spec fn undoes_lines(
 }
 
 pub fn Household.mark_paid(edit self, number: Int, position: Int, is_paid: Bool) {
+  id = PaymentId { settlement: number, position }
+  if combined_into(@settlements, id) is not none { fail Refusal.not_open }
   if edit @settlements.get(number) is some(settlement) { settlement.mark_paid(position, is_paid) }
 }
 
@@ -463,7 +497,7 @@ pub fn Household.remove_part(edit self, number: Int, position: Int, at: Int, par
 
 // It's none for a payment that isn't open.
 pub fn Household.left_to_pay(self, number: Int, position: Int) -> Cents? {
-  (try (try @settlements.get(number)).rest_of(position)).amount
+  (try left_of(@settlements, PaymentId { settlement: number, position })).amount
 }
 
 // Another settlement may have taken the place of the one that was seen, with the same amounts.
@@ -471,24 +505,28 @@ pub fn Household.check_payment_unchanged(self, seen: Household, number: Int, pos
     fails Refusal {
   was = seen.settlements.get(number) else fail Refusal.changed_meanwhile
   now = @settlements.get(number) else fail Refusal.changed_meanwhile
-  check_unchanged((was.occasion, was.day, was.lines), (now.occasion, now.day, now.lines))
-  check_unchanged(was.payments.get(position), now.payments.get(position))
-  check_unchanged(was.parts.get(position), now.parts.get(position))
-  check_unchanged(seen.left_to_pay(number, position), @left_to_pay(number, position))
+  is_unchanged = was.occasion == now.occasion
+    and was.day == now.day
+    and was.lines == now.lines
+    and was.payments == now.payments
+    and was.parts.get(position) == now.parts.get(position)
+    and seen.left_to_pay(number, position) == @left_to_pay(number, position)
+
+  if not is_unchanged { fail Refusal.changed_meanwhile }
 }
 
 pub fn Household.mark_packed(edit self, number: Int, id: ItemId, is_packed: Bool) {
   if edit @settlements.get(number) is some(settlement) { settlement.mark_packed(id, is_packed) }
 }
 
-// A move-out is worth recording even if nothing changes hands.
+// A move-out is worth recording even if nothing changes hands. Only `combine` makes a combination.
 fn Household.check_occasion(self, proposal: Proposal) {
   claim succeeds == @is_occasion_possible(proposal)
 
   if proposal.occasion is :move_out(leaver, _) {
     @check_active([leaver])
     if proposal.day < @people[Int(leaver)].stay.moved_in { fail Refusal.dates_out_of_order }
-  } else if proposal.deals.is_empty() {
+  } else if proposal.deals.is_empty() or proposal.occasion is :combination(_) {
     fail Refusal.nothing_to_settle
   }
 }

@@ -5,7 +5,9 @@ import ./money { Cents }
 import ./person { PersonId }
 
 // Far above any real payment. It keeps a damaged file from overflowing a sum.
-pub type Amount = Cents where 1 <= it <= 1_000_000_000_000
+pub const max_amount = 1_000_000_000_000
+
+pub type Amount = Cents where 1 <= it <= max_amount
 
 pub data Payment { from: PersonId, to: PersonId, amount: Amount }
 pub Payment is Json

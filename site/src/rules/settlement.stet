@@ -1,11 +1,12 @@
-// The record of one occasion when things changed hands, with the payments that square it.
+// The record of one occasion when things changed hands or payments were combined, with the payments
+// that square it.
 import json { Json }
 import time { Date }
 import ./deal { Deal, carry_out, is_fair_deal, is_outcome, makes_sense }
 import ./item { Item, ItemId }
 import ./money { Cents, Price }
 import ./payments {
-  Balances, Part, Payment, are_equivalent, balances_of, count_unsettled, net, simplify,
+  Balances, Part, Payment, are_equivalent, balances_of, count_unsettled, net, shorten, simplify,
 }
 import ./person { PersonId }
 
@@ -22,6 +23,8 @@ pub type Occasion =
   | settle_up(PersonId)
   | buy_in(PersonId)
   | clear_out
+  // What was left of some earlier payments is carried into a new list.
+  | combination(replaced: List<Due>)
 
 // What happened to one thing. `before` is the thing as it was, so later edits don't rewrite
 // history.
@@ -31,7 +34,7 @@ pub type Line {
   pub readonly deal: Deal,
   pub readonly debts: List<Payment>,
 }
-  claim if @before.is_lent() { @deal is :returned and @debts.is_empty() }, "a loan was bought out"
+  claim if @before.is_lent() { @deal is :returned and @debts.is_empty() }
 
 pub Line is Json
 
@@ -73,10 +76,16 @@ pub type Settlement {
   paid: Set<Int>,
   packed: Set<ItemId>,
 }
-  // It balances to the cent: the payments leave everyone exactly where the lines say.
+  // It balances to the cent: the payments leave everyone exactly where the lines say, or in a
+  // combination, which has no lines, where the payments that it replaced would have.
   claim every person: PersonId {
-    net(@payments, person) == net(@lines.flat_map(line => line.debts), person)
+    if @occasion is :combination(replaced) {
+      net(@payments, person) == net(replaced.map(due => due.rest), person)
+    } else {
+      net(@payments, person) == net(@lines.flat_map(line => line.debts), person)
+    }
   }
+  claim if @occasion is :combination(_) { @lines.is_empty() }
   // Parts never come to a whole payment, since paying the rest ticks it.
   claim leaves_some_of_each(@parts, @payments)
   // Ticking things off never changes what was agreed.
@@ -103,6 +112,7 @@ pub spec fn Settlement.has_few_payments(self) -> Bool {
 }
 
 pub fn Settlement.new(occasion: Occasion, day: Date, take lines: List<Line>) -> Settlement {
+  require occasion is not :combination(_)
   claim identical(result.lines, old lines) and result.occasion == occasion and result.day == day
   claim result.has_few_payments()
 
@@ -118,6 +128,19 @@ pub fn Settlement.new(occasion: Occasion, day: Date, take lines: List<Line>) -> 
   }
 }
 
+pub fn Settlement.combining(replaced: [Due], day: Date) -> Settlement {
+  payments = shorten(replaced.map(due => due.rest))
+  Settlement {
+    occasion: :combination(replaced),
+    day,
+    lines: [],
+    payments,
+    parts: no_parts(payments),
+    paid: Set(),
+    packed: Set(),
+  }
+}
+
 fn no_parts(payments: [Payment]) -> List<List<Part>> { List.filled(payments.size, List<Part>()) }
 
 pub fn Settlement.worth_of(self, line: Line) -> Price { line.before.worth_on(@day) }
@@ -125,8 +148,18 @@ pub fn Settlement.worth_of(self, line: Line) -> Price { line.before.worth_on(@da
 pub fn Settlement.balances(self) -> Balances {
   claim every person: PersonId { (result.get(person) else 0) == net(@payments, person) }
 
-  balances_of(debts_of(@lines))
+  balances_of(debts_behind(@occasion, @lines))
 }
+
+fn debts_behind(occasion: Occasion, lines: [Line]) -> List<Payment> {
+  if occasion is :combination(replaced) { replaced.map(due => due.rest) } else { debts_of(lines) }
+}
+
+pub fn Settlement.replaced(self) -> [Due] {
+  if @occasion is :combination(replaced) { replaced } else { [] }
+}
+
+pub fn Settlement.replaces(self, id: PaymentId) -> Bool { @replaced().any(due => due.id == id) }
 
 // The list of what to carry out has every thing that leaves the home, and none that stays.
 pub fn Settlement.outgoing(self) -> List<Line> {
@@ -141,6 +174,10 @@ pub fn Settlement.outgoing(self) -> List<Line> {
 }
 
 pub fn Settlement.is_paid(self, position: Int) -> Bool { @paid.has(position) }
+
+pub fn Settlement.has_tick_or_part(self) -> Bool {
+  any position, parts in @parts { @is_paid(position) or not parts.is_empty() }
+}
 
 pub fn Settlement.is_packed(self, id: ItemId) -> Bool { @packed.has(id) }
 
@@ -204,7 +241,8 @@ pub Settlement is StandIn {
   fn from_stand_in(take saved: SavedSettlement) -> Settlement? {
     SavedSettlement { occasion, day, lines, payments, parts: saved_parts, paid, packed } =
       take saved
-    if not are_equivalent(payments, debts_of(lines)) { return none }
+    if occasion is :combination(_) and not lines.is_empty() { return none }
+    if not are_equivalent(payments, debts_behind(occasion, lines)) { return none }
     parts = saved_parts else no_parts(payments)
     if parts.size != payments.size { return none }
     for position, payment in payments {
