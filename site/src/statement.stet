@@ -15,6 +15,10 @@ pub fn title_of(settlement: Settlement) -> Text {
   }
 }
 
+pub fn dated_title_of(settlement: Settlement) -> Text {
+  "{title_of(settlement)} ({locale.date(settlement.day)})"
+}
+
 pub fn describe_deal(line: Line) -> Text {
   match line.deal {
     :buyout(seller, buyers) => {
@@ -46,7 +50,7 @@ pub fn describe_payment(payment: Payment) -> Text {
 
 // The two lists as plain text, to paste into a chat.
 pub fn as_message(settlement: Settlement) -> Text {
-  var message = "{title_of(settlement)} ({locale.date(settlement.day)})\n\n"
+  var message = "{dated_title_of(settlement)}\n\n"
   message += if settlement.payments.is_empty() { "Nobody owes anything.\n" } else { "Payments:\n" }
   for position, payment in settlement.payments {
     message += "- {describe_payment(payment)}{mark_of(settlement, position)}\n"

@@ -47,8 +47,8 @@ pub fn restore(tab: BrowserTab, text: Str) {
 pub fn problem(tab: BrowserTab) -> Text { tab.texts(css(".problem")).join(" ") }
 
 // The payments that a settlement's screen or its preview lists, such as "Ana pays Ben $5.00".
-pub fn payments(tab: BrowserTab) -> List<Text> {
-  in_pairs(tab.texts(css(".payment :is(.words, .amount)")), " ")
+pub fn payments(tab: BrowserTab, within: Str = "body") -> List<Text> {
+  in_pairs(tab.texts(css("{within} .payment :is(.who, .amount)")), " ")
 }
 
 // The things that it says to carry out, such as "Lamp: Goes with Ben".

@@ -4,6 +4,7 @@ import ../rules/person { PersonId }
 import ../store
 import ./backup { RestoreDialog }
 import ./buy_in_form { BuyInForm }
+import ./combine_form { CombineForm }
 import ./household_form { HouseholdForm }
 import ./item_form { ItemForm }
 import ./move_out_form { MoveOutForm }
@@ -20,6 +21,7 @@ pub type Request =
   | move_out(PersonId)
   | buy_in(PersonId)
   | pay_part(settlement: Int, position: Int)
+  | combine
   | new_household
   | rename_household
   | restore
@@ -48,6 +50,7 @@ pub view CurrentDialog() {
       position={position}
       on.close={close()}
     />
+    :combine => <CombineForm on.close={close()}/>
     :new_household => <HouseholdForm is_new on.close={close()}/>
     :rename_household => <HouseholdForm is_new={false} on.close={close()}/>
     :restore => <RestoreDialog on.close={close()}/>

@@ -17,7 +17,7 @@ import ./frame { FormDialog }
 // Either a proposal, or what has to be entered before there is one.
 pub type Draft = ready(Proposal) | incomplete(Text)
 
-type Preview = shown(Settlement) | problem(Text)
+pub type Preview = shown(Settlement) | problem(Text)
 
 pub view SettleDialog(title: Str, draft: Draft, children: view(), on.close) {
   live preview = preview_of(draft)
@@ -26,8 +26,7 @@ pub view SettleDialog(title: Str, draft: Draft, children: view(), on.close) {
     :ready(proposal) = copy draft else return
     if not attempt(home => home.settle(proposal)) { return }
     on.close()
-    screen.go(:settlement(store.home.settlements.size - 1))
-    store.announce("The settlement is recorded.")
+    show_recorded()
   }
 
   <FormDialog
@@ -40,25 +39,36 @@ pub view SettleDialog(title: Str, draft: Draft, children: view(), on.close) {
     on.accept={record()}
     on.close={on.close()}
   >
-    <div class="settle">
-      <div class="questions">children()</div>
-      <aside class="receipt" aria-label="Preview">
-        match @preview {
-          :shown(settlement) => <Receipt settlement={settlement}/>
-          :problem(_) => <p class="muted">"The payments will show here once every answer is in."</p>
-        }
-      </aside>
-    </div>
+    <WithPreview preview={@preview}>children()</WithPreview>
   </FormDialog>
+}
+
+pub fn show_recorded() {
+  screen.go(:settlement(store.home.settlements.size - 1))
+  store.announce("The settlement is recorded.")
+}
+
+pub view WithPreview(preview: Preview, children: view()) {
+  <div class="settle">
+    <div class="questions">children()</div>
+    <aside class="receipt" aria-label="Preview">
+      match preview {
+        :shown(settlement) => <Receipt settlement={settlement}/>
+        :problem(_) => <p class="muted">"The payments will show here once every answer is in."</p>
+      }
+    </aside>
+  </div>
 }
 
 view Receipt(settlement: Settlement) {
   <h3>"Payments"</h3>
   if settlement.payments.is_empty() { <p class="muted">"Nobody owes anything."</p> }
   for position, payment in settlement.payments key position { <PaymentRow payment={payment}/> }
-  <h3>"To carry out"</h3>
-  if settlement.outgoing().is_empty() { <p class="muted">"Everything stays where it is."</p> }
-  for line in settlement.outgoing() key Int(line.id) { <ParcelRow line={line}/> }
+  if settlement.occasion is not :combination(_) {
+    <h3>"To carry out"</h3>
+    if settlement.outgoing().is_empty() { <p class="muted">"Everything stays where it is."</p> }
+    for line in settlement.outgoing() key Int(line.id) { <ParcelRow line={line}/> }
+  }
 }
 
 // One thing and the controls that decide it. Its picture shows the shares as the deal leaves them.

@@ -3,5 +3,5 @@
 .faces :global(.face) { box-shadow: 0 0 0 2px var(--card) }
 .faces :global(.face + .face) { margin-inline-start: -0.45rem }
 .words { flex: 1; overflow-wrap: anywhere }
-.words small { display: block; color: var(--muted-foreground) }
+.words :global(small) { display: block; color: var(--muted-foreground) }
 .amount { font-size: 1.1rem }

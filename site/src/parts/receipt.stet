@@ -6,11 +6,12 @@ import ../words { amount, name_of }
 import ./drawing { Drawing }
 import ./people { Face }
 
-pub view PaymentRow(payment: Payment) {
+pub view PaymentRow(payment: Payment, children: view()) {
   <span class="entry payment">
     <span class="faces"><Face id={payment.from}/><Face id={payment.to}/></span>
     <span class="words">
-      <b>{name_of(payment.from)}</b> " pays " <b>{name_of(payment.to)}</b>
+      <span class="who"><b>{name_of(payment.from)}</b> " pays " <b>{name_of(payment.to)}</b></span>
+      children()
     </span>
     <span class="amount">{amount(payment.amount)}</span>
   </span>

@@ -2,6 +2,7 @@
 import icons { Icon }
 import widgets/menus
 import widgets/tabs
+import ../dialogs/combine_form { CombineOffer }
 import ../dialogs/current
 import ../parts/drawing { Drawing }
 import ../parts/owners { Owners }
@@ -47,6 +48,7 @@ pub view Belongings() {
   </header>
   if not @things.is_empty() { <Stakes spotlight={edit @spotlight}/> }
   <Reminders/>
+  <CombineOffer/>
   if store.home.items.is_empty() {
     <NothingYet/>
   } else {

@@ -1,5 +1,6 @@
 // Every settlement so far, newest first.
 import locale
+import ../dialogs/combine_form { CombineOffer }
 import ../parts/drawing { Drawing }
 import ../rules/ledger { open_payments }
 import ../rules/settlement { Due, Settlement }
@@ -15,9 +16,10 @@ pub view Settlements() {
   <header>
     <hgroup>
       <h1>"Settlements"</h1>
-      <p>"Each time that shares changed hands, and what's left to do about it."</p>
+      <p>"Each time that shares changed hands or payments were combined, and what's left to do about it."</p>
     </hgroup>
   </header>
+  <CombineOffer/>
   if store.home.settlements.is_empty() {
     <p class="empty">"When someone moves out or buys in, the payments will be listed here."</p>
   }
