@@ -173,3 +173,19 @@ test "a household whose settlements are out of order restores and opens, just as
   expect payments(tab) == ["Maya pays Jonas $200.00", "Maya pays Noor $200.00"]
   expect tab.stored(:local, "whose-sofa") == out_of_order_backup
 }
+
+test "a household from before there were parts restores and opens with its ticks as they were" {
+  set_time_limit(120s)
+  tab = open_tab("/")
+  if each(true, false) {
+    restore(tab, out_of_order_backup)
+  } else {
+    tab.store(:local, "whose-sofa", out_of_order_backup)
+  }
+
+  tab.visit("/?show=settlements")
+  expect tab.texts(css(".progress .badge:first-child"))
+    == ["$400.00 to pay", "$100.00 to pay", "$107.00 to pay", "All done", "All done"]
+  tab.click("Theo moves out")
+  expect payments(tab).map(payment => tab.is_checked(payment)) == [true, false]
+}

@@ -1,8 +1,10 @@
 // A settlement in words.
 import locale
 import ./rules/fractions
+import ./rules/ledger { combined_into }
 import ./rules/payments { Payment }
-import ./rules/settlement { Line, Settlement }
+import ./rules/settlement { Line, PaymentId, Settlement }
+import ./store
 import ./words { amount, lender_name, name_of }
 
 pub fn title_of(settlement: Settlement) -> Text {
@@ -48,12 +50,21 @@ pub fn describe_payment(payment: Payment) -> Text {
   "{name_of(payment.from)} pays {name_of(payment.to)} {amount(payment.amount)}"
 }
 
-// The two lists as plain text, to paste into a chat.
-pub fn as_message(settlement: Settlement) -> Text {
+// Its lists as plain text, to paste into a chat.
+pub fn as_message(number: Int, settlement: Settlement) -> Text {
   var message = "{dated_title_of(settlement)}\n\n"
   message += if settlement.payments.is_empty() { "Nobody owes anything.\n" } else { "Payments:\n" }
   for position, payment in settlement.payments {
-    message += "- {describe_payment(payment)}{mark_of(settlement, position)}\n"
+    mark = mark_of(settlement, PaymentId { settlement: number, position })
+    message += "- {describe_payment(payment)}{mark}\n"
+  }
+
+  // These don't say "pays", so that nobody takes one for a payment to make.
+  if not settlement.replaced().is_empty() { message += "\nIn place of what was left of these:\n" }
+  for due in settlement.replaced() {
+    people = "{name_of(due.rest.from)} to {name_of(due.rest.to)}"
+    source = dated_title_of(store.home.settlements[due.id.settlement])
+    message += "- {people} {amount(due.rest.amount)}, from {source}\n"
   }
 
   if not settlement.outgoing().is_empty() { message += "\nTo carry out:\n" }
@@ -61,8 +72,14 @@ pub fn as_message(settlement: Settlement) -> Text {
   message
 }
 
-fn mark_of(settlement: Settlement, position: Int) -> Text {
-  rest = settlement.rest_of(position) else return " (paid)"
-  paid = settlement.payments[position].amount - rest.amount
-  if paid == 0 { "" } else { " ({amount(paid)} paid, {amount(rest.amount)} left)" }
+fn mark_of(settlement: Settlement, id: PaymentId) -> Text {
+  rest = settlement.rest_of(id.position) else return " (paid)"
+  paid = settlement.payments[id.position].amount - rest.amount
+  so_far = if paid == 0 { "" } else { "{amount(paid)} paid, " }
+  if combined_into(store.home.settlements, id) is some(number) {
+    day = locale.date(store.home.settlements[number].day)
+    return " ({so_far}combined: {amount(rest.amount)} carried into the list of {day})"
+  }
+
+  if paid == 0 { "" } else { " ({so_far}{amount(rest.amount)} left)" }
 }

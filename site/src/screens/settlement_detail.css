@@ -13,6 +13,7 @@
 }
 
 .to-do:hover { background: var(--wall) }
+.to-do:has(:disabled) { background: none; color: var(--muted-foreground); cursor: default }
 .to-do input { margin: 0 }
 .to-do:has(:checked) :global(:is(.amount, .parcel b)) { color: var(--muted-foreground); text-decoration: line-through }
 
@@ -21,3 +22,4 @@
 .so-far p { display: flex; align-items: center; gap: 0.5rem }
 .so-far button { flex: none; margin-inline-start: auto }
 .part { color: var(--muted-foreground) }
+.replaced :global(.payment) { flex: none; padding-block: 0.35rem }

@@ -8,10 +8,11 @@ import ../parts/receipt { ParcelRow, PaymentRow }
 import ../parts/workings { Workings }
 import ../refusals { attempt }
 import ../rules/item { ItemId }
+import ../rules/ledger { combined_into }
 import ../rules/payments { Part }
-import ../rules/settlement { Settlement }
-import ../screen
-import ../statement { as_message, describe_payment, title_of }
+import ../rules/settlement { Due, PaymentId, Settlement }
+import ../screen { Screen }
+import ../statement { as_message, dated_title_of, describe_payment, title_of }
 import ../store
 import ../words { amount }
 
@@ -29,14 +30,18 @@ pub view SettlementDetail(number: Int, settlement: Settlement) {
         </button>
       }
       <button class="ghost" on.click={Window.print()}><Icon name={icons.printer}/>"Print"</button>
-      <button class="primary" on.click={copy_message(as_message(settlement))}>
+      <button class="primary" on.click={copy_message(as_message(number, settlement))}>
         <Icon name={icons.clipboard_copy}/>"Copy for the group chat"
       </button>
     </div>
   </header>
   <div class="columns lists">
     <Payments number={number} settlement={settlement}/>
-    <Parcels number={number} settlement={settlement}/>
+    if settlement.occasion is :combination(replaced) {
+      <Replaced dues={replaced}/>
+    } else {
+      <Parcels number={number} settlement={settlement}/>
+    }
   </div>
   if not settlement.lines.is_empty() {
     <section class="panel">
@@ -54,22 +59,25 @@ view Payments(number: Int, settlement: Settlement) {
     <h2>"Payments"</h2>
     if settlement.payments.is_empty() { <p class="muted">"Nobody owes anything."</p> }
     for position, payment in settlement.payments key position {
+      combination =
+        combined_into(store.home.settlements, PaymentId { settlement: number, position })
       <label class="to-do">
         <input
           type="checkbox"
           aria-label={describe_payment(payment)}
           checked={settlement.is_paid(position)}
+          disabled={combination is not none}
           on.change={mark_paid(number, position, checked)}
         />
         <PaymentRow payment={payment}/>
       </label>
-      <SoFar number={number} settlement={settlement} position={position}/>
+      <SoFar number={number} settlement={settlement} position={position} combination={combination}/>
     }
   </section>
 }
 
 // A payment's parts, and what has become of the rest.
-view SoFar(number: Int, settlement: Settlement, position: Int) {
+view SoFar(number: Int, settlement: Settlement, position: Int, combination: Int?) {
   payment = describe_payment(settlement.payments.get(position) else return)
   parts = settlement.parts[position]
   left = store.home.left_to_pay(number, position)
@@ -101,10 +109,30 @@ view SoFar(number: Int, settlement: Settlement, position: Int) {
           "Record a part"
         </button>
       </p>
+    } else if combination is some(into) and settlement.rest_of(position) is some(rest) {
+      <p class="rest">
+        <span><b>"Combined:"</b> " {amount(rest.amount)} carried into " <Link number={into}/></span>
+      </p>
     } else if not parts.is_empty() {
       <p class="rest">"The rest is paid"</p>
     }
   </div>
+}
+
+view Replaced(dues: List<Due>) {
+  <section class="panel replaced">
+    <h2>"What it replaced"</h2>
+    <p class="muted">"This was left of each, and is no longer to be paid there."</p>
+    for position, due in dues key position {
+      <PaymentRow payment={due.rest}><small><Link number={due.id.settlement}/></small></PaymentRow>
+    }
+  </section>
+}
+
+view Link(number: Int) {
+  settlement = store.home.settlements.get(number) else return
+
+  <a href={Screen.settlement(number).link()}>{dated_title_of(settlement)}</a>
 }
 
 view Parcels(number: Int, settlement: Settlement) {
@@ -152,7 +180,11 @@ action take_back(settlement: Settlement) {
 
   is_sure = await dialog.confirm(
     "Take this settlement back?",
-    detail: "Every share and thing goes back to how it was. Any money that was paid is for you to return.",
+    detail: if settlement.occasion is :combination(_) {
+      "The payments that it replaced will be open again, just as they were."
+    } else {
+      "Every share and thing goes back to how it was. Any money that was paid is for you to return."
+    },
     accept: "Take it back",
     is_destructive: true,
   )

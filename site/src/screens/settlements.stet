@@ -16,7 +16,9 @@ pub view Settlements() {
   <header>
     <hgroup>
       <h1>"Settlements"</h1>
-      <p>"Each time that shares changed hands or payments were combined, and what's left to do about it."</p>
+      <p>
+        "Each time that shares changed hands or payments were combined, and what's left to do about it."
+      </p>
     </hgroup>
   </header>
   <CombineOffer/>
