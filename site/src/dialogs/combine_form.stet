@@ -1,5 +1,4 @@
 // Replaces some of the open payments with one shorter list.
-import icons { Icon }
 import ../parts/receipt { PaymentRow }
 import ../refusals { explain }
 import ../rules/household { Household }
@@ -16,10 +15,8 @@ pub view CombineOffer() {
 
   if @count < 2 { return }
   <div class="banner screen-only">
-    <span>"{@count} payments are open, and can be set against each other."</span>
-    <button class="small" on.click={current.open(:combine)}>
-      <Icon name={icons.merge}/>"Combine payments"
-    </button>
+    <span>"{@count} payments are open."</span>
+    <button class="small" on.click={current.open(:combine)}>"Combine payments"</button>
   </div>
 }
 
@@ -63,14 +60,14 @@ pub view CombineForm(on.close) {
       </p>
       for position, due in @dues key position {
         source = dated_title_of(@seen.settlements[due.id.settlement])
-        <label class="inline">
+        <label>
           <input
             type="checkbox"
             aria-label="{describe_payment(due.rest)}, from {source}"
             checked={not @left_out.has(due.id)}
             on.change={choose(due.id, checked)}
           />
-          <PaymentRow payment={due.rest}><small class="source">{source}</small></PaymentRow>
+          <PaymentRow payment={due.rest}><small>{source}</small></PaymentRow>
         </label>
       }
     </WithPreview>

@@ -189,3 +189,14 @@ test "it isn't recorded if another tab has changed a chosen payment, and is as s
       and payments(tab, within: ".to-do") == shown
   }
 }
+
+test "the dialog and the combination fit a phone" {
+  set_time_limit(120s)
+  tab = after_changeover()
+  tab.resize(360, 740)
+  tab.visit("/")
+  tab.click("Combine payments")
+  expect not tab.overflows_horizontally(css(".dialog-body"))
+  tab.click("Record settlement")
+  expect not tab.overflows_horizontally(css("html"))
+}

@@ -6,6 +6,7 @@
   display: flex;
   align-items: center;
   gap: 0.8rem;
+  max-width: none;
   margin: 0 -0.5rem;
   padding: 0.5rem;
   border-radius: 10px;
