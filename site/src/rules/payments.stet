@@ -28,9 +28,16 @@ pub spec fn net(payments: [Payment], person: PersonId) -> Int {
   })
 }
 
+pub spec fn involves(payments: [Payment], person: PersonId) -> Bool {
+  claim result or net(payments, person) == 0
+
+  any payment in payments { payment.from == person or payment.to == person }
+}
+
 pub fn balances_of(payments: [Payment]) -> Balances {
   claim result.values().sum() == 0
   claim every person: PersonId { (result.get(person) else 0) == net(payments, person) }
+  claim every person, _ in result { involves(payments, person) }
 
   var balances = Balances()
   for payment in payments {
@@ -120,28 +127,76 @@ fn next_pair(balances: Balances) -> (PersonId, PersonId)? {
   if balances[debtor] < 0 < balances[creditor] { (debtor, creditor) } else { none }
 }
 
+// Only those who owe overall pay, and only those who are owed are paid. There are fewer payments
+// than people with something to settle, and no more than there were debts.
+pub spec fn is_short_for(payments: [Payment], debts: [Payment]) -> Bool {
+  (every payment in payments { net(debts, payment.from) < 0 < net(debts, payment.to) })
+    and (payments.is_empty() or payments.size < count_unsettled(balances_of(debts)))
+    and payments.size <= debts.size
+}
+
 // Like `simplify`, but never gives more payments than there were debts. `simplify` can, by having
 // someone pay a person they've had no dealings with, so this also tries each circle by itself.
 pub fn shorten(debts: [Payment]) -> List<Payment> {
+  claim every person: PersonId { net(result, person) == net(debts, person) }
+  claim is_short_for(result, debts)
+
   var rest: List<Payment> = debts, apart = List<Payment>()
   while not rest.is_empty() {
-    circle = take_circle(edit rest)
-    apart.append(simplify(circle))
+    invariant apart.size + rest.size <= debts.size
+    invariant every person: PersonId {
+      net(apart, person) + net(rest, person) == net(debts, person)
+    }
+
+    invariant every person: PersonId { net(apart, person) == 0 or not involves(rest, person) }
+    invariant every payment in apart { net(debts, payment.from) < 0 < net(debts, payment.to) }
+
+    (circle, people) = take_circle(edit rest)
+    payments = simplify(circle)
+    proof pigeonhole(balances_of(circle).keys(), person => person, people)
+    prove payments.size <= circle.size
+    apart.append(payments)
   }
 
   together = simplify(debts)
   if together.size < apart.size { together } else { apart }
 }
 
-// Takes out the first debt, and each that's linked to it by a chain of people.
-fn take_circle(edit debts: List<Payment>) -> List<Payment> {
-  var people = Set.of([debts[0].from]), circle = List<Payment>()
+// Takes out the first debt, and each that's linked to it by a chain of people. It returns them
+// with those people, of whom each debt after the first brings one at most.
+fn take_circle(edit debts: List<Payment>) -> (List<Payment>, List<PersonId>) {
+  claim result.0.size + debts.size == old debts.size
+  claim every person: PersonId {
+    net(result.0, person) + net(debts, person) == net(old debts, person)
+  }
+
+  claim result.1.size <= result.0.size + 1
+  claim every person: PersonId {
+    if involves(result.0, person) { result.1.has(person) and not involves(debts, person) }
+  }
+
+  claim every person: PersonId {
+    if involves(result.0, person) or involves(debts, person) { involves(old debts, person) }
+  }
+
+  var people: List<PersonId> = [debts[0].from], circle = List<Payment>()
   while debts.find_where(debt => people.has(debt.from) or people.has(debt.to)) is some(at) {
+    invariant circle.size + debts.size == old debts.size and people.size <= circle.size + 1
+    invariant every person: PersonId {
+      net(circle, person) + net(debts, person) == net(old debts, person)
+    }
+
+    invariant every debt in circle {
+      people.has(debt.from) and people.has(debt.to) and (old debts).has(debt)
+    }
+
+    invariant every debt in debts { (old debts).has(debt) }
+
     linked = debts.remove(at)
-    people.add(linked.from)
-    people.add(linked.to)
+    if not people.has(linked.from) { people.push(linked.from) }
+    if not people.has(linked.to) { people.push(linked.to) }
     circle.push(linked)
   }
 
-  circle
+  (circle, people)
 }
