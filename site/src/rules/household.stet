@@ -4,9 +4,9 @@ import time { Date }
 import unicode
 import ./deal { BadDeal, Deal, is_outcome, makes_sense }
 import ./item { Item, ItemId, Kind }
-import ./ledger { combined_into, is_accounted_for, left_of }
+import ./ledger { cents_left, combined_into, is_accounted_for, left_of, standing }
 import ./money { Cents }
-import ./payments { Part, max_amount }
+import ./payments { Part, is_short_for, max_amount }
 import ./person { Person, PersonId, Stay }
 import ./settlement { Due, Line, Occasion, PaymentId, Settlement, is_fair_line }
 import ./wear { Rate }
@@ -399,14 +399,64 @@ pub fn Household.preview(self, proposal: Proposal) -> Settlement {
 
 // Replaces some open payments with a list that comes to the same.
 pub fn Household.combine(edit self, chosen: [PaymentId], today: Date) {
+  claim succeeds == can_combine(chosen, old @settlements)
+  claim if fails {
+    identical(self, old self)
+  } else {
+    @settlements.size == old @settlements.size + 1
+      and identical(@settlements[..old @settlements.size], old @settlements[..])
+      and is_combination_of(chosen, today, old @settlements, @settlements[old @settlements.size])
+  }
+
+  // It moves no share and changes no roommate, and nobody gains or loses a cent by it.
+  claim identical(self, Household { ..old self, settlements: @settlements })
+  claim keeps_standings(old @settlements, @settlements)
+
   @settlements.push(@combination_of(chosen, today))
+}
+
+pub spec fn keeps_standings(before: [Settlement], after: [Settlement]) -> Bool {
+  every person: PersonId { standing(after, person) == standing(before, person) }
+}
+
+// Whether they're two or more different payments that are open, and would fit in one.
+pub spec fn can_combine(chosen: [PaymentId], settlements: [Settlement]) -> Bool {
+  chosen.size >= 2
+    and chosen.all_distinct(id => id)
+    and (every id in chosen { left_of(settlements, id) is not none })
+    and chosen.sum(id => cents_left(settlements, id)) <= max_amount
+}
+
+// Whether it replaces just what was left of the chosen payments, with a short list on which nothing
+// has been paid.
+pub spec fn is_combination_of(
+  chosen: [PaymentId],
+  day: Date,
+  before: [Settlement],
+  added: Settlement,
+) -> Bool {
+  added.occasion is :combination(replaced)
+    and added.day == day
+    and replaced.map(due => due.id) == chosen
+    and (every due in replaced { left_of(before, due.id) == due.rest })
+    and is_short_for(added.payments, replaced.map(due => due.rest))
+    and not added.has_tick_or_part()
 }
 
 // What `combine` would record.
 pub fn Household.combination_of(self, chosen: [PaymentId], today: Date) -> Settlement {
+  claim succeeds == can_combine(chosen, @settlements)
+  claim if succeeds { is_combination_of(chosen, today, @settlements, result) }
+
   if chosen.size < 2 { fail Refusal.too_few_to_combine }
   var replaced = List<Due>()
   for at, id in chosen {
+    invariant replaced.map(due => due.id) == chosen[..at]
+      and chosen[..at].all_distinct(each => each)
+    invariant every due in replaced { left_of(@settlements, due.id) == due.rest }
+    invariant replaced.sum(due => due.rest.amount)
+      == chosen[..at].sum(each => cents_left(@settlements, each))
+
     if chosen[..at].has(id) { fail Refusal.chosen_twice }
     replaced.push(Due { id, rest: left_of(@settlements, id) else fail Refusal.not_open })
   }
@@ -433,6 +483,11 @@ pub fn Household.take_back(edit self, settlement: Settlement) {
     } else {
       @people == old @people
     }
+  }
+
+  claim if settlement.occasion is :combination(_) {
+    keeps_standings(old @settlements, @settlements)
+      and succeeds == (old @settlements.last() == settlement and not settlement.has_tick_or_part())
   }
 
   if @settlements.last() != settlement { fail Refusal.not_the_latest }
@@ -483,6 +538,14 @@ pub fn Household.mark_paid(edit self, number: Int, position: Int, is_paid: Bool)
 }
 
 pub fn Household.pay_part(edit self, number: Int, position: Int, amount: Cents, day: Date) {
+  spec id = PaymentId { settlement: number, position }
+  claim succeeds == (1 <= amount <= cents_left(old @settlements, id))
+  claim if fails {
+    identical(self, old self)
+  } else {
+    cents_left(@settlements, id) == cents_left(old @settlements, id) - amount
+  }
+
   left = @left_to_pay(number, position) else fail Refusal.not_open
   if not (1 <= amount <= left) { fail Refusal.bad_part(left) }
   @settlements[number].pay_part(position, Part { amount, day })
@@ -490,6 +553,14 @@ pub fn Household.pay_part(edit self, number: Int, position: Int, amount: Cents, 
 
 // `part` is the one that was seen in that place, so that no other goes by mistake.
 pub fn Household.remove_part(edit self, number: Int, position: Int, at: Int, part: Part) {
+  spec id = PaymentId { settlement: number, position }
+  claim if fails {
+    identical(self, old self)
+  } else {
+    cents_left(old @settlements, id) > 0
+      and cents_left(@settlements, id) == cents_left(old @settlements, id) + part.amount
+  }
+
   if @left_to_pay(number, position) is none { fail Refusal.not_open }
   if @settlements[number].parts[position].get(at) != part { fail Refusal.unknown_part }
   @settlements[number].remove_part(position, at)

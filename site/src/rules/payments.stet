@@ -28,6 +28,11 @@ pub spec fn net(payments: [Payment], person: PersonId) -> Int {
   })
 }
 
+// What that many cents of a payment bring a person. It's negative for the payer.
+pub spec fn effect(payment: Payment, cents: Int, person: PersonId) -> Int {
+  (if payment.to == person { cents } else { 0 }) - (if payment.from == person { cents } else { 0 })
+}
+
 pub spec fn involves(payments: [Payment], person: PersonId) -> Bool {
   claim result or net(payments, person) == 0
 

@@ -6,7 +6,8 @@ import ./deal { Deal, carry_out, is_fair_deal, is_outcome, makes_sense }
 import ./item { Item, ItemId }
 import ./money { Cents, Price }
 import ./payments {
-  Balances, Part, Payment, are_equivalent, balances_of, count_unsettled, net, shorten, simplify,
+  Balances, Part, Payment, are_equivalent, balances_of, count_unsettled, effect, is_short_for, net,
+  shorten, simplify,
 }
 import ./person { PersonId }
 
@@ -129,6 +130,10 @@ pub fn Settlement.new(occasion: Occasion, day: Date, take lines: List<Line>) -> 
 }
 
 pub fn Settlement.combining(replaced: [Due], day: Date) -> Settlement {
+  claim result.occasion == :combination(replaced) and result.day == day
+  claim is_short_for(result.payments, replaced.map(due => due.rest))
+  claim not result.has_tick_or_part()
+
   payments = shorten(replaced.map(due => due.rest))
   Settlement {
     occasion: :combination(replaced),
@@ -176,13 +181,33 @@ pub fn Settlement.outgoing(self) -> List<Line> {
 pub fn Settlement.is_paid(self, position: Int) -> Bool { @paid.has(position) }
 
 pub fn Settlement.has_tick_or_part(self) -> Bool {
+  claim result == any position, parts in @parts { @paid.has(position) or parts.size > 0 }
+  claim result or every person: PersonId { @received_by(person) == 0 }
+
   any position, parts in @parts { @is_paid(position) or not parts.is_empty() }
 }
 
 pub fn Settlement.is_packed(self, id: ItemId) -> Bool { @packed.has(id) }
 
+// Ticking a payment pays whatever its parts don't.
+pub spec fn Settlement.paid_on(self, position: Int) -> Int {
+  if @paid.has(position) {
+    @payments[position].amount
+  } else {
+    @parts[position].sum(part => part.amount)
+  }
+}
+
+// The money that a person has had from its payments, less what they've handed over.
+pub spec fn Settlement.received_by(self, person: PersonId) -> Int {
+  range_list(0, @payments.size).sum(at => effect(@payments[at], @paid_on(at), person))
+}
+
 // What's left of a payment after its parts. It's none for one that's ticked, or isn't there.
 pub fn Settlement.rest_of(self, position: Int) -> Payment? {
+  claim never panics
+  claim terminates
+
   payment = try @payments.get(position)
   if @is_paid(position) { return none }
   Payment { ..payment, amount: payment.amount - @parts[position].sum(part => part.amount) }
