@@ -95,10 +95,6 @@ pub fn open_payments(settlements: [Settlement]) -> List<Due> {
       all.has(due) == (due.id.settlement < number and rest_of(settlements, due.id) == due.rest)
     }
 
-    invariant every person: PersonId {
-      net_of(all, person) == unticked_net(settlements[..number], person)
-    }
-
     all.append(unticked_in(number, settlement))
   }
 

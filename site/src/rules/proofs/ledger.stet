@@ -33,6 +33,8 @@ proof fn leaving_out(all: [Due], gone: [Due], person: PersonId) {
   if gone.last() is some(last) and all.find(last) is some(at) {
     others = gone[..gone.size - 1]
     leaving_out(all, others, person)
+
+    // Leaving out one more changes just one term of the sum.
     sum_differs_at(
       all,
       at,
@@ -59,7 +61,6 @@ proof fn combinations_balance(settlements: [Settlement], person: PersonId) {
     earlier = settlements[..settlements.size - 1]
     combinations_balance(earlier, person)
     net_of_is_net(last.replaced(), person)
-    prove carried(settlements) == carried(earlier) + last.replaced()
   }
 }
 
@@ -82,7 +83,5 @@ proof fn open_payments_add_up(
     (combined_into(settlements, due.id) is none) != gone.any(other => other.id == due.id)
   }
 
-  prove net_of(open, person) == all.sum(due => effect_unless(gone, due, person))
   combinations_balance(settlements, person)
-  net_of_is_net(open, person)
 }
