@@ -29,7 +29,7 @@ The rules are in site/src/rules, which knows nothing about the page. What follow
 The brief's four rules:
 
 - **An item's shares always make up the whole,** and each is more than nothing (shares.stet).
-- **Each settlement balances to the cent.** Its payments leave every person exactly where its debts for each thing do (settlement.stet).
+- **Each settlement balances to the cent.** Its payments leave every person exactly where its debts for each thing do, or in a combination, where the payments that it replaced would have (settlement.stet).
 - **A loan is never bought out.** A settlement can only give it back, for no money, and can't change its lender (deal.stet, settlement.stet, household.stet).
 - **Nobody who's archived owns a share** of something in the home, or has a loan here. Anyone who has left and has neither can be archived (household.stet).
 
@@ -40,7 +40,7 @@ Values and shares:
 - **A thing's value** on any date is right to the nearest cent, for the full months since it was bought. It never rises with time, or falls below zero (wear.stet, item.stet).
 - **Shares follow the money.** They start in proportion to what each payer paid, buyers split a seller's share equally, and a newcomer dilutes the owners in proportion, each to within one part in 720,720,000 (shares.stet).
 
-Every settlement that's recorded (household.stet, from claims in deal.stet, payments.stet and settlement.stet):
+Every settlement that's recorded, apart from a combination (household.stet, from claims in deal.stet, payments.stet and settlement.stet):
 
 - **It does what was proposed, and nothing else.** Its lines are the proposal's deals, each thing ends as its line says, a leaver gets their moving day, and every other thing, person and settlement is untouched. One that makes sense and isn't dated too early is always accepted, and one that's refused changes nothing.
 - **It never deals with a thing at an earlier date than a recorded settlement did.** The same date is fine, and a thing that either of them left untouched doesn't count.
@@ -50,6 +50,15 @@ Every settlement that's recorded (household.stet, from claims in deal.stet, paym
 - **The list of what to carry out** has every thing that leaves, and none that stays.
 - **Its deals and amounts stay as they were agreed,** whatever is edited or ticked later. They're shown with today's currency and names of roommates. Taking it back gives its things back to those who had them, and touches no others. Nothing else moves a share, apart from correcting or deleting a thing that no settlement has dealt with.
 
+Parts and combinations (household.stet, from claims in ledger.stet and payments.stet):
+
+- **Combining payments, or taking a combination back, never changes by a cent what anyone owes or is owed overall.** What's left of a person's open payments always comes to what their deals gave them, less the money that has changed hands.
+- **No cent is asked for twice or forgotten.** Each payment's agreed amount is exactly what's been paid on it, plus what's either left or carried into one combination. The list of open payments has each of them once, and no other.
+- **A part is accepted just when it's from one cent to what's left** of an open payment, and takes exactly that much off it. Removing one puts that much back, and is refused unless the payment is open.
+- **Any two or more open payments can be combined,** up to ten billion in all. That adds one settlement, which carries just what was left of them, and changes nothing else.
+- **A combination's list is short.** Going by the chosen payments alone, only those who owe overall pay, and only those who are owed are paid. There are fewer payments than people with something to settle, and never more than were chosen.
+- **A combination can be taken back just when** it's the latest settlement and none of its payments has a tick or a part. The earlier settlements are then just as they were.
+
 What the dialogs propose:
 
 - **A move-out forgets none of the leaver's shares,** unless it's left for later. Of a thing that stays, only the leaver's share is bought, and only by people who are staying. Only the leaver's loans go back (move_out.stet).
@@ -58,24 +67,27 @@ What the dialogs propose:
 
 ### Where the proofs stop
 
-- **What's loaded is checked at run time, for the brief's four rules alone.** Saved data or a backup that breaks one isn't read. One that was edited by hand can still have an unfair deal, a long list of payments, or a history that doesn't match its shares.
+- **What's loaded is checked at run time, for the brief's four rules and that no cent is asked for twice or forgotten.** Saved data or a backup that breaks one isn't read. One that was edited by hand can still have an unfair deal, a long list of payments, or a history that doesn't match its shares.
 - **A thing is out of the home once its leaving is recorded,** even for a later date, and is a loan for as long as the register says so.
 - **Undo, restoring a backup and starting afresh** replace the whole household, and so aren't among the edits above.
-- **The count of payments** assumes that adding up the balances returns, as `stet prove` notes. Recording a settlement does that same sum.
+- **The count of payments** assumes that adding up the balances returns, as `stet prove` notes. Recording a settlement does that same sum. It notes the same of looking up what's left of a payment, which is proved to return.
 
 ### What's only tested
 
 - That someone counts as gone from their moving day on. Apart from who's ticked as a buyer, the proofs take that from the same function as the code does.
-- That a settlement can be taken back, and that a leaver then gets back the moving day that they had before.
+- That a settlement other than a combination can be taken back, and that a leaver then gets back the moving day that they had before.
 - Which thing and date are named when a settlement is dated too early, and that a household whose settlements are out of order still opens.
 - Who gets an odd cent, and that up to five people get the fewest payments possible.
 - That the move-out dialog gives the rules today's date, and tells them which ticks were made by hand.
 - That a dialog's usual answers are accepted, given a buyer and a late enough date, that each answer becomes the very deal that it says, and that a thing's form passes on its price and payers.
 - That a backup is restored whole or not at all, and that a form doesn't erase another tab's change.
+- That a tick or a part touches no other payment, that a part keeps its date and can be removed, and that unticking keeps the parts.
+- That the dialogs pass on the chosen payments, the amount and the date, and refuse a payment that another tab has changed.
+- That older households open with their ticks as they were.
 - That saved text which can't be read can be downloaded.
 - Each owner's stake, the loose ends, the charts, and all that the page shows, saves and undoes.
 
-Random histories are also compared with a plain model. model.tests makes one deal at a time, and history.tests has several to a settlement, on days that are often at a month's end, with loans, move-outs, buy-ins, archiving, new rates and taking back.
+Random histories are also compared with a plain model. model.tests makes one deal at a time, and history.tests has several to a settlement, on days that are often at a month's end, with loans, move-outs, buy-ins, archiving, new rates and taking back. ledger_model.tests has ticks, parts and combinations.
 
 ## The other rules
 
@@ -93,26 +105,19 @@ Random histories are also compared with a plain model. model.tests makes one dea
 - The currency can be changed at any time, and converts nothing, even in past settlements.
 - A backup's settlements have to balance, and aren't worked out again as it's restored.
 - A roommate has one stay, and is archived and never deleted. A price can be up to a million.
-- A passing message leaves a dialog's buttons free.
+- A passing message leaves a dialog's buttons free. While a dialog is open, only the newest one shows, at the top of the window.
 
 ### Parts and combinations
 
-Two rules always hold:
-
-- Combining payments, or taking a combination back, never changes by a cent what anyone owes or is owed overall.
-- No cent is asked for twice or forgotten. Each payment's agreed amount is exactly what's been paid on it, plus what's either left or carried into one combination.
-
-And the rest:
-
 - A payment is *open* until it's ticked or combined. The first screen, the list of settlements and Roommates count only what's left of the open ones. Roommates includes archived people, and shows nothing for someone who's even.
 - A part runs from one cent to what's left, and can have any date. Paying exactly what's left ticks the payment, and records no part. Ticking pays the rest, and unticking keeps the parts. Parts are added and removed only while their payment is open.
-- A combination takes two or more open payments, and is dated today. In its list, only those who owe overall pay, and only those who are owed are paid, going by the chosen payments alone. It has fewer payments than people with something to settle, and never more than were chosen. It may have none.
+- A combination takes two or more open payments, and is dated today. Its list is empty if everything cancels. Groups of people with no chosen payment between them settle apart, unless mixing them gives a shorter list. A payment has always been limited to ten billion, and so the chosen ones can't come to more.
 - A combined payment keeps its agreed amount and its parts, and can't be ticked. A combination's own payments are like any others.
 - A combination moves no shares, limits no later date, and leaves archived people archived.
 - Neither a part nor a combination is recorded if one of its payments has changed since the dialog was opened. A change to any other payment doesn't matter.
 - Taking a combination back reopens the old payments just as they were. It's refused while one of its own payments has a tick or a part. Any other settlement can be taken back whatever has been paid, and its parts go with it.
-- Saved data or a backup is damaged if it breaks the second rule, or if a combination doesn't balance. So is one whose parts come to the whole of a payment, since the page saves that as a tick.
+- Saved data or a backup is damaged if it asks for a cent twice or forgets one, or if a combination doesn't balance. So is one whose parts come to the whole of a payment, since the page saves that as a tick.
 
 ## Stet's parts
 
-The page uses the look, icons, avatar, dialog, toasts, tabs, menus, tooltips, shortcuts, uploads, extra/data_table and extra/undo. It leaves out combobox's MultiSelect, since a home has so few people that a row of checkboxes shows them all and takes one press. Stet has no part for charts here, so the value graph and the timeline are drawn by hand.
+The page uses the look, icons, avatar, dialog, toasts, tabs, menus, tooltips, shortcuts, uploads, extra/data_table and extra/undo. It leaves out combobox's MultiSelect, since a home has so few people that a row of checkboxes shows them all and takes one press. The payments to combine are rows of checkboxes and not a data table, so that they look like the new list beside them. Stet has no part for charts here, so the value graph and the timeline are drawn by hand.
