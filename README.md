@@ -93,7 +93,7 @@ Random histories are also compared with a plain model. model.tests makes one dea
 
 - A thing loses a fixed percentage of its *price* each year, a twelfth for each full month, down to nothing. A new rate applies from the purchase, with no record of the old one, but never changes a past settlement.
 - A month is full when the day of the purchase comes round. If a month has no such day, it's full on the 1st of the next. So a month from 31 January is full on 1 March, and two months on 31 March.
-- A share is bought at the thing's value on the settlement's date. Settling up with someone who left earlier starts at today's value, and the date can be changed.
+- A share is bought at the thing's value on the settlement's date, unless another is agreed (below). Settling up with someone who left earlier starts at today's value, and the date can be changed.
 - A settlement that's dated ahead takes effect at once, and settlements apply in the order that they're recorded. Editing someone's dates moves no shares.
 - A settlement that's dated before another for one of its things can't be recorded. The dialog names the thing with the latest such date, and says to choose that date or later, or to take that settlement back, which lifts the limit. Any that were recorded after it have to be taken back first. A saved household whose settlements are out of order still opens and restores, with its amounts unchanged.
 - If there's nobody to tick as a buyer, the dialog asks who buys. Anyone who isn't archived and hasn't left by the settlement's date can be ticked by hand, even before they move in. A new date keeps those ticks while they're possible, and drops any other that's for someone who doesn't live here then.
@@ -106,6 +106,15 @@ Random histories are also compared with a plain model. model.tests makes one dea
 - A backup's settlements have to balance, and aren't worked out again as it's restored.
 - A roommate has one stay, and is archived and never deleted. A price can be up to a million.
 - A passing message leaves a dialog's buttons free. While a dialog is open, only the newest one shows, at the top of the window.
+
+### Agreed values
+
+- Moving out, settling up and buying in take an agreed value for each thing that's listed, even one that the rate makes worthless. It's the value of the whole thing, from nothing to a million, and may be more than it cost. "Part with it" takes none.
+- It stands in for the rate's value when a share is bought or the thing is taken, and only then is its field offered. With any other answer, what was typed is ignored, even if it's wrong, and comes back if the answer does. A sale goes by its price, which still starts at the rate's value.
+- Empty or blank means the rate's value. Anything else that isn't such an amount stops the settlement, and the dialog names the first such thing. A new date keeps what was typed, even for a thing that's off the list meanwhile.
+- It's typed in digits, with a point or a comma before the cents, and may have the currency's sign in front and commas between its thousands. So "12,50" is twelve and a half, "1,250" is over a thousand, and "1.250" is refused.
+- It's for that settlement alone, whose workings mark it as agreed, beside the rate's value, even if the two are the same. The register and later settlements go by the rate.
+- Saved data or a backup is damaged if an agreed value is out of range, or is on a deal that uses none.
 
 ### Parts and combinations
 
