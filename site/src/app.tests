@@ -1,5 +1,5 @@
 import test_tabs { css, open_tab }
-import ./steps { add_roommate, choose_from_menu, payments, restore, start_own_household }
+import ./steps { add_roommate, choose_from_menu, payments, progress, restore, start_own_household }
 
 with test_tabs
 
@@ -188,4 +188,26 @@ test "a household from before there were parts restores and opens with its ticks
     == ["$400.00 to pay", "$100.00 to pay", "$107.00 to pay", "All done", "All done"]
   tab.click("Theo moves out")
   expect payments(tab).map(payment => tab.is_checked(payment)) == [true, false]
+}
+
+// The page wrote this before there were agreed values. Jonas moves out and pays Theo $40, and the
+// three payments that are left are combined.
+const parts_backup: Str = embed "parts_backup.json"
+
+test "a household from before there were agreed values restores and opens as it was" {
+  set_time_limit(120s)
+  tab = open_tab("/")
+  if each(true, false) {
+    restore(tab, parts_backup)
+  } else {
+    tab.store(:local, "whose-sofa", parts_backup)
+  }
+
+  tab.visit("/?settlement=5")
+  expect payments(tab, within: ".to-do")
+    == ["Maya pays Jonas $1,120.25", "Noor pays Theo $66.75", "Maya pays Theo $0.25"]
+  tab.visit("/?settlement=3")
+  expect progress(tab)[0] == "$40.00 paid on Mar 1, 2027"
+  choose_from_menu(tab, "Download a backup")
+  expect tab.downloads()[0].text() == parts_backup
 }

@@ -36,6 +36,9 @@ pub type BadDeal =
 
 pub fn Deal.removes_item(self) -> Bool { not (self is :buyout(_, _) | :buy_in(_)) }
 
+// Whether its money goes by what the thing is worth. A sale goes by its price.
+pub fn Deal.uses_worth(self) -> Bool { self is :buyout(_, _) | :buy_in(_) | :taken(_) }
+
 // Everyone whom the deal names, apart from a seller.
 pub fn Deal.takers(self) -> List<PersonId> {
   claim if self is :buyout(_, buyers) { result == buyers }
@@ -173,8 +176,9 @@ pub proof fn nobody_loses_by_a_deal(
   }
 }
 
-// Changes the item as the deal says, and returns the debts that it creates.
-pub fn carry_out(deal: Deal, edit item: Item, day: Date) -> List<Payment> {
+// Changes the item as the deal says, and returns the debts that it creates. An agreed value stands
+// in for the rate's.
+pub fn carry_out(deal: Deal, edit item: Item, day: Date, agreed: Price? = none) -> List<Payment> {
   claim succeeds == makes_sense(deal, old item, day)
   claim if succeeds { is_outcome(deal, day, old item, item) }
 
@@ -182,7 +186,7 @@ pub fn carry_out(deal: Deal, edit item: Item, day: Date) -> List<Payment> {
   claim if old item.is_lent() and succeeds { deal is :returned and result.is_empty() }
   claim if old item.is_lent() { identical(item.tenure, old item.tenure) }
   claim if succeeds and old item.tenure is :shared(asset) {
-    is_fair_deal(deal, asset.shares, old item.worth_on(day), result)
+    is_fair_deal(deal, asset.shares, agreed else old item.worth_on(day), result)
   }
 
   claim if succeeds and deal is :buyout(seller, _) { not item.holders().has(seller) }
@@ -199,7 +203,7 @@ pub fn carry_out(deal: Deal, edit item: Item, day: Date) -> List<Payment> {
   if not item.is_here() { fail BadDeal.already_gone }
   if day < item.since { fail BadDeal.not_here_yet }
 
-  worth = item.worth_on(day)
+  worth = agreed else item.worth_on(day)
   debts = match edit item.tenure {
     :shared(asset) => trade(deal, edit asset.shares, worth)
     :lent(_) => if deal is :returned { List<Payment>() } else { fail BadDeal.only_lent }

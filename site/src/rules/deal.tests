@@ -62,3 +62,17 @@ test "a buyer who's named twice is refused, and doesn't get two parts" {
   var item = sofa()
   expect carry_out(:buyout(ana, [ben, cleo, ben]), edit item, day) fails BadDeal.buyer_twice
 }
+
+test "an agreed value stands in for the rate's, but not for a sale's price" {
+  (deal, expected) = each<(Deal, List<Payment>)>(
+    (:buyout(ben, [cleo, dev]), [pays(cleo, ben, 400_00), pays(dev, ben, 400_00)]),
+    (:buy_in(dev), [pays(dev, ana, 300_00), pays(dev, ben, 200_00), pays(dev, cleo, 100_00)]),
+    (:taken(ben), [pays(ben, ana, 1200_00), pays(ben, cleo, 400_00)]),
+    (:sold(60_00, cleo), [pays(cleo, ana, 30_00), pays(cleo, ben, 20_00)]),
+    (:discarded, []),
+  )
+
+  // That's twice what it cost, and by 2030 the rate makes it worth nothing.
+  var item = sofa()
+  expect carry_out(deal, edit item, each(day, new_year(2030)), agreed: 2400_00) == expected
+}

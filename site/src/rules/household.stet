@@ -5,10 +5,10 @@ import unicode
 import ./deal { BadDeal, Deal, is_outcome, makes_sense }
 import ./item { Item, ItemId, Kind }
 import ./ledger { cents_left, combined_into, is_accounted_for, left_of, standing }
-import ./money { Cents }
+import ./money { Cents, Price }
 import ./payments { Part, is_short_for, max_amount }
 import ./person { Person, PersonId, Stay }
-import ./settlement { Due, Line, Occasion, PaymentId, Settlement, is_fair_line }
+import ./settlement { Due, Line, Occasion, PaymentId, Settlement, is_fair_line, records_value }
 import ./wear { Rate }
 
 // These are all counted in hundredths.
@@ -44,8 +44,14 @@ pub fn check_unchanged<T: Equal>(seen: T, now: T) fails Refusal {
   if seen != now { fail Refusal.changed_meanwhile }
 }
 
-// A settlement that hasn't been agreed yet.
-pub data Proposal { occasion: Occasion, day: Date, deals: List<(ItemId, Deal)> }
+// A settlement that hasn't been recorded yet.
+pub data Proposal {
+  occasion: Occasion,
+  day: Date,
+  deals: List<(ItemId, Deal)>,
+  // The values that stand in for the rate's.
+  agreed: Map<ItemId, Price> = Map(),
+}
 
 pub type Household {
   pub name: Text,
@@ -290,7 +296,7 @@ pub fn Household.settle(edit self, proposal: Proposal) {
     if lines.any(line => line.id == id) { fail Refusal.dealt_twice }
     @check_takers(deal, proposal.day)
     edit item = items.get(id) else fail Refusal.unknown_item
-    lines.push(Line.make(id, edit item, deal, proposal.day) catch problem {
+    lines.push(Line.make(id, edit item, deal, proposal.day, proposal.agreed.get(id)) catch problem {
       fail Refusal.bad_deal(id, problem)
     })
   }
@@ -341,11 +347,14 @@ pub spec fn Household.are_takers_free(self, deal: Deal, day: Date) -> Bool {
   }
 }
 
-// Whether the settlement has the proposal's occasion, date and deals, in its order.
+// Whether the settlement has the proposal's occasion, date, deals and agreed values, in its order.
 pub spec fn is_record_of(proposal: Proposal, recorded: Settlement) -> Bool {
   (recorded.occasion, recorded.day) == (proposal.occasion, proposal.day)
     and recorded.lines.size == proposal.deals.size
-    and every at, line in recorded.lines { (line.id, line.deal) == proposal.deals[at] }
+    and every at, line in recorded.lines {
+      (line.id, line.deal) == proposal.deals[at]
+        and records_value(line, proposal.agreed.get(line.id))
+    }
 }
 
 // Whether each line starts from its thing as the register had it, that thing ends as the line says,

@@ -286,3 +286,34 @@ test "a payment that isn't there takes no part" {
   (number, position) = each((-1, 0), (1, 0), (0, -1), (0, 2))
   expect home.pay_part(number, position, 1, today) fails Refusal.not_open
 }
+
+// Both the sofa and the lamp that's only lent are given the value.
+fn bens_move_at(value: Price) -> Proposal {
+  Proposal { ..bens_move(), agreed: Map.of([sofa_id, lamp_id], id => (id, value)) }
+}
+
+test "an agreed value is recorded only where it's used, and leaves the register as the rate would" {
+  var home = flat(), by_rate = flat()
+  home.settle(bens_move_at(90_00))
+  by_rate.settle(bens_move())
+  expect home.settlements[0].payments == [pays(ana, ben, 15_00), pays(cleo, ben, 15_00)]
+  expect home.settlements[0].lines.map(line => line.agreed) == [90_00, none]
+  expect home.items == by_rate.items
+  expect not json.encode(by_rate).contains("agreed")
+}
+
+test "a saved agreed value is read only if it's in range, and on a deal that uses one" {
+  var home = flat()
+  home.settle(bens_move_at(0))
+  saved = json.encode(home)
+  expect json.try_decode<Household>(saved) == home
+
+  (honest, edited) = each(
+    (`"agreed":0`, `"agreed":-1`),
+    (`"agreed":0`, `"agreed":100000001`),
+    (`"deal":"returned"`, `"deal":"returned","agreed":0`),
+  )
+
+  expect saved.contains(honest)
+    and json.try_decode<Household>(saved.replace(honest, edited)) is none
+}

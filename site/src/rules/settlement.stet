@@ -34,22 +34,41 @@ pub type Line {
   pub readonly before: Item,
   pub readonly deal: Deal,
   pub readonly debts: List<Payment>,
+  // The value of the whole thing that was used in place of the rate's, if any.
+  pub readonly agreed: Price? = none,
 }
   claim if @before.is_lent() { @deal is :returned and @debts.is_empty() }
+  claim @agreed is none or @deal.uses_worth()
 
 pub Line is Json
 
-// Whether the line's debts are fair for its deal, at what the thing was worth on that day.
+// Whether the line's debts are fair for its deal, at the agreed value, or else at what the thing
+// was worth on that day.
 pub spec fn is_fair_line(line: Line, day: Date) -> Bool {
   if line.before.tenure is :shared(asset) {
-    is_fair_deal(line.deal, asset.shares, line.before.worth_on(day), line.debts)
+    is_fair_deal(line.deal, asset.shares, line.agreed else line.before.worth_on(day), line.debts)
   } else {
     line.debts.is_empty()
   }
 }
 
+// Whether the line has the value that was agreed, if a share was bought or the thing was taken, and
+// otherwise has none.
+pub spec fn records_value(line: Line, agreed: Price?) -> Bool {
+  match line.deal {
+    :buyout(_, _) | :buy_in(_) | :taken(_) => line.agreed == agreed
+    :sold(_, _) | :discarded | :returned => line.agreed is none
+  }
+}
+
 // Carries out the deal on the item, and records it.
-pub fn Line.make(id: ItemId, edit item: Item, deal: Deal, day: Date) -> Line {
+pub fn Line.make(
+  id: ItemId,
+  edit item: Item,
+  deal: Deal,
+  day: Date,
+  agreed: Price? = none,
+) -> Line {
   claim succeeds == makes_sense(deal, old item, day)
   claim if succeeds {
     is_fair_line(result, day) and is_outcome(deal, day, old item, item)
@@ -59,9 +78,12 @@ pub fn Line.make(id: ItemId, edit item: Item, deal: Deal, day: Date) -> Line {
     result.id == id and result.deal == deal and identical(result.before, old item)
   }
 
+  claim if succeeds { records_value(result, agreed) }
+
   before = copy item
-  debts = carry_out(deal, edit item, day)
-  Line { id, before, deal, debts }
+  used = if deal.uses_worth() { agreed } else { none }
+  debts = carry_out(deal, edit item, day, used)
+  Line { id, before, deal, debts, agreed: used }
 }
 
 pub fn debts_of(lines: [Line]) -> List<Payment> { lines.flat_map(line => line.debts) }
@@ -148,6 +170,7 @@ pub fn Settlement.combining(replaced: [Due], day: Date) -> Settlement {
 
 fn no_parts(payments: [Payment]) -> List<List<Part>> { List.filled(payments.size, List<Part>()) }
 
+// What the rate made of the thing, whether or not another value was agreed.
 pub fn Settlement.worth_of(self, line: Line) -> Price { line.before.worth_on(@day) }
 
 pub fn Settlement.balances(self) -> Balances {
