@@ -8,8 +8,16 @@ import ../rules/settlement { Settlement }
 import ../statement { describe_deal }
 import ../words { amount, name_of }
 
-// `balances` has an entry for each person's column.
-data Row { id: Text, thing: Text, outcome: Text, worth: Text, balances: List<Cents> }
+// `worth` goes by the rate, and `balances` has an entry for each person's column.
+data Row {
+  id: Text,
+  thing: Text,
+  outcome: Text,
+  worth: Text,
+  agreed: Cents? = none,
+  balances: List<Cents>,
+}
+
 pub Row is fields.Fields
 
 pub view Workings(settlement: Settlement) {
@@ -42,6 +50,10 @@ pub view Workings(settlement: Settlement) {
     view cell(row, field) {
       if @people.find_where(person => field_of(person) == field) is some(column) {
         <Balance cents={row.balances.get(column) else 0}/>
+      } else if field == "worth" and row.agreed is some(cents) {
+        <span class="agreed">
+          <b>"{amount(cents)} agreed"</b> " " <small class="muted">"{row.worth} by the rate"</small>
+        </span>
       } else {
         "{@table.cell_text(row, field)}"
       }
@@ -67,6 +79,7 @@ fn rows_of(settlement: Settlement, people: [PersonId]) -> List<Row> {
     thing: line.before.name,
     outcome: describe_deal(line),
     worth: if line.before.is_lent() { "On loan" } else { amount(settlement.worth_of(line)) },
+    agreed: line.agreed.map(price => Int(price)),
     balances: in_order(balances_of(line.debts), people),
   })
 
