@@ -77,6 +77,17 @@ pub fn pay_part(tab: BrowserTab, payment: Str, amount: Str) {
   tab.click("Record part")
 }
 
+// Opens a thing's field for an agreed value, in a dialog, and types in it.
+pub fn agree(tab: BrowserTab, thing: Str, value: Str) {
+  tab.click("{thing}: Agree on a value")
+  tab.type("{thing}: Agreed value", value)
+}
+
+// What a settlement's workings mark as agreed, such as "TV: $5.00 agreed $9.00 by the rate".
+pub fn agreed_values(tab: BrowserTab) -> List<Text> {
+  in_pairs(tab.texts(css(".workings :is(tr:has(.agreed) > :first-child, .agreed)")), ": ")
+}
+
 // The payments on the first screen, such as "Ana still owes Ben $5.00."
 pub fn debts(tab: BrowserTab) -> List<Text> {
   tab.click("Belongings")

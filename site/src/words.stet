@@ -10,6 +10,9 @@ pub fn amount(cents: Cents) -> Text {
   locale.money(Money.units(cents), unicode.upper(store.home.currency.name))
 }
 
+// What comes before the digits of an amount.
+pub fn currency_sign() -> Text { unicode.trim(amount(0).cut('0').0) }
+
 // An Undo can take a person away while a dialog or a link still names them.
 pub fn name_of(id: PersonId) -> Text { store.home.person(id)?.name else "Someone" }
 

@@ -10,7 +10,7 @@ import ../rules/person { PersonId }
 import ../rules/settlement { Occasion }
 import ../store
 import ../words { amount, name_of }
-import ./settle { DealRow, Draft, SettleDialog }
+import ./settle { DealRow, Draft, SettleDialog, draft_with_values }
 
 table label_of(fate: Fate) -> Str {
   :stays  => "Stays"
@@ -24,6 +24,7 @@ pub view MoveOutForm(leaver: PersonId, on.close) {
   live has_left = @last_day is some(last) and last <= store.today
   var day: Date? = if @has_left { store.today } else { @last_day else store.today }
   var answers = Map<ItemId, Answer>()
+  var typed = Map<ItemId, Text>()
   live plan = MoveOut { leaver, day: @day else store.today, today: store.today, answers: @answers }
   live questions = @plan.questions(store.home)
   live others = @questions.filter(question => not question.is_leavers)
@@ -38,7 +39,11 @@ pub view MoveOutForm(leaver: PersonId, on.close) {
       if @has_left { "Settle up with {name_of(leaver)}" } else { "{name_of(leaver)} is moving out" }
     }
     draft={
-      if @day is none { :incomplete("Please enter a date.") } else { draft_of(@plan, @occasion) }
+      if @day is none {
+        :incomplete("Please enter a date.")
+      } else {
+        draft_of(@plan, @occasion, @typed)
+      }
     }
     on.close={on.close()}
   >
@@ -51,7 +56,7 @@ pub view MoveOutForm(leaver: PersonId, on.close) {
     }
     <ul>
       for question in @questions if question.is_leavers {
-        <QuestionRow question={question} plan={@plan} answers={edit @answers}/>
+        <QuestionRow question={question} plan={@plan} answers={edit @answers} typed={edit @typed}/>
       }
     </ul>
     if not @others.is_empty() {
@@ -61,7 +66,12 @@ pub view MoveOutForm(leaver: PersonId, on.close) {
         </summary>
         <ul>
           for question in @others {
-            <QuestionRow question={question} plan={@plan} answers={edit @answers}/>
+            <QuestionRow
+              question={question}
+              plan={@plan}
+              answers={edit @answers}
+              typed={edit @typed}
+            />
           }
         </ul>
       </details>
@@ -69,13 +79,18 @@ pub view MoveOutForm(leaver: PersonId, on.close) {
   </SettleDialog>
 }
 
-view QuestionRow(question: Question, plan: MoveOut, edit answers: Map<ItemId, Answer>) {
+view QuestionRow(
+  question: Question,
+  plan: MoveOut,
+  edit answers: Map<ItemId, Answer>,
+  edit typed: Map<ItemId, Text>,
+) {
   live name = question.item.name
   live leaver = name_of(plan.leaver)
 
   fn answer(change: fn(edit Answer)) { change(edit @answers.get_or_insert(question.id, Answer {})) }
 
-  // A sale starts out at what the thing is worth.
+  // A sale starts out at what the thing is worth by the rate.
   fn choose(fate: Fate) {
     worth = Money.units(question.item.worth_on(plan.day))
     answer(it => {
@@ -84,7 +99,13 @@ view QuestionRow(question: Question, plan: MoveOut, edit answers: Map<ItemId, An
     })
   }
 
-  <DealRow item={question.item} deal={question.deal(plan.leaver) catch _ { none }} day={plan.day}>
+  <DealRow
+    item={question.item}
+    deal={question.deal(plan.leaver) catch _ { none }}
+    day={plan.day}
+    typed={@typed.get(question.id) else ""}
+    on.type={@typed[question.id] = value}
+  >
     view controls() {
       <div class="switcher" role="radiogroup" aria-label="What happens to {@name}">
         for fate in question.fates {
@@ -164,9 +185,11 @@ view PriceField(name: Str, first: Money?, on.enter: Money?) {
   </label>
 }
 
-fn draft_of(plan: MoveOut, occasion: Occasion) -> Draft {
-  :ready(plan.proposal(store.home, occasion) catch missing {
+fn draft_of(plan: MoveOut, occasion: Occasion, typed: Map<ItemId, Text>) -> Draft {
+  proposal = plan.proposal(store.home, occasion) catch missing {
     name = store.home.items[missing.item].name
     return :incomplete("Enter what {name} sold for, from 0 to {amount(max_price)}.")
-  })
+  }
+
+  draft_with_values(proposal, typed)
 }

@@ -31,6 +31,19 @@
 .worth { color: var(--muted-foreground); font-size: 0.87rem; font-weight: 400 }
 .more { display: grid; grid-column: 2 / -1; gap: 0.35rem; font-size: 0.92rem }
 .more:has(*) { padding-top: 0.5rem }
+.money { display: flex; flex-wrap: wrap; align-items: center; gap: 0.35rem 0.6rem }
+.debts { flex: 1 1 9rem }
+.agreed-value { flex-basis: 100%; max-width: none }
+
+.agree {
+  order: 1;
+  margin-block: -0.25rem;
+  margin-inline-start: auto;
+  padding-inline: 0.25rem;
+  color: var(--muted-foreground);
+  font-weight: 400;
+  text-decoration: underline;
+}
 
 @media (width < 58rem) {
   .settle { grid-template-columns: minmax(0, 1fr) }
