@@ -75,6 +75,44 @@ test "a thing that the rate makes worthless can have an agreed value" {
   expect agreed_values(tab) == ["Kettle: $25.00 agreed $0.00 by the rate"]
 }
 
+test "a newcomer joins at the agreed value, whatever the date" {
+  tab = open_dialog("Buy in: Noor")
+  agree(tab, "Fridge", "abc")
+  expect problem(tab) == refusal_of("Fridge")
+  for label in ["Pass on all", "Sofa: Join for 1/4"] { tab.click(label) }
+  agree(tab, "Sofa", "480.00")
+  expected = ["Maya", "Priya", "Theo"].map(owner => "Noor pays {owner} $40.00")
+  expect payments(tab).sorted() == expected
+  tab.type("Value things as of", "2027-02-01")
+  expect payments(tab).sorted() == expected
+  tab.click("Record settlement")
+  expect agreed_values(tab) == ["Sofa: $480.00 agreed $708.75 by the rate"]
+  expect owners_of(tab, "Sofa") == ["Maya 1/4", "Theo 1/4", "Priya 1/4", "Noor 1/4"]
+}
+
+test "a value is kept while a date takes its thing off the list" {
+  tab = open_dialog("Buy in: Noor")
+  tab.click("Pass on all")
+  tab.click("Sofa: Theo's share")
+  agree(tab, "Sofa", "90")
+  tab.type("Value things as of", "2020-01-01")
+  expect not tab.is_visible("Sofa: Agreed value")
+  tab.type("Value things as of", "2027-02-01")
+  expect tab.value("Sofa: Agreed value") == "90" and payments(tab) == ["Noor pays Theo $30.00"]
+  expect tab.is_focused("Value things as of")
+}
+
+test "the largest value fits a phone, in a dialog and in the workings" {
+  set_time_limit(120s)
+  tab = open_dialog(each("Move out: Jonas", "Buy in: Noor"))
+  tab.resize(360, 740)
+  agree(tab, "TV", "1000000")
+  expect not tab.overflows_horizontally(css(".dialog-body"))
+  tab.click("Record settlement")
+  expect agreed_values(tab) == ["TV: $1,000,000.00 agreed $300.00 by the rate"]
+  expect not tab.overflows_horizontally(css("html"))
+}
+
 test "an agreed value is for that settlement alone" {
   tab = open_dialog("Settle up with Priya")
   agree(tab, "Sofa", "300.00")

@@ -6,11 +6,12 @@ import ../rules/item { Item, ItemId }
 import ../rules/person { PersonId }
 import ../store
 import ../words { name_of }
-import ./settle { DealRow, SettleDialog }
+import ./settle { DealRow, SettleDialog, draft_with_values }
 
 pub view BuyInForm(buyer: PersonId, on.close) {
   var day: Date? = max(store.today, store.home.person(buyer)?.stay.moved_in else store.today)
   var choices = Map<ItemId, Offer>()
+  var typed = Map<ItemId, Text>()
   live plan = BuyIn { buyer, day: @day else store.today, choices: @choices }
   live chances = @plan.chances(store.home)
 
@@ -20,7 +21,7 @@ pub view BuyInForm(buyer: PersonId, on.close) {
       if @day is none {
         :incomplete("Please enter a date.")
       } else {
-        :ready(@plan.proposal(store.home))
+        draft_with_values(@plan.proposal(store.home), @typed)
       }
     }
     on.close={on.close()}
@@ -40,14 +41,25 @@ pub view BuyInForm(buyer: PersonId, on.close) {
     }
     <ul>
       for chance in @chances {
-        <ChanceRow chance={chance} plan={@plan} on.choose={@choices[chance.id] = value}/>
+        <ChanceRow
+          chance={chance}
+          plan={@plan}
+          typed={edit @typed}
+          on.choose={@choices[chance.id] = value}
+        />
       }
     </ul>
   </SettleDialog>
 }
 
-view ChanceRow(chance: Chance, plan: BuyIn, on.choose: Offer) {
-  <DealRow item={chance.item} deal={chance.deal(plan.buyer)} day={plan.day}>
+view ChanceRow(chance: Chance, plan: BuyIn, edit typed: Map<ItemId, Text>, on.choose: Offer) {
+  <DealRow
+    item={chance.item}
+    deal={chance.deal(plan.buyer)}
+    day={plan.day}
+    typed={@typed.get(chance.id) else ""}
+    on.type={@typed[chance.id] = value}
+  >
     view controls() {
       <div class="switcher" role="radiogroup" aria-label="What to buy of {chance.item.name}">
         for position, offer in chance.offers key position {

@@ -21,6 +21,7 @@ const cases = [
     fields: ["Value things as of", "Sofa: Stays", "Buys Sofa: Noor"],
   },
   Case { clicks: ["Buy in: Noor"], fields: ["Value things as of", "Fridge: Join for 1/3"] },
+  Case { clicks: ["Buy in: Noor", "TV: Agree on a value"], fields: ["TV: Agreed value"] },
   Case { clicks: ["Sofa", "Part with it"], fields: ["Date", "Sold", "Sold for", "Money goes to"] },
   Case { clicks: ["Wool rug", "Give it back"], fields: ["Date"] },
 ]
