@@ -31,11 +31,14 @@ data Thing { since: Day, price: Price, rate: Rate, paid: [Weight; 4] }
 
 type Act = trade(Step) | discard | give_back
 
+// The value that's agreed for each thing, whether or not its deal uses one.
+type Values = [Price?; thing_count]
+
 type Event =
-  | settle(Day, leaver: Who?, acts: [Act?; thing_count])
+  | settle(Day, leaver: Who?, acts: [Act?; thing_count], Values)
   // These two take their deals from the dialogs' usual answers.
-  | move_out(Who, Day, today: Day)
-  | buy_in(Who, Day)
+  | move_out(Who, Day, today: Day, Values)
+  | buy_in(Who, Day, Values)
   | set_moving_day(Who, Day?)
   | archive(Who, today: Day)
   | unarchive(Who)
@@ -75,7 +78,7 @@ fn Entry.is_held_by(self, who: Int) -> Bool {
 }
 
 // Returns what each person is owed, or none if the act makes no sense.
-fn Register.apply(edit self, which: Int, act: Act, day: Date) -> [F64; 4]? {
+fn Register.apply(edit self, which: Int, act: Act, day: Date, agreed: Price?) -> [F64; 4]? {
   edit entry = @entries[which]
   if entry.model.is_gone or day < entry.since { return none }
   if entry.dealt_on.any(recorded => day < recorded) { return none }
@@ -95,7 +98,7 @@ fn Register.apply(edit self, which: Int, act: Act, day: Date) -> [F64; 4]? {
     if is_refused { return none }
   }
 
-  entry.model.apply(step, count_months(entry.since, day))
+  entry.model.apply(step, count_months(entry.since, day), agreed)
 }
 
 // Returns false if it can't be taken back.
@@ -174,7 +177,14 @@ fn received(payments: [Payment], who: Int) -> F64 {
 }
 
 // An act that makes no sense has to stop the settlement, which then goes ahead without it.
-fn settle(edit home: Household, edit register: Register, day: Date, leaver: Who?, acts: [Act?]) {
+fn settle(
+  edit home: Household,
+  edit register: Register,
+  day: Date,
+  leaver: Who?,
+  acts: [Act?],
+  values: Values,
+) {
   planned = if leaver is some(who) { register.people[who].moved_out } else { none }
   occasion: Occasion = if leaver is some(who) {
     :move_out(PersonId(who), planned)
@@ -185,9 +195,10 @@ fn settle(edit home: Household, edit register: Register, day: Date, leaver: Who?
   var proposal = Proposal { occasion, day, deals: [] }
   var after = copy register, dealt = List<Int>(), owed = List<[F64; 4]>()
   for which, drawn in acts {
+    if values[which] is some(value) { proposal.agreed[ItemId(which)] = value }
     act = drawn else continue
     proposal.deals.push((ItemId(which), act.deal()))
-    if after.apply(which, act, day) is some(amounts) {
+    if after.apply(which, act, day, values[which]) is some(amounts) {
       after.entries[which].dealt_on.push(day)
       dealt.push(which)
       owed.push(amounts)
@@ -253,18 +264,25 @@ fn check_buyers(home: Household, register: Register, edit plan: MoveOut) {
 }
 
 // Once it has its buyers and a late enough date, none of a dialog's deals may be refused.
-fn settle_all(edit home: Household, edit register: Register, proposal: Proposal, leaver: Who?) {
+fn settle_all(
+  edit home: Household,
+  edit register: Register,
+  proposal: Proposal,
+  leaver: Who?,
+  values: Values,
+) {
   var acts: [Act?; thing_count] = [none; thing_count]
   for (id, deal) in proposal.deals { acts[Int(id)] = Act.of(deal) }
   number = home.settlements.size
-  settle(edit home, edit register, proposal.day, leaver, acts)
+  settle(edit home, edit register, proposal.day, leaver, acts, values)
   expect home.settlements[number..].sum(made => made.lines.size) == proposal.deals.size
 }
 
 fn run(event: Event, edit home: Household, edit register: Register) {
   match event {
-    :settle(day, leaver, acts) => settle(edit home, edit register, day.date(), leaver, acts)
-    :move_out(who, drawn, today) => {
+    :settle(day, leaver, acts, values) =>
+      settle(edit home, edit register, day.date(), leaver, acts, values)
+    :move_out(who, drawn, today, values) => {
       // By 2021 everyone and everything has arrived.
       var plan = MoveOut {
         leaver: PersonId(who),
@@ -275,16 +293,16 @@ fn run(event: Event, edit home: Household, edit register: Register) {
       occasion = Occasion.move_out(plan.leaver, none)
       if later_day(home, register, plan.proposal(home, occasion)) is some(day) { plan.day = day }
       check_buyers(home, register, edit plan)
-      settle_all(edit home, edit register, plan.proposal(home, occasion), who)
+      settle_all(edit home, edit register, plan.proposal(home, occasion), who, values)
       expect not register.entries.any(entry => entry.is_held_by(who))
     }
-    :buy_in(who, drawn) => {
+    :buy_in(who, drawn, values) => {
       var plan = BuyIn { buyer: PersonId(who), day: drawn.date() }
 
       // More things may have arrived by a later date.
       while later_day(home, register, plan.proposal(home)) is some(day) { plan.day = day }
       if register.people[who].is_archived or register.people[who].has_left(plan.day) { return }
-      settle_all(edit home, edit register, plan.proposal(home), none)
+      settle_all(edit home, edit register, plan.proposal(home), none, values)
       for entry in register.entries {
         is_for_sale = entry.lender is none and not entry.model.is_gone and entry.since <= plan.day
         if is_for_sale { expect entry.is_held_by(who) }

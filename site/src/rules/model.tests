@@ -19,9 +19,10 @@ pub type Step = buyout(Who, [Bool; 4]) | buy_in(Who) | taken(Who) | sold(Price, 
 pub data Model { price: F64, rate: F64, shares: [F64; 4], is_gone: Bool = false }
 
 // Returns what each person is owed, or none if the step makes no sense.
-pub fn Model.apply(edit self, step: Step, months: Int) -> [F64; 4]? {
+pub fn Model.apply(edit self, step: Step, months: Int, agreed: Price?) -> [F64; 4]? {
   if @is_gone { return none }
-  worth = @price * max(0.0, 1.0 - @rate / 100.0 * F64(months) / 12.0)
+  by_rate = @price * max(0.0, 1.0 - @rate / 100.0 * F64(months) / 12.0)
+  worth = if agreed is some(cents) { F64(cents) } else { by_rate }
   before = copy @shares
   var owed = [0.0; 4]
   match step {
@@ -80,15 +81,16 @@ fn household_with(things: [(Price, Rate)]) -> Household {
 
 test "any history pays what a plain model does, and can be saved and taken back" (
   things: [(Price, Rate); 3],
-  steps: [(Which, Step); 8],
+  steps: [(Which, Step, Price?); 8],
 ) {
   var home = household_with(things)
   shares = [10.0 / 17.0, 6.0 / 17.0, 1.0 / 17.0, 0.0]
   var models = things.map(((price, rate)) => Model { price: F64(price), rate: F64(rate), shares })
-  for years, (which, step) in steps {
+  for years, (which, step, agreed) in steps {
     day = new_year(2020 + years)
-    proposal = Proposal { occasion: :clear_out, day, deals: [(ItemId(which), deal_of(step))] }
-    owed = models[which].apply(step, years * 12) else {
+    var proposal = Proposal { occasion: :clear_out, day, deals: [(ItemId(which), deal_of(step))] }
+    if agreed is some(value) { proposal.agreed[ItemId(which)] = value }
+    owed = models[which].apply(step, years * 12, agreed) else {
       expect home.settle(proposal) fails _
       continue
     }
