@@ -5,7 +5,7 @@ import ../parts/owners { Owners }
 import ../parts/receipt { ParcelRow, PaymentRow }
 import ../refusals { attempt, explain }
 import ../rules/agreed { Valuation, with_values }
-import ../rules/deal { Deal, carry_out }
+import ../rules/deal { Deal, try_out }
 import ../rules/household { Proposal }
 import ../rules/item { Item, ItemId }
 import ../rules/money { Price, max_price }
@@ -97,7 +97,7 @@ pub view DealRow(
 ) {
   live text = if deal is some(chosen) and chosen.uses_worth() { typed } else { none }
   live valuation = if @text is some(text) { Valuation.read(text, currency_sign()) } else { :blank }
-  live (after, debts) = try_out(deal, item, day, @valuation)
+  live (after, debts) = outcome_of(deal, item, day, @valuation)
 
   <li class="question" role="group" aria-label={item.name}>
     <span class="picture" class.leaving={not @after.is_here()}>
@@ -171,15 +171,10 @@ fn describe_debt(debt: Payment) -> Text {
 }
 
 // A deal that's refused leaves the thing as it is, and the dialog's footer says why.
-fn try_out(deal: Deal?, item: Item, day: Date, valuation: Valuation) -> (Item, List<Payment>) {
-  var after = copy item
+fn outcome_of(deal: Deal?, item: Item, day: Date, valuation: Valuation) -> (Item, List<Payment>) {
+  chosen = deal else return (item, [])
   agreed: Price? = if valuation is :agreed(value) { value } else { none }
-  debts = if deal is some(chosen) {
-    carry_out(chosen, edit after, day, agreed) catch _ { [] }
-  } else {
-    []
-  }
-
+  (after, debts) = try_out(chosen, item, day, agreed) else return (item, [])
   (after, if valuation is :invalid { [] } else { debts })
 }
 

@@ -213,6 +213,23 @@ pub fn carry_out(deal: Deal, edit item: Item, day: Date, agreed: Price? = none) 
   debts
 }
 
+// The item and the debts that `carry_out` would give, or none if it would refuse.
+pub fn try_out(deal: Deal, item: Item, day: Date, agreed: Price?) -> (Item, List<Payment>)? {
+  var after = copy item
+  debts = carry_out(deal, edit after, day, agreed) catch _ { return none }
+  (after, debts)
+}
+
+// Whatever is agreed, the thing ends up the same. The debts go by the value alone, to the cent, and
+// not by whether it was agreed or is the rate's.
+pub proof fn a_value_moves_no_share(deal: Deal, item: Item, day: Date, one: Price?, other: Price?) {
+  claim if try_out(deal, item, day, one) is some(first)
+      and try_out(deal, item, day, other) is some(second) {
+    is_same_value = (one else item.worth_on(day)) == (other else item.worth_on(day))
+    identical(first.0, second.0) and (not is_same_value or first.1 == second.1)
+  }
+}
+
 fn trade(deal: Deal, edit shares: Shares, worth: Price) -> List<Payment> {
   claim succeeds == can_trade(deal, old shares)
   claim if fails {
@@ -259,6 +276,18 @@ fn buy_out(
   if buyers.is_empty() or buyers.has(seller) { fail BadDeal.no_buyer }
   if not are_distinct(buyers) { fail BadDeal.buyer_twice }
 
+  debts = pay_seller(shares, worth, seller, buyers)
+  shares = shares.without(seller, buyers)
+  debts
+}
+
+// Each buyer owes the seller an equal part of what their share is worth.
+fn pay_seller(shares: Shares, worth: Price, seller: PersonId, buyers: [PersonId]) -> List<Payment> {
+  proved require shares.has(seller) and not buyers.is_empty()
+  proved require not buyers.has(seller) and are_distinct(buyers)
+  claim is_fair_buyout(result, seller, buyers, shares, worth)
+  claim every debt in result { buyers.has(debt.from) and debt.to == seller }
+
   costs = split_evenly(shares.divide(worth)[seller], buyers.size)
   var debts = List<Payment>()
   for at, buyer in buyers {
@@ -272,7 +301,6 @@ fn buy_out(
     }
   }
 
-  shares = shares.without(seller, buyers)
   debts
 }
 

@@ -2,14 +2,18 @@
 import json { Json }
 import time { Date }
 import unicode
-import ./deal { BadDeal, Deal, is_outcome, makes_sense }
+import ./deal { BadDeal, Deal, a_value_moves_no_share, is_outcome, makes_sense }
 import ./item { Item, ItemId, Kind }
 import ./ledger { cents_left, combined_into, is_accounted_for, left_of, standing }
 import ./money { Cents, Price }
 import ./payments { Part, is_short_for, max_amount }
 import ./person { Person, PersonId, Stay }
-import ./settlement { Due, Line, Occasion, PaymentId, Settlement, is_fair_line, records_value }
+import ./settlement {
+  Due, Line, Occasion, PaymentId, Settlement, is_fair_line, is_tried_out, records_value,
+}
 import ./wear { Rate }
+
+part proofs/household
 
 // These are all counted in hundredths.
 pub type Currency = usd | eur | gbp | cad | aud | nzd | chf | sek | inr | mxn | brl
@@ -370,6 +374,7 @@ pub spec fn follows_lines(
       before.has(line.id)
         and identical(line.before, before[line.id])
         and is_outcome(line.deal, day, line.before, after[line.id])
+        and is_tried_out(line, day, after[line.id])
     })
     and every id, item in before {
       lines.any(line => line.id == id) or identical(after[id], item)
@@ -396,6 +401,40 @@ pub spec fn sets_moving_day(
 pub spec fn loans_are_untouched(before: Map<ItemId, Item>, after: Map<ItemId, Item>) -> Bool {
   every id, item in before {
     if item.is_lent() { after.has(id) and identical(after[id].tenure, item.tenure) }
+  }
+}
+
+// The household as `settle` would leave it, or none if it would refuse.
+fn Household.settled(self, proposal: Proposal) -> Household? {
+  var trial = copy self
+  trial.settle(proposal) catch _ { return none }
+  trial
+}
+
+// Agree on other values, and every share, roommate and earlier settlement ends up just the same. So
+// does the money for each thing whose value is the same, be that agreed or the rate's.
+pub proof fn a_value_changes_only_its_own_money(
+  home: Household,
+  proposal: Proposal,
+  values: Map<ItemId, Price>,
+) {
+  spec revalued = Proposal { ..proposal, agreed: values }
+  spec count = home.settlements.size
+  claim home.accepts(revalued) == home.accepts(proposal)
+  claim if home.settled(proposal) returns some(one) and home.settled(revalued) returns some(other) {
+    identical(other, Household { ..one, settlements: other.settlements })
+      and identical(other.settlements[..count], one.settlements[..count])
+      and every at, line in one.settlements[count].lines {
+        by_rate = line.before.worth_on(proposal.day)
+        is_revalued =
+          (values.get(line.id) else by_rate) != (proposal.agreed.get(line.id) else by_rate)
+        is_revalued or other.settlements[count].lines[at].debts == line.debts
+      }
+  }
+
+  if home.settled(proposal) is some(one) and home.settled(revalued) is some(other) {
+    (ours, theirs) = (one.settlements[count].lines, other.settlements[count].lines)
+    lines_agree(proposal.day, home.items, ours, one.items, theirs, other.items)
   }
 }
 

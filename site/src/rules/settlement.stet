@@ -2,7 +2,7 @@
 // that square it.
 import json { Json }
 import time { Date }
-import ./deal { Deal, carry_out, is_fair_deal, is_outcome, makes_sense }
+import ./deal { Deal, carry_out, is_fair_deal, is_outcome, makes_sense, try_out }
 import ./item { Item, ItemId }
 import ./money { Cents, Price }
 import ./payments {
@@ -61,6 +61,13 @@ pub spec fn records_value(line: Line, agreed: Price?) -> Bool {
   }
 }
 
+// Whether the line's debts, and its thing afterwards, depend on nothing but what the line records.
+pub spec fn is_tried_out(line: Line, day: Date, after: Item) -> Bool {
+  try_out(line.deal, line.before, day, line.agreed) is some((item, debts))
+    and identical(item, after)
+    and debts == line.debts
+}
+
 // Carries out the deal on the item, and records it.
 pub fn Line.make(
   id: ItemId,
@@ -78,7 +85,9 @@ pub fn Line.make(
     result.id == id and result.deal == deal and identical(result.before, old item)
   }
 
-  claim if succeeds { records_value(result, agreed) }
+  claim if succeeds {
+    records_value(result, agreed) and is_tried_out(result, day, item)
+  }
 
   before = copy item
   used = if deal.uses_worth() { agreed } else { none }
