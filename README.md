@@ -14,7 +14,7 @@ A first visit shows an example household to play with. **Start your own** replac
 1. Add the **roommates**, with their dates, including any who have already left.
 2. **Add a thing** with its price, who paid and how fast it loses value, or say that it's only lent.
 3. When **someone's moving out**, say whether each thing stays, leaves or is sold, or leave it for later. The payments follow as you choose. Someone who left earlier can **settle up** in the same way.
-4. A newcomer can **buy in**, as one more owner or by taking over a former roommate's share.
+4. A newcomer can **buy in**, as one more owner or by taking over a former roommate's share. Here, and when moving out or settling up, you can **agree on a value** for a thing in place of the rate's.
 5. Each **settlement** has a short list of payments and a list of what to carry out, to tick off, print or copy to a chat.
 6. **Record a part** of a payment that isn't made all at once, or **combine payments** from several settlements into one shorter list. Roommates shows what each person owes or is owed overall.
 
@@ -44,8 +44,9 @@ Every settlement that's recorded, apart from a combination (household.stet, from
 
 - **It does what was proposed, and nothing else.** Its lines are the proposal's deals, each thing ends as its line says, a leaver gets their moving day, and every other thing, person and settlement is untouched. One that makes sense and isn't dated too early is always accepted, and one that's refused changes nothing.
 - **It never deals with a thing at an earlier date than a recorded settlement did.** The same date is fine, and a thing that either of them left untouched doesn't count.
-- **Each deal is fair to both sides, to within a cent.** A seller gets their share of the thing's value, each buyer pays an equal part of that, and nobody else pays or is paid. When a thing is taken or sold, every owner gets their share of the value or the price. A newcomer who becomes the fourth owner gets a quarter and pays for a quarter, and the owners divide that payment by their shares.
+- **Each deal is fair to both sides, to within a cent,** at the agreed value if there is one, and otherwise at the rate's. A seller gets their share of the thing's value, each buyer pays an equal part of that, and nobody else pays or is paid. When a thing is taken or sold, every owner gets their share of the value or the price. A newcomer who becomes the fourth owner gets a quarter and pays for a quarter, and the owners divide that payment by their shares.
 - **Roundings don't add up to much.** A buy-in rounds its price and then each owner's part of it, so an owner can be over a cent out. Counting both money and shares, no buyout or buy-in leaves anyone three cents better or worse off. That's for each thing, and not for a whole settlement.
+- **An agreed value changes only the money for that thing, in that settlement.** With any other values or none, the settlement is accepted or refused alike, and every thing, share, roommate and earlier settlement ends up the same. So does the money for each thing whose value is the same, be that agreed or the rate's. A line records its agreed value just when a share is bought or the thing is taken.
 - **The list of payments is short.** Only those who owe overall pay, only those who are owed are paid, and there are fewer payments than people with something to settle.
 - **The list of what to carry out** has every thing that leaves, and none that stays.
 - **Its deals and amounts stay as they were agreed,** whatever is edited or ticked later. They're shown with today's currency and names of roommates. Taking it back gives its things back to those who had them, and touches no others. Nothing else moves a share, apart from correcting or deleting a thing that no settlement has dealt with.
@@ -64,13 +65,15 @@ What the dialogs propose:
 - **A move-out forgets none of the leaver's shares,** unless it's left for later. Of a thing that stays, only the leaver's share is bought, and only by people who are staying. Only the leaver's loans go back (move_out.stet).
 - **Nobody is ticked as a buyer for you unless they live here** on the settlement's date, and haven't left by today. At first, the ticks are the thing's other owners among those people, or all of them if none is an owner. Anyone else who's billed for a share was ticked by hand (move_out.stet).
 - **A newcomer is offered only what's for sale:** a shared thing that's in the home on the buy-in's date, or a share in one whose owner has left by then. Whatever they choose, nobody else is made to buy (buy_in.stet).
+- **A thing's agreed value is the one that was read from its own field,** and changes no deal, date or price. One that can't be read stops the proposal just when that thing's deal would use it. Reading the text is only tested (agreed.stet).
 
 ### Where the proofs stop
 
-- **What's loaded is checked at run time, for the brief's four rules and that no cent is asked for twice or forgotten.** Saved data or a backup that breaks one isn't read. One that was edited by hand can still have an unfair deal, a long list of payments, or a history that doesn't match its shares.
+- **What's loaded is checked at run time, for the brief's four rules and that no cent is asked for twice or forgotten.** Saved data or a backup that breaks one isn't read. One that was edited by hand can still have an unfair deal, an agreed value that doesn't match its debts, a long list of payments, or a history that doesn't match its shares.
 - **A thing is out of the home once its leaving is recorded,** even for a later date, and is a loan for as long as the register says so.
 - **Undo, restoring a backup and starting afresh** replace the whole household, and so aren't among the edits above.
 - **The count of payments** assumes that adding up the balances returns, as `stet prove` notes. Recording a settlement does that same sum. It notes the same of looking up what's left of a payment, which is proved to return.
+- **Comparing settlements at different values** assumes that working out a deal returns, and takes two tables with the same entries in the same order to be the same, as `stet prove` also notes.
 
 ### What's only tested
 
@@ -83,11 +86,12 @@ What the dialogs propose:
 - That a backup is restored whole or not at all, and that a form doesn't erase another tab's change.
 - That a tick or a part touches no other payment, that a part keeps its date and can be removed, and that unticking keeps the parts.
 - That the dialogs pass on the chosen payments, the amount and the date, and refuse a payment that another tab has changed.
-- That older households open with their ticks as they were.
+- How a typed value is read, that the dialogs keep it and pass it on, and that it survives a reload and a backup.
+- That older households open with their ticks, parts and combinations as they were.
 - That saved text which can't be read can be downloaded.
 - Each owner's stake, the loose ends, the charts, and all that the page shows, saves and undoes.
 
-Random histories are also compared with a plain model. model.tests makes one deal at a time, and history.tests has several to a settlement, on days that are often at a month's end, with loans, move-outs, buy-ins, archiving, new rates and taking back. ledger_model.tests has ticks, parts and combinations.
+Random histories are also compared with a plain model. model.tests makes one deal at a time, and history.tests has several to a settlement, on days that are often at a month's end, with loans, move-outs, buy-ins, archiving, new rates and taking back. Both have agreed values. ledger_model.tests has ticks, parts and combinations.
 
 ## The other rules
 
@@ -129,4 +133,4 @@ Random histories are also compared with a plain model. model.tests makes one dea
 
 ## Stet's parts
 
-The page uses the look, icons, avatar, dialog, toasts, tabs, menus, tooltips, shortcuts, uploads, extra/data_table and extra/undo. It leaves out combobox's MultiSelect, since a home has so few people that a row of checkboxes shows them all and takes one press. The payments to combine are rows of checkboxes and not a data table, so that they look like the new list beside them. Stet has no part for charts here, so the value graph and the timeline are drawn by hand.
+The page uses the look, icons, avatar, dialog, toasts, tabs, menus, tooltips, shortcuts, uploads, extra/data_table and extra/undo. It leaves out combobox's MultiSelect, since a home has so few people that a row of checkboxes shows them all and takes one press. The payments to combine are rows of checkboxes and not a data table, so that they look like the new list beside them. An agreed value's field holds text, which agreed.stet reads, since a field that's tied to an amount can't tell a mistake from an empty field. Stet has no part for charts here, so the value graph and the timeline are drawn by hand.
