@@ -1,0 +1,46 @@
+# Reviews
+
+## 9 January 2027, at 3902d77
+
+I drove the built page in Chromium. Each case starts from the example household, on that date, unless it says otherwise.
+
+### Bugs, worst first
+
+All three are small. None breaks a proved rule.
+
+1. **A double-click on a part's Remove deletes two parts.**
+   - Input: open Settlements, then "Theo moves out". On "Jonas pays Theo $107.00", record a part of $10.00 and then one of $20.00. Double-click Remove beside the $10.00.
+   - Right: only the $10.00 goes, and $87.00 is left. Nobody chose the $20.00, which is money that Jonas has paid.
+   - Seen: both go, with no question or message, and the first screen says "Jonas still owes Theo $107.00." It's the same with 0 to 200 ms between the clicks. Undo brings the $20.00 back, if it's noticed before a reload.
+
+2. **The move-out dialog erases a moving day that another tab has corrected.**
+   - Input: edit Jonas, and set Moved out to 2027-02-01. Open his Move out, which starts at that date. In a second tab, edit Jonas, set Moved out to 2027-06-01, and save. In the first, press Record settlement without touching anything.
+   - Right: it isn't recorded at the old date. README.md says "A form isn't saved if what it edits has changed since it was opened", and that a form doesn't erase another tab's change. Opened afresh, the dialog has 1 June, and Maya pays $1,027.16 and Noor $63.00.
+   - Seen: with no warning, his moving day goes back to 1 February, and Maya pays $1,101.83 and Noor $66.00. If the second tab instead records his move-out for 1 March, the first can still record another, empty one, which changes his moving day to 1 February.
+
+3. **Choosing a picture can replace the rate that was typed for a new thing.**
+   - Input: Add a thing, "Cactus", for $600, bought on 2026-01-01. Type 20 in "Loses % a year", over the suggested 20. Choose the Plant picture, and save.
+   - Right: it loses 20% a year, and is worth $480.00. That's the rate that was entered, and a typed 21 is kept.
+   - Seen: the field changes to 0 with no message, and the thing is saved at 0%, worth $600.00. A typed 7.5, which Save would refuse, also becomes 0 and is saved.
+
+### For the owner to decide
+
+I tried these, and each is as README.md says, but could hurt someone.
+
+- **Taking a settlement back forgets what was paid on it.** Jonas moves out, and Maya pays $500.00 of her $1,120.50. Take it back and record it again, as one must to mend an agreed value, and she's asked for all $1,120.50. The question says that paid money "is for you to return", and not who paid or how much.
+- **Restoring a backup replaces the household as soon as a file is chosen.** It doesn't suggest a backup first, as starting afresh does, and after a reload the old household is gone.
+- **An agreed value can't always be typed as the page shows it.** In Indian English with INR, a TV is "worth ₹1,20,000.00". That text is refused as not being "from ₹0.00 to ₹10,00,000.00", though "Sold for" takes 1,20,000. The other way round, "Sold for" refuses "$200", and in English "12,50", which the agreed value in the same row takes.
+- **A move-out that's dated ahead holds up the others.** Record Jonas's for 1 June, and Noor can't buy into those things, nor Maya move out, at an earlier date. Maya's dialog also ticks Jonas as a buyer of the Sofa, though he's already been bought out of everything.
+- **A loan can be edited into a purchase.** The Wool rug from Maya's aunt becomes a third each of Maya's, Theo's and Priya's, and the aunt's name is gone.
+- **A new currency relabels old debts.** Jonas's open $107.00 becomes ₹107.00.
+- **A backup that was edited by hand can show workings that don't add up.** With the TV's agreed $120.00 changed to $900.00, it restores, and shows half of $900.00 as $60.00.
+
+### What held
+
+- Three random sessions of 260 steps, with prices and agreed values up to a million, checked by separate arithmetic. In about 600 deals, the shares made up the whole, the money was fair, and the preview was what got recorded. Roommates always had the right totals, through parts, combinations, taking back, archiving, Undo and reloads.
+- Agreed values in many spellings, in American and Indian English and in German. Printing the workings on A4 for six and eight people. Names with markup, emoji and Arabic, and two things with one name.
+- A move-out with 1,200 things of about a million each, which opens in 4 s and is recorded in 3 s.
+- Backups that were empty, cut short, doubled or broke a rule were refused. A full storage and an unreadable save were both reported.
+- Double-clicks on Record settlement and Record part. Undo in a tab that was frozen, left and returned to, or open overnight while another tab saved.
+
+I didn't try Firefox or Safari.
