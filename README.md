@@ -24,16 +24,16 @@ A browser that's killed can lose the last minute's changes. If what was saved ca
 
 ## The rules, and what's proved
 
-The rules are in site/src/rules, which knows nothing about the page. What follows is proved for every call that returns.
+The rules are in site/src/rules, which knows nothing about the page. What follows is proved of those rules, for every call that returns. The forms that feed them and the screens that show their answers are only tested. A *deal* is what a settlement does with one thing.
 
-The brief's four rules:
+The four rules in SPEC.md:
 
 - **An item's shares always make up the whole,** and each is more than nothing (shares.stet).
 - **Each settlement balances to the cent.** Its payments leave every person exactly where its debts for each thing do, or in a combination, where the payments that it replaced would have (settlement.stet).
 - **A loan is never bought out.** A settlement can only give it back, for no money, and can't change its lender (deal.stet, settlement.stet, household.stet).
 - **Nobody who's archived owns a share** of something in the home, or has a loan here. Anyone who has left and has neither can be archived (household.stet).
 
-**A thing can always be added,** if it has a name and its owners or lender are roommates who aren't archived, and it takes no other's place. That holds whatever count of things a backup brings, and only a register that held 2^56 things could crash it (household.stet).
+**A thing can always be added,** if it has a name, and the roommates who own or lend it are in the register and aren't archived. It never takes another thing's place, even after restoring a backup, and there's room for 2^56 things (household.stet).
 
 Values and shares:
 
@@ -42,38 +42,39 @@ Values and shares:
 
 Every settlement that's recorded, apart from a combination (household.stet, from claims in deal.stet, payments.stet and settlement.stet):
 
-- **It does what was proposed, and nothing else.** Its lines are the proposal's deals, each thing ends as its line says, a leaver gets their moving day, and every other thing, person and settlement is untouched. One that makes sense and isn't dated too early is always accepted, and one that's refused changes nothing.
+- **It does what was proposed, and nothing else.** It records the proposed deals, each thing ends as its deal says, a leaver gets their moving day, and every other thing, person and settlement is untouched. It's always accepted if its deals are possible for those things and people and it isn't dated too early. One that's refused changes nothing.
 - **It never deals with a thing at an earlier date than a recorded settlement did.** The same date is fine, and a thing that either of them left untouched doesn't count.
 - **Each deal is fair to both sides, to within a cent,** at the agreed value if there is one, and otherwise at the rate's. A seller gets their share of the thing's value, each buyer pays an equal part of that, and nobody else pays or is paid. When a thing is taken or sold, every owner gets their share of the value or the price. A newcomer who becomes the fourth owner gets a quarter and pays for a quarter, and the owners divide that payment by their shares.
-- **Roundings don't add up to much.** A buy-in rounds its price and then each owner's part of it, so an owner can be over a cent out. Counting both money and shares, no buyout or buy-in leaves anyone three cents better or worse off. That's for each thing, and not for a whole settlement.
-- **An agreed value changes only the money for that thing, in that settlement.** With any other values or none, the settlement is accepted or refused alike, and every thing, share, roommate and earlier settlement ends up the same. So does the money for each thing whose value is the same, be that agreed or the rate's. A line records its agreed value just when a share is bought or the thing is taken.
-- **The list of payments is short.** Only those who owe overall pay, only those who are owed are paid, and there are fewer payments than people with something to settle.
+- **Rounding stays small for each thing.** A buy-in rounds its price and then each owner's part of it, so an owner can be over a cent out. Counting both money and shares, no buyout or buy-in leaves anyone three cents better or worse off. Over a whole settlement, those cents can add up.
+- **An agreed value changes only the money for that thing, in that settlement.** It doesn't decide whether the settlement is accepted, and changes no share, roommate or earlier settlement, nor what's owed for any other thing. The list of payments adds up all the things, so who pays whom can change. Agreeing on the rate's own value changes no money. The value is recorded just when a share is bought or the thing is taken.
+- **The list of payments is short.** Going by that settlement alone, only those who owe pay, only those who are owed are paid, and there are fewer payments than people with something to settle.
 - **The list of what to carry out** has every thing that leaves, and none that stays.
 - **Its deals and amounts stay as they were agreed,** whatever is edited or ticked later. They're shown with today's currency and names of roommates. Taking it back gives its things back to those who had them, and touches no others. Nothing else moves a share, apart from correcting or deleting a thing that no settlement has dealt with.
 
 Parts and combinations (household.stet, from claims in ledger.stet and payments.stet):
 
-- **Combining payments, or taking a combination back, never changes by a cent what anyone owes or is owed overall.** What's left of a person's open payments always comes to what their deals gave them, less the money that has changed hands.
+- **Combining payments, or taking a combination back, never changes by a cent what anyone owes or is owed overall.** What's left of a person's open payments always comes to what their deals gave them, less the money that's recorded as paid.
 - **No cent is asked for twice or forgotten.** Each payment's agreed amount is exactly what's been paid on it, plus what's either left or carried into one combination. The list of open payments has each of them once, and no other.
 - **A part is accepted just when it's from one cent to what's left** of an open payment, and takes exactly that much off it. Removing one puts that much back, and is refused unless the payment is open.
 - **Any two or more open payments can be combined,** up to ten billion in all. That adds one settlement, which carries just what was left of them, and changes nothing else.
-- **A combination's list is short.** Going by the chosen payments alone, only those who owe overall pay, and only those who are owed are paid. There are fewer payments than people with something to settle, and never more than were chosen.
+- **A combination's list is short.** Going by the chosen payments alone, only those who owe pay, and only those who are owed are paid. There are fewer payments than people with something to settle, and never more than were chosen.
 - **A combination can be taken back just when** it's the latest settlement and none of its payments has a tick or a part. The earlier settlements are then just as they were.
 
 What the dialogs propose:
 
-- **A move-out forgets none of the leaver's shares,** unless it's left for later. Of a thing that stays, only the leaver's share is bought, and only by people who are staying. Only the leaver's loans go back (move_out.stet).
+- **A move-out forgets none of the leaver's shares,** unless it's left for later. Of a thing that stays, only the leaver's share is bought, and only by people who haven't left by the settlement's date. Only the leaver's loans go back (move_out.stet).
 - **Nobody is ticked as a buyer for you unless they live here** on the settlement's date, and haven't left by today. At first, the ticks are the thing's other owners among those people, or all of them if none is an owner. Anyone else who's billed for a share was ticked by hand (move_out.stet).
 - **A newcomer is offered only what's for sale:** a shared thing that's in the home on the buy-in's date, or a share in one whose owner has left by then. Whatever they choose, nobody else is made to buy (buy_in.stet).
-- **A thing's agreed value is the one that was read from its own field,** and changes no deal, date or price. One that can't be read stops the proposal just when that thing's deal would use it. Reading the text is only tested (agreed.stet).
+- **An agreed value goes to the thing that it was given for,** and changes no deal, date or sale price. One that can't be read stops the settlement just when that thing's deal would use it. Taking the text from the thing's field and reading it are only tested (agreed.stet).
 
 ### Where the proofs stop
 
-- **What's loaded is checked at run time, for the brief's four rules and that no cent is asked for twice or forgotten.** Saved data or a backup that breaks one isn't read. One that was edited by hand can still have an unfair deal, an agreed value that doesn't match its debts, a long list of payments, or a history that doesn't match its shares.
-- **A thing is out of the home once its leaving is recorded,** even for a later date, and is a loan for as long as the register says so.
+- **Taking a settlement back forgets what was paid on it.** The rules about money cover only the settlements that still stand. So if it's recorded again, it asks for the whole amount again. A combination can't be taken back while anything is paid on it.
+- **Saved data and backups are checked as they're loaded,** for the four rules in SPEC.md and that no cent is asked for twice or forgotten. One that breaks any of those isn't read. One that was edited by hand can still have an unfair deal, an agreed value that doesn't match its debts, a long list of payments, or a history that doesn't match its shares.
+- **A thing is out of the home once its leaving is recorded,** even for a later date.
+- **A loan can be edited into a purchase** until it has been given back, and can then be bought out like any other thing.
 - **Undo, restoring a backup and starting afresh** replace the whole household, and so aren't among the edits above.
-- **The count of payments** assumes that adding up the balances returns, as `stet prove` notes. Recording a settlement does that same sum. It notes the same of looking up what's left of a payment, which is proved to return.
-- **Comparing settlements at different values** assumes that working out a deal returns, and takes two tables with the same entries in the same order to be the same, as `stet prove` also notes.
+- **The proofs make a few assumptions,** which `stet prove` lists. Adding up the balances, working out a deal and looking up what's left of a payment are taken to finish without a crash, and the last of those is also proved to. Two tables with the same entries in the same order are taken to be the same.
 
 ### What's only tested
 
