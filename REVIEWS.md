@@ -44,3 +44,50 @@ I tried these, and each is as README.md says, but could hurt someone.
 - Double-clicks on Record settlement and Record part. Undo in a tab that was frozen, left and returned to, or open overnight while another tab saved.
 
 I didn't try Firefox or Safari.
+
+## 9 January 2027, a second review, at 7c41f3d
+
+I drove the built page in Chromium, and looked where the review above didn't. The code hasn't changed since, and I didn't try its bugs again. Each case starts from the example household, on that date, unless it says otherwise.
+
+### Bugs, worst first
+
+All three are small. None changes a share or a payment, or breaks a proved rule.
+
+1. **Printed workings leave out the last people's columns.**
+   - Input: start your own household, with Maya Richardson, Theo Papadopoulos, Priya Ramachandran, Jonas Zimmermann, Noor Al-Mansouri, Alexander Whitaker and Charlotte Thompson. Add a Washing machine that all seven bought today for $1,400. Move Maya out, choose Leaves, record it, and print on upright A4.
+   - Right: "How it was worked out" has −$1,200.00 for Maya and +$200.00 for each of the other six, as it does on screen. The sheet itself says "Every row adds up to zero."
+   - Seen: Charlotte's amounts are off the paper, and aren't on a second page, so each row comes to −$200.00. With an eighth full name, two columns go. With first names alone, amounts are cut short at eight people in CHF, and at twelve in dollars. The list of payments is whole, and the seven fit in landscape.
+
+2. **Taking back the latest settlement can be refused as not being the latest.**
+   - Input: open "Theo moves out" in two tabs. Press Take back in the first. In the second, tick "Jonas pays Theo $107.00". In the first, press Take it back.
+   - Right: it's taken back, or the page says that it has changed meanwhile. It's still the latest settlement.
+   - Seen: it's refused with "Only the latest settlement can be taken back."
+
+3. **Undo ends sooner than README.md says.**
+   - Input: tick and untick "Jonas pays Theo $107.00", 55 presses in all, and then press Undo for as long as it's offered.
+   - Right: all 55 are undone, since "Undo lasts until a reload or a change in another tab". Or else README.md gives the limit.
+   - Seen: Undo is disabled after 50.
+
+### For the owner to decide
+
+I tried each of these. README.md doesn't rule them out, but they could hurt someone.
+
+- **The page warns only once that it can't save.** With storage full or blocked, add a roommate, and dismiss "Your changes couldn't be saved on this device." Then record Jonas's move-out. The only message is "The settlement is recorded.", and after a reload it's gone.
+- **A new date in a buy-in can undo what was chosen.** In Noor's, press Pass on all and choose Theo's share of the Sofa, for $231.00. Set the date to 2026-09-15, before he left, and she buys Priya's share instead, for $252.00. Or press Pass on all at 2026-03-01, join the Sofa alone, and go back to today: she also buys into the Espresso machine, for $136.00. The rows and the preview show this, but nothing points it out.
+- **Taking a move-out back erases a later correction of the moving day.** Set Jonas's to 2027-02-01, record his move-out, correct the day to 2027-06-01, and take the settlement back. He's leaving on 1 February again, and the question didn't mention dates.
+- **An archived roommate is left out of an old purchase with no hint.** Settle up with Priya and archive her. Add a thing bought on 2024-02-01, when she lived here. Only Maya and Theo are ticked, and the form doesn't say that she has to be brought back to be a payer.
+- **The eleventh roommate gets the first one's color,** even if the nine between are archived. A sofa that those two share is drawn in one color, as if it had one owner.
+- **The copy for the group chat doesn't mark what's been carried out.** For "Theo moves out", it marks Maya's payment as paid, but lists the Speaker under "To carry out" with no mark, though that's ticked too.
+- **Odd cents keep falling on the same person.** Two equal buyers of a third of 300 things paid $91,715.00 and $91,713.60.
+
+### What held
+
+- About 2,800 random presses and entries over two tabs, one of them phone-sized, with Undo, Escape and Back among them. Nothing panicked, no screen went blank, and the save could always be read. I didn't check the arithmetic in these.
+- Dates that were half typed, impossible, or had a two- or five-digit year were refused. The years 1000 and 9999 worked. So did time zones from UTC−11 to UTC+14, and passing midnight with changes that couldn't be saved.
+- A sale price in seven spellings and nine languages was either read rightly or refused. Uneven payers, bad rates, and the register's sorting and search.
+- Names that differ only by an accent or a vowel sign, or have quotes, control characters or half an emoji. Links to things and settlements that don't exist. Ctrl+Z in a dialog or the search box undid no saved change.
+- The main screens and dialogs at 320 and 360 pixels wide, the latter with long names, and on a phone held sideways. Printing 300 things, and printing in dark mode.
+- A history of 1,500 settlements opens in 2 s, and its 4,500 open payments are combined in 4 s.
+- Backups with a byte order mark or Windows line ends were restored exactly. An unreadable save that was too large to set aside wasn't overwritten.
+
+I didn't try Firefox or Safari, or a real phone or printer.
