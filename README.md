@@ -18,7 +18,7 @@ A first visit shows an example household to play with. **Start your own** replac
 5. Each **settlement** has a short list of payments and a list of what to carry out, to tick off, print or copy to a chat.
 6. **Record a part** of a payment that isn't made all at once, or **combine payments** from several settlements into one shorter list. Roommates shows what each person owes or is owed overall.
 
-It's all saved in this browser, and nowhere else. The Household menu downloads and restores a backup, and refuses a file that lacks any part of one, or has a part that it doesn't know. Undo lasts until a reload or a change in another tab, and the latest settlement can be taken back later too. A form isn't saved if what it edits has changed since it was opened.
+It's all saved in this browser, and nowhere else. The Household menu downloads and restores a backup, and refuses a file that lacks any part of one, or has a part that it doesn't know. Undo goes back 50 steps at most, and lasts until a reload or a change in another tab. The latest settlement can be taken back later too. A form isn't saved if what it edits has changed since it was opened.
 
 A browser that's killed can lose the last minute's changes. If what was saved can't be read, the page says so and shows the example. **Download what was saved,** in that warning, gives a file with exactly the unread text, and changes nothing. The next change sets the text aside and ends the warning, and the Household menu then offers the same for as long as the browser keeps it. If other texts can't be read later, that item gives the last to be set aside, and the menu lists each older one below it.
 
@@ -102,6 +102,8 @@ Random histories are also compared with a plain model. model.tests makes one dea
 - A settlement that's dated ahead takes effect at once, and settlements apply in the order that they're recorded. Editing someone's dates moves no shares.
 - A settlement that's dated before another for one of its things can't be recorded. The dialog names the thing with the latest such date, and says to choose that date or later, or to take that settlement back, which lifts the limit. Any that were recorded after it have to be taken back first. A saved household whose settlements are out of order still opens and restores, with its amounts unchanged.
 - If there's nobody to tick as a buyer, the dialog asks who buys. Anyone who isn't archived and hasn't left by the settlement's date can be ticked by hand, even before they move in. A new date keeps those ticks while they're possible, and drops any other that's for someone who doesn't live here then.
+- A new date in a buy-in can change what's offered and chosen.
+- Taking a move-out back restores the earlier moving day, even over a later correction.
 - A settlement is recorded only by its button, and not by Enter in a field.
 - A settlement deals with each thing once at most, and a buyout names each buyer once.
 - Odd cents are rounded for each thing, and aren't evened out over a settlement. The bound of three cents for each thing is accepted. An odd cent goes to whoever lost the most by rounding, or else to the first of them.
@@ -109,7 +111,9 @@ Random histories are also compared with a plain model. model.tests makes one dea
 - A thing's price, date and payers, and whether it's a loan, can be corrected until a settlement has dealt with it. Until then it can be deleted too. So a loan can be corrected into a purchase until it has been given back.
 - The currency can be changed at any time, and converts nothing, even in past settlements.
 - A backup's settlements have to balance, and aren't worked out again as it's restored.
-- A roommate has one stay, and is archived and never deleted. A price can be up to a million.
+- A roommate has one stay, and is archived and never deleted. An archived roommate has to be brought back to be a payer.
+- A price can be up to a million.
+- Printed workings can be too wide for upright paper, from about seven people.
 - A passing message leaves a dialog's buttons free. While a dialog is open, only the newest one shows, at the top of the window.
 
 ### Agreed values
