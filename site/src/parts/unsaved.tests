@@ -1,5 +1,5 @@
 import test_tabs { BrowserTab, css, open_tab, wait }
-import ../steps { add_roommate, debts, open_roommates, restore }
+import ../steps { add_roommate, choose_from_menu, debts, open_roommates, restore }
 
 with test_tabs
 
@@ -47,4 +47,58 @@ test "a settlement that isn't saved is warned of on every screen, and backed up,
   expect not is_warning(tab)
   tab.reload()
   expect_zed_and_debts(tab, ["Maya still owes Jonas $1,120.50."])
+}
+
+type Place = belongings | roommates | settlements | thing
+
+type Event =
+  | fill_storage
+  | make_room
+  | rename_home(is_long: Bool)
+  | tick
+  | refused_change
+  | undo
+  | redo
+  | dismiss
+  | go(Place)
+  | reload
+
+fn run(tab: BrowserTab, event: Event) {
+  match event {
+    :fill_storage => tab.set_storage_full(true)
+    :make_room => tab.set_storage_full(false)
+    :rename_home(is_long) => {
+      choose_from_menu(tab, "Name and currency")
+      tab.type("What do you call your home?", if is_long { "Flat 3B, up the stairs" } else { "3B" })
+      tab.click("Save")
+    }
+    :tick => for label in ["Settlements", "Theo moves out", "Jonas pays Theo $107.00"] {
+      tab.click(label)
+    }
+    :refused_change => for label in ["Roommates", "Archive Theo", "Dismiss"] { tab.click(label) }
+    :undo => if tab.is_enabled("Undo last change") { tab.click("Undo last change") }
+    :redo => if tab.is_enabled("Redo") { tab.click("Redo") }
+    :dismiss => dismiss_all(tab)
+    :go(:belongings) => tab.click("Belongings")
+    :go(:roommates) => tab.click("Roommates")
+    :go(:settlements) => tab.click("Settlements")
+    :go(:thing) => for label in ["Belongings", "Sofa"] { tab.click(label) }
+    :reload => tab.reload()
+  }
+}
+
+test "whatever is done, the page warns just while it has something that a reload would lose" (
+  events: [Event; 6],
+) {
+  set_time_limit(240s)
+  tab = open_tab("/")
+  run(tab, :rename_home(false))
+  run(tab, :fill_storage)
+  for event in events {
+    run(tab, event)
+    wait(1s)
+    choose_from_menu(tab, "Download a backup")
+    backup = tab.downloads().last()?.text()
+    expect is_warning(tab) == (backup != tab.stored(:local, "whose-sofa"))
+  }
 }
