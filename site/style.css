@@ -98,6 +98,20 @@ dialog.form-dialog.wide { width: min(66rem, 100vw - 1rem) }
 :root:has(:modal) .toasts { --toasts-inset: 0.25rem 0.5rem auto auto }
 :root:has(:modal) .toast ~ .toast { display: none }
 
+/* The warning of unsaved changes stays under the top bar, unless an open dialog has it. */
+.unsaved {
+  flex: none;
+  padding: 0.5rem 1rem;
+  background: color-mix(in oklab, var(--destructive) 16%, var(--card));
+  font-size: 0.92rem;
+  text-align: center;
+}
+
+.unsaved button { margin-inline-start: 0.25rem; background: var(--card) }
+.shell > .unsaved { position: sticky; top: 3.25rem; z-index: 5 }
+.shell:has(dialog .unsaved) > .unsaved { visibility: hidden }
+:root:has(.unsaved) { scroll-padding-top: 10rem }
+
 /* A radio button that's drawn as its label still takes the clicks and the keys. */
 :is(.switcher, .kinds) input { position: absolute; inset: 0; width: 100%; height: 100%; margin: 0; opacity: 0; cursor: pointer }
 :is(.switcher, .kinds) label:has(:focus-visible) { outline: 2px solid var(--ring); outline-offset: 1px }

@@ -6,6 +6,7 @@ import widgets/toasts
 import widgets/tooltips
 import ./dialogs/backup { download_unread }
 import ./dialogs/current { CurrentDialog }
+import ./parts/unsaved { UnsavedWarning }
 import ./screen
 import ./screens/belongings { Belongings }
 import ./screens/roommates { Roommates }
@@ -37,6 +38,7 @@ view Page() {
 
   <div class="shell" on.keydown={hear(event)}>
     <TopBar/>
+    <UnsavedWarning/>
     <main class="flow">
       <Banner/>
       <CurrentScreen/>

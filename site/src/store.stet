@@ -17,10 +17,18 @@ var history = undo.History<Household>.new(max_steps: 50)
 var was_change_a_step = false
 
 // The history is dropped when another tab saves, so that Undo can't erase that tab's work.
-live slot = storage.slot(storage_key, example(@today), on.outside_change: forget_history())
+live slot = storage.slot(
+  storage_key,
+  example(@today),
+  shows_notice: false,
+  on.outside_change: forget_history(),
+)
 
 pub live home = @slot.value
 pub live is_unreadable = @slot.is_unreadable
+
+// A save writes the whole household, so one that works makes up for any that failed.
+pub live is_unsaved = @slot.has_failed
 pub live can_undo = @history.can_undo()
 pub live can_redo = @history.can_redo()
 

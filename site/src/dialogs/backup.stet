@@ -2,6 +2,7 @@
 import browser
 import uploads
 import widgets/dialog
+import ../parts/unsaved { UnsavedWarning }
 import ../refusals { attempt }
 import ../rules/backup_file { read_backup, write_backup }
 import ../screen
@@ -36,6 +37,7 @@ pub view RestoreDialog(on.close) {
   <dialog.Dialog aria-label="Restore a backup" on.close={on.close()}>
     <div class="stack">
       <h2>"Restore a backup"</h2>
+      <UnsavedWarning/>
       <p>"The file takes the place of {store.home.name} in this browser."</p>
       <uploads.DropZone class="empty" on.files={for file in value { restore(file) }}>
         <uploads.FileButton

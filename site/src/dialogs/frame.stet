@@ -1,4 +1,5 @@
 import widgets/dialog
+import ../parts/unsaved { UnsavedWarning }
 
 // What every dialog has: a title, a form, and its buttons. A stray click outside doesn't close it,
 // since that would lose what has been entered. Without `accepts_on_enter`, only its button accepts
@@ -23,6 +24,7 @@ pub view FormDialog(
     <form on.submit={if accepts_on_enter { on.accept() }}>
       <h2>{title}</h2>
       <div class="dialog-body">children()</div>
+      <UnsavedWarning/>
       <footer>
         if problem is some(message) { <p class="problem" role="alert">{message}</p> }
         <button type="button" on.click={on.close()}>"Cancel"</button>

@@ -1,4 +1,4 @@
-import test_tabs { BrowserTab, css, open_tab, wait }
+import test_tabs { BoundingBox, BrowserTab, css, open_tab, wait }
 import ../steps { add_roommate, choose_from_menu, debts, open_roommates, restore }
 
 with test_tabs
@@ -101,4 +101,72 @@ test "whatever is done, the page warns just while it has something that a reload
     backup = tab.downloads().last()?.text()
     expect is_warning(tab) == (backup != tab.stored(:local, "whose-sofa"))
   }
+}
+
+fn with_zed_unsaved() -> BrowserTab {
+  tab = open_roommates()
+  tab.set_storage_full(true)
+  add_roommate(tab, "Zed", "2027-03-01")
+  tab
+}
+
+const sizes = [(1280, 500), (780, 500), (320, 600), (740, 360)]
+
+fn is_in_window(box: BoundingBox, size: (Int, Int)) -> Bool {
+  (width, height) = size
+  0.0 <= box.x
+    and box.x + box.width <= F64(width)
+    and 0.0 <= box.y
+    and box.y + box.height <= F64(height)
+}
+
+test "the warning stays in view on every screen, in any size of window, and isn't printed" {
+  set_time_limit(240s)
+  size = each(sizes)
+  tab = with_zed_unsaved()
+  tab.resize(size.0, size.1)
+  for label in ["Belongings", "Sofa", "Roommates", "Settlements", "Theo moves out"] {
+    tab.click(label)
+    tab.scroll_by(css(".unsaved"), 0.0, 5000.0)
+    warning = tab.bounding_box(css(".unsaved"))
+    expect is_in_window(warning, size) and not tab.overflows_horizontally(css("html"))
+    expect not tab.bounding_boxes(css(".shell > header, nav")).any(bar => bar.overlaps(warning))
+    tab.hover(rescue)
+  }
+
+  tab.set_printing(true)
+  expect not is_warning(tab)
+}
+
+const ways_to_dialogs: List<List<Text>> = [
+  ["Move out: Jonas"],
+  ["Add a roommate"],
+  ["Household", "Restore a backup"],
+]
+
+test "an open dialog has the warning in view, clear of its buttons, and its backup works" {
+  set_time_limit(240s)
+  (size, way) = (each(sizes), each(ways_to_dialogs))
+  tab = with_zed_unsaved()
+  tab.resize(size.0, size.1)
+  for label in way { tab.click(label) }
+
+  warning = tab.bounding_box(css(".unsaved"))
+  buttons = tab.bounding_boxes(css("dialog :is(footer, .row) > button"))
+  expect is_in_window(warning, size) and not buttons.any(button => button.overlaps(warning))
+  tab.click(rescue)
+  expect tab.downloads()[0].text().contains("Zed")
+  tab.click("Cancel")
+  expect is_warning(tab)
+}
+
+test "a change that isn't saved is warned of beside saved text that can't be read" {
+  tab = open_roommates()
+  tab.store(:local, "whose-sofa", "not JSON")
+  tab.reload()
+  tab.set_storage_full(true)
+  add_roommate(tab, "Zed", "2027-03-01")
+  for label in ["Download what was saved", rescue] { tab.click(label) }
+  expect is_warning(tab) and tab.downloads()[0].text() == "not JSON"
+  expect tab.downloads()[1].text().contains("Zed")
 }
