@@ -71,3 +71,62 @@ test "a loan needs a lender, and adds nothing to the total even if a price was t
   expect tab.texts(css(".thing:last-child .owner")) == ["Lent by Noor"]
   expect tab.is_visible("11 things, worth $2,878.50 today")
 }
+
+const rate_field = "Loses % a year"
+const bad_rate = "The rate has to be a whole number from 0 to 100."
+
+fn start_cactus() -> BrowserTab {
+  tab = start_adding("Cactus")
+  tab.type("Price", "600")
+  tab.type("Bought on", "2026-03-01")
+  tab
+}
+
+fn worth_shown(tab: BrowserTab) -> List<Text> { tab.texts(css("dialog .worth")) }
+
+// Saves the thing, and returns what its own screen then says of it.
+fn save_and_open(tab: BrowserTab, name: Str) -> Text {
+  for label in ["Save", name] { tab.click(label) }
+  tab.texts(css(".summary")).join(" ")
+}
+
+test "a rate that's typed over the same suggestion is kept, whatever the picture or the name" {
+  tab = start_cactus()
+  expect tab.value(rate_field) == "20"
+  tab.type(rate_field, "20")
+  name = each("Cactus", "Fern")
+  if name == "Fern" { tab.type("What is it?", name) } else { tab.click("Plant picture") }
+  expect tab.is_checked("Plant picture")
+  expect save_and_open(tab, name) == "Worth $480.00 today, and loses 20% of its price a year"
+}
+
+test "until a rate is typed, it follows the picture" {
+  tab = start_cactus()
+  for (picture, rate, worth) in [("Plant", "0", "$600.00"), ("Sofa", "15", "$510.00")] {
+    tab.click("{picture} picture")
+    expect tab.value(rate_field) == rate
+    expect worth_shown(tab) == ["At that rate, it's worth {worth} today."]
+  }
+}
+
+test "a rate that isn't a whole number from 0 to 100 stays in its field, and stops Save" {
+  set_time_limit(120s)
+  (name, typed) = (each("Cactus", "TV"), each("7.5", "101", "abc", ""))
+  tab = if name == "Cactus" { start_cactus() } else { open_tab("/") }
+  if name == "TV" {
+    for label in ["TV", "Edit"] { tab.click(label) }
+  }
+
+  tab.type(rate_field, typed)
+  tab.click("Plant picture")
+  expect tab.value(rate_field) == typed and worth_shown(tab).is_empty()
+  tab.click("Save")
+  expect problem(tab) == bad_rate and tab.stored(:local, "whose-sofa") is none
+
+  // The TV cost $600 too, 30 months ago.
+  tab.type(rate_field, "7")
+  tab.click("Save")
+  if name == "Cactus" { tab.click(name) }
+  worth = if name == "Cactus" { "$558.00" } else { "$495.00" }
+  expect tab.texts(css(".summary")) == ["Worth {worth} today, and loses 7% of its price a year"]
+}
