@@ -130,3 +130,58 @@ test "a rate that isn't a whole number from 0 to 100 stays in its field, and sto
   worth = if name == "Cactus" { "$558.00" } else { "$495.00" }
   expect tab.texts(css(".summary")) == ["Worth {worth} today, and loses 7% of its price a year"]
 }
+
+table Typed | text: Str | rate: Int? {
+  nothing   | "0"       | 0
+  sofas     | "15"      | 15
+  others    | "20"      | 20
+  whole     | "100"     | 100
+  too_high  | "101"     | none
+  negative  | "-1"      | none
+  fraction  | "7.5"     | none
+  letters   | "abc"     | none
+  emptied   | ""        | none
+}
+
+table Look | thing: Str | picture: Str | rate: Int {
+  plant    | "Fern"     | "Plant"      | 0
+  sofa     | "Couch"    | "Sofa"       | 15
+  other    | "Cactus"   | "Other"      | 20
+}
+
+type Change = enter(Typed) | rename(Look) | choose(Look) | lend_and_buy_again
+
+test "in any order of entries, the rate is the last that was typed, or else follows the picture" (
+  changes: [Change; 4],
+) {
+  set_time_limit(120s)
+  tab = start_cactus()
+  var typed: Typed? = none, named = Look.other, chosen: Look? = none
+  for change in changes {
+    match change {
+      :enter(entered) => {
+        tab.type(rate_field, entered.text)
+        typed = entered
+      }
+      :rename(look) => {
+        tab.type("What is it?", look.thing)
+        named = look
+      }
+      :choose(look) => if not tab.is_checked("{look.picture} picture") {
+        tab.click("{look.picture} picture")
+        chosen = look
+      }
+      :lend_and_buy_again => for label in ["It's only lent", "We bought it"] { tab.click(label) }
+    }
+
+    expect tab.value(rate_field) == (typed?.text else "{(chosen else named).rate}")
+  }
+
+  expected: Int? = if typed is some(last) { last.rate } else { (chosen else named).rate }
+  if expected is some(rate) {
+    expect save_and_open(tab, named.thing).starts_with("Worth ${600 - 6 * rate}.00 today")
+  } else {
+    tab.click("Save")
+    expect problem(tab) == bad_rate and worth_shown(tab).is_empty()
+  }
+}
