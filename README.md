@@ -40,6 +40,7 @@ The four rules in SPEC.md:
 Values and shares:
 
 - **A thing's value** on any date is right to the nearest cent, for the full months since it was bought. It never rises with time, or falls below zero (wear.stet, item.stet).
+- **A purchase that's entered gets the rate that was typed for it,** whatever its name and picture, or else is refused. Taking the text from its field and reading it are only tested (entry.stet).
 - **Shares follow the money.** They start in proportion to what each payer paid, buyers split a seller's share equally, and a newcomer dilutes the owners in proportion, each to within one part in 720,720,000 (shares.stet).
 
 Every settlement that's recorded, apart from a combination (household.stet, from claims in deal.stet, payments.stet and settlement.stet):
@@ -100,6 +101,7 @@ Random histories are also compared with a plain model. model.tests makes one dea
 ## The other rules
 
 - A thing loses a fixed percentage of its *price* each year, a twelfth for each full month, down to nothing. A new rate applies from the purchase, with no record of the old one, but never changes a past settlement.
+- A new thing's rate follows its picture, and that its name, until something is typed in the rate's field. From then on neither changes it. Anything there but a whole number from 0 to 100 stops Save, and no worth is shown for it. A loan ignores it.
 - A month is full when the day of the purchase comes round. If a month has no such day, it's full on the 1st of the next. So a month from 31 January is full on 1 March, and two months on 31 March.
 - A share is bought at the thing's value on the settlement's date, unless another is agreed (below). Settling up with someone who left earlier starts at today's value, and the date can be changed.
 - A settlement that's dated ahead takes effect at once, and settlements apply in the order that they're recorded. Editing someone's dates moves no shares.

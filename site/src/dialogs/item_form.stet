@@ -3,13 +3,12 @@ import ../parts/drawing { Drawing }
 import ../parts/people { PeoplePicker, PersonSelect }
 import ../parts/switcher { Choice }
 import ../refusals { explain }
-import ../rules/entry { Entry, Mistake }
+import ../rules/entry { Entry, Mistake, read_rate }
 import ../rules/household { check_unchanged }
 import ../rules/item { Item, ItemId, Kind }
 import ../rules/money { Money, max_price }
 import ../rules/overview
 import ../rules/person { PersonId }
-import ../rules/wear { Rate }
 import ../store
 import ../words { amount, name_of }
 import ./frame { FormDialog }
@@ -29,7 +28,7 @@ pub view ItemForm(id: ItemId? = none, on.close) {
       return
     }
 
-    save_item(id, @seen, item, @entry.rate(), @is_locked) catch refusal {
+    save_item(id, @seen, item, @is_locked) catch refusal {
       @problem = explain(refusal)
       return
     }
@@ -140,14 +139,16 @@ view AmountField(edit entry: Entry, payer: PersonId) {
   </label>
 }
 
+// It holds text and not a Rate, so that a mistake stays in it. It hears every key, since typing the
+// suggested rate again is no change.
 view RateField(edit entry: Entry) {
   <label>
     "Loses % a year"
     <input
       inputmode="numeric"
-      required
-      value={@entry.rate()}
-      on.change={@entry.chosen_rate = value}
+      aria-invalid={read_rate(@entry.rate_text()) is none}
+      value={@entry.rate_text()}
+      on.input={@entry.typed_rate = value}
     />
   </label>
 }
@@ -173,7 +174,9 @@ view LoanFields(edit entry: Entry) {
   <p class="hint">"A loan is never bought out. It only goes back to its lender."</p>
 }
 
-fn save_item(id: ItemId?, seen: Item?, item: Item, rate: Rate, is_locked: Bool) {
+fn save_item(id: ItemId?, seen: Item?, item: Item, is_locked: Bool) {
+  // A loan has no rate, and `describe_item` gives it none.
+  rate = if item.tenure is :shared(asset) { asset.rate } else { item.kind.usual_rate }
   store.change(home => {
     if id is some(known) { check_unchanged<Item?>(seen, home.items.get(known)) }
     match id {
@@ -188,6 +191,7 @@ fn explain_mistake(mistake: Mistake) -> Text {
   match mistake {
     :no_date => "Please enter a date."
     :bad_price => "Enter a price from 0 to {amount(max_price)}."
+    :bad_rate => "The rate has to be a whole number from 0 to 100."
     :no_payer => "Tick at least one person who paid."
     :bad_amount => "Each amount has to be from 0 to the price."
     :amounts_differ(total) => "The amounts come to {amount(total)}, which isn't the price."

@@ -131,6 +131,14 @@ test "a rate that isn't a whole number from 0 to 100 stays in its field, and sto
   expect tab.texts(css(".summary")) == ["Worth {worth} today, and loses 7% of its price a year"]
 }
 
+test "a loan is saved whatever was typed for a rate" {
+  tab = start_cactus()
+  tab.type(rate_field, "7.5")
+  tab.click("It's only lent")
+  tab.type("Lent by", "Noor")
+  expect save_and_open(tab, "Cactus") == "On loan from Noor"
+}
+
 table Typed | text: Str | rate: Int? {
   nothing   | "0"       | 0
   sofas     | "15"      | 15

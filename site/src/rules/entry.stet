@@ -19,13 +19,15 @@ pub data Entry {
   outsider: Text = "",
   // Until these are chosen, they follow the name and the date.
   chosen_kind: Kind? = none,
-  chosen_rate: Rate? = none,
   chosen_payers: List<PersonId>? = none,
+  // Until something is typed in its field, even a mistake, the rate follows the kind.
+  typed_rate: Text? = none,
 }
 
 pub type Mistake =
   | no_date
   | bad_price
+  | bad_rate
   | no_payer
   | bad_amount
   | amounts_differ(total: Cents)
@@ -44,7 +46,7 @@ pub fn Entry.of(item: Item) -> Entry {
         price: Money.units(asset.price),
         is_uneven: asset.paid_by != Shares.evenly(payers),
         amounts: Map.of(payers, payer => (payer, Money.units(paid[payer]))),
-        chosen_rate: asset.rate,
+        typed_rate: "{asset.rate}",
         chosen_payers: payers,
       }
     }
@@ -53,9 +55,29 @@ pub fn Entry.of(item: Item) -> Entry {
 
 pub fn Entry.kind(self) -> Kind { @chosen_kind else guess_kind(@name) }
 
-pub fn Entry.rate(self) -> Rate { @chosen_rate else @kind().usual_rate }
+// What the rate's field holds.
+pub fn Entry.rate_text(self) -> Text { @typed_rate else "{@kind().usual_rate}" }
+
+// It takes the digits of any script, as the other fields for numbers do.
+pub fn read_rate(typed: Str) -> Rate? {
+  var digits = ""
+  for char in unicode.trim(typed).chars {
+    if unicode.digit_value(char) is some(digit) {
+      digits += "{digit}"
+    } else {
+      digits.push_char(char)
+    }
+  }
+
+  Rate.of(try digits.to_int())
+}
 
 pub fn Entry.to_item(self, payers: [PersonId]) -> Item fails Mistake {
+  // Whatever its name and picture, a purchase gets the rate that was typed, or else is refused.
+  claim if succeeds and not @is_loan and @typed_rate is some(typed) {
+    result.tenure is :shared(asset) and read_rate(typed) == asset.rate
+  }
+
   since = @since else fail Mistake.no_date
   tenure = if @is_loan { Tenure.lent(@read_lender()) } else { :shared(@read_asset(payers)) }
   Item { name: unicode.trim(@name), kind: @kind(), since, tenure }
@@ -72,8 +94,9 @@ fn Entry.read_lender(self) -> Lender fails Mistake {
 
 fn Entry.read_asset(self, payers: [PersonId]) -> Asset fails Mistake {
   price = as_price(@price) else fail Mistake.bad_price
+  rate = read_rate(@rate_text()) else fail Mistake.bad_rate
   if payers.is_empty() { fail Mistake.no_payer }
-  if not @is_uneven { return Asset.bought(price, @rate(), Shares.evenly(payers)) }
+  if not @is_uneven { return Asset.bought(price, rate, Shares.evenly(payers)) }
 
   paid =
     payers.map(payer => Int(as_price(@amounts.get(payer) else 0.00) else fail Mistake.bad_amount))
@@ -81,7 +104,7 @@ fn Entry.read_asset(self, payers: [PersonId]) -> Asset fails Mistake {
 
   // A thing that was free belongs to everyone who's named, equally.
   shares = if price == 0 { Shares.evenly(payers) } else { Shares.as_paid(payers, paid) }
-  Asset.bought(price, @rate(), shares)
+  Asset.bought(price, rate, shares)
 }
 
 // The last word that's known decides, since a coffee table is a table and a table lamp is a lamp.

@@ -4,6 +4,11 @@ expect guess_kind("Coffee Table") == :dining_table
 expect guess_kind("table lamp") == :lamp
 expect guess_kind("Toaster") == :other
 
+expect read_rate(each("7", " 7 ", "007", "+7", "٧", "７")) == 7
+
+expect read_rate(each("", " ", "-1", "101", "7.5", "7,5", "1 0", "1e1", "99999999999999999999"))
+  is none
+
 test "opening a thing's form and saving it changes nothing" {
   for item in [sofa(), lamp_lent_by(ben)] {
     entry = Entry.of(item)
@@ -44,7 +49,7 @@ test "a thing remembers what each payer paid, and its form shows that again" (
     price: Money.units(price),
     is_uneven: true,
     amounts: Map.of(payers, payer => (payer, Money.units(paid[Int(payer)]))),
-    chosen_rate: rate,
+    typed_rate: "{rate}",
   }.to_item(payers)
 
   :shared(asset) = item.tenure else panic("it isn't a loan")
