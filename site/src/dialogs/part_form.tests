@@ -66,3 +66,28 @@ test "Undo covers a part, and its removal" {
   tab.click("Undo last change")
   expect debts(tab) == ["Jonas still owes Theo $107.00."]
 }
+
+fn with_parts(dollars: [Int]) -> BrowserTab {
+  tab = open_tab("/?settlement=3")
+  for paid in dollars { pay_part(tab, to_theo, "{paid}") }
+  tab
+}
+
+// The button beside a part, which may have the same label as another's.
+fn remove_at(at: Int) -> Text { css(".part:nth-child({at + 1}) button") }
+
+fn part_of(dollars: Int) -> Text { "${dollars}.00 paid on Mar 1, 2027" }
+
+test "a double-click on Remove takes one part, and the next can then be removed too" {
+  tab = with_parts([10, 20])
+  tab.double_click(remove_at(0))
+  expect progress(tab) == [part_of(20), "$87.00 left"]
+  tab.click(remove_at(0))
+  expect progress(tab).is_empty() and debts(tab) == ["Jonas still owes Theo $107.00."]
+}
+
+test "a double-click on Remove takes one of two parts that are alike" {
+  tab = with_parts([10, 10, 20])
+  tab.double_click(remove_at(0))
+  expect progress(tab) == [part_of(10), part_of(20), "$77.00 left"]
+}
