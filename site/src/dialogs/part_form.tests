@@ -1,4 +1,4 @@
-import test_tabs { BrowserTab, css, open_tab }
+import test_tabs { BrowserTab, css, open_tab, wait }
 import ../steps { debts, pay_part, payments, problem, progress }
 
 with test_tabs
@@ -90,4 +90,39 @@ test "a double-click on Remove takes one of two parts that are alike" {
   tab = with_parts([10, 10, 20])
   tab.double_click(remove_at(0))
   expect progress(tab) == [part_of(10), part_of(20), "$77.00 left"]
+}
+
+type Gesture = mouse | finger
+
+// Both presses are at one point of the window, whatever is there by the time of the second.
+fn press_twice(tab: BrowserTab, target: Str, gesture: Gesture) {
+  if gesture is :mouse { return tab.double_click(target) }
+  tab.hover(target)
+  (button, page) = (tab.bounding_box(target), tab.bounding_box(css(".shell")))
+  for _ in 0..2 {
+    tab.finger_down(css(".shell"), button.x - page.x + 20.0, button.y - page.y + 10.0)
+    tab.finger_up()
+    wait(150ms)
+  }
+}
+
+const runs_of_parts: List<List<Int>> = [[10], [10, 10], [10, 20, 10], [20, 10, 10]]
+
+test "a double press on any part's Remove takes just that part, and the rest go one by one" {
+  set_time_limit(240s)
+  var dollars = copy each(runs_of_parts)
+  (at, gesture) = (each(0..dollars.size), each(Gesture.all))
+  tab = with_parts(dollars)
+  tab.resize(360, 740)
+  press_twice(tab, remove_at(at), gesture)
+  dollars.remove(at)
+  while not dollars.is_empty() {
+    expect progress(tab) == dollars.map(part_of) + ["${107 - dollars.sum()}.00 left"]
+    wait(1s)
+    tab.click(remove_at(0))
+    dollars.remove(0)
+  }
+
+  // Nor has the second press gone to whatever else came under it.
+  expect tab.count(css("dialog")) == 0 and debts(tab) == ["Jonas still owes Theo $107.00."]
 }
