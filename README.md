@@ -88,7 +88,7 @@ What the dialogs propose:
 - That the move-out dialog gives the rules today's date, and tells them which ticks were made by hand.
 - That a dialog's usual answers are accepted, given a buyer and a late enough date, that each answer becomes the very deal that it says, and that a thing's form passes on its price and payers.
 - That a backup is restored whole or not at all, and that a form doesn't erase another tab's change.
-- That a tick or a part touches no other payment, that a part keeps its date and can be removed, and that unticking keeps the parts.
+- That a tick or a part touches no other payment, that a part keeps its date and can be removed, that a double-click removes only one, and that unticking keeps the parts.
 - That the dialogs pass on the chosen payments, the amount and the date, and refuse a payment that another tab has changed.
 - How a typed value is read, that the dialogs keep it and pass it on, and that it survives a reload and a backup.
 - That older households open with their ticks, parts and combinations as they were.
@@ -133,7 +133,7 @@ Random histories are also compared with a plain model. model.tests makes one dea
 ### Parts and combinations
 
 - A payment is *open* until it's ticked or combined. The first screen, the list of settlements and Roommates count only what's left of the open ones. Roommates includes archived people, and shows nothing for someone who's even.
-- A part runs from one cent to what's left, and can have any date. Paying exactly what's left ticks the payment, and records no part. Ticking pays the rest, and unticking keeps the parts. Parts are added and removed only while their payment is open.
+- A part runs from one cent to what's left, and can have any date. Paying exactly what's left ticks the payment, and records no part. Ticking pays the rest, and unticking keeps the parts. Parts are added and removed only while their payment is open. A double-click on Remove takes only the part that it was aimed at.
 - A combination takes two or more open payments, and is dated today. Its list is empty if everything cancels. Groups of people with no chosen payment between them settle apart, unless mixing them gives a shorter list. A payment has always been limited to ten billion, and so the chosen ones can't come to more.
 - A combined payment keeps its agreed amount and its parts, and can't be ticked. A combination's own payments are like any others.
 - A combination moves no shares, limits no later date, and leaves archived people archived.

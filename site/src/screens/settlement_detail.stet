@@ -82,8 +82,10 @@ view SoFar(number: Int, settlement: Settlement, position: Int, combination: Int?
   parts = settlement.parts[position]
   left = store.home.left_to_pay(number, position)
 
-  <div class="so-far">
-    for at, part in parts key at {
+  <div class="so-far" tabindex="-1">
+    // Removing a part gives every row a new key. The page drops the second half of a double-click
+    // on a button that's new, and wouldn't on one that had been handed to the next part.
+    for at, part in parts key (parts.size, at) {
       words = "{amount(part.amount)} paid on {locale.date(part.day)}"
       <p class="part">
         <span>{words}</span>
