@@ -1,0 +1,70 @@
+import test_tabs { BrowserTab, css, open_tab }
+import ../steps { open_roommates, owners_of, pay_part }
+
+with test_tabs
+
+const from_maya = "Maya pays Jonas $1,120.50"
+const from_noor = "Noor pays Jonas $66.75"
+
+const will_forget =
+  "The page will forget this money, so you'll have to return it or enter it again."
+
+const has_changed = "This settlement has changed since you were asked, so it wasn't taken back."
+const not_the_latest = "Only the latest settlement can be taken back."
+
+fn saved(tab: BrowserTab) -> Text? { tab.stored(:local, "whose-sofa") }
+
+// Presses Take back, and returns the payments that the question lists.
+fn ask(tab: BrowserTab) -> List<Text> {
+  tab.click("Take back")
+  tab.texts(css("dialog li"))
+}
+
+fn after_jonas_moves() -> BrowserTab {
+  tab = open_roommates()
+  for label in ["Move out: Jonas", "Record settlement"] { tab.click(label) }
+  tab
+}
+
+test "the question says who has paid whom how much in all, and that this will be forgotten" {
+  tab = after_jonas_moves()
+  for (payment, part) in [(from_maya, "500"), (from_maya, "100"), (from_noor, "16.75")] {
+    pay_part(tab, payment, part)
+  }
+
+  tab.click(from_noor)
+  before = saved(tab)
+  expect ask(tab) == ["Maya has paid Jonas $600.00.", "Noor has paid Jonas $66.75."]
+  expect tab.is_visible(will_forget)
+  tab.click("Cancel")
+  expect saved(tab) == before
+  for label in ["Take back", "Take it back"] { tab.click(label) }
+  expect owners_of(tab, "TV") == ["Maya 1/2", "Jonas 1/2"]
+}
+
+test "with nothing paid, the question doesn't speak of money" {
+  tab = after_jonas_moves()
+  expect ask(tab).is_empty()
+  expect tab.texts(css("dialog p")) == ["Every share and thing goes back to how it was."]
+}
+
+test "a settlement that's ticked in another tab stays, until the question has shown that" {
+  (first, second) = (open_tab("/?settlement=3"), open_tab("/?settlement=3"))
+  expect ask(first) == ["Maya has paid Theo $272.00."]
+  second.click("Jonas pays Theo $107.00")
+  before = saved(second)
+  first.click("Take it back")
+  expect first.is_visible(has_changed) and saved(first) == before
+
+  expect ask(first) == ["Maya has paid Theo $272.00.", "Jonas has paid Theo $107.00."]
+  first.click("Take it back")
+  expect first.texts(css(".settlements h3")) == ["Jonas buys in", "Priya moves out"]
+}
+
+test "a settlement that another tab has followed with its own is no longer the latest" {
+  first = open_tab("/?settlement=3")
+  first.click("Take back")
+  before = saved(after_jonas_moves())
+  first.click("Take it back")
+  expect first.is_visible(not_the_latest) and saved(first) == before
+}
