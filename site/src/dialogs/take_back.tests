@@ -1,5 +1,5 @@
 import test_tabs { BrowserTab, css, open_tab }
-import ../steps { open_roommates, owners_of, pay_part }
+import ../steps { Step, follow, open_roommates, owners_of, pay_part }
 
 with test_tabs
 
@@ -67,4 +67,84 @@ test "a settlement that another tab has followed with its own is no longer the l
   before = saved(after_jonas_moves())
   first.click("Take it back")
   expect first.is_visible(not_the_latest) and saved(first) == before
+}
+
+// What has been done to a payment: its parts in dollars, and then the presses of its checkbox.
+data Paying { parts: List<Int> = [], presses: Int = 0 }
+
+const payings = [
+  Paying {},
+  Paying { parts: [10, 20] },
+  Paying { presses: 1 },
+  Paying { parts: [10], presses: 1 },
+  Paying { presses: 2 },
+  Paying { parts: [10], presses: 2 },
+]
+
+test "however its payments stand, the question lists just the money that has changed hands" {
+  set_time_limit(240s)
+  tab = after_jonas_moves()
+  var expected = List<Text>()
+  for (payer, whole) in [("Maya", "$1,120.50"), ("Noor", "$66.75")] {
+    (paying, payment) = (each(payings), "{payer} pays Jonas {whole}")
+    for part in paying.parts { pay_part(tab, payment, "{part}") }
+    for _ in 0..paying.presses { tab.click(payment) }
+    if paying.presses == 1 {
+      expected.push("{payer} has paid Jonas {whole}.")
+    } else if not paying.parts.is_empty() {
+      expected.push("{payer} has paid Jonas ${paying.parts.sum()}.00.")
+    }
+  }
+
+  expect ask(tab) == expected
+  expect tab.has_text(css("dialog"), "money") == not expected.is_empty()
+}
+
+// `answer` is what the first tab then says.
+data Meanwhile { steps: List<Step>, answer: Text }
+
+const record_part: List<Step> = [
+  :click("Record a part: {from_maya}"),
+  :fill("Amount", "40"),
+  :click("Record part"),
+]
+
+const take_it_back: List<Step> = [:click("Take back"), :click("Take it back")]
+const record_settlement = Step.click("Record settlement")
+
+const changes_meanwhile = [
+  Meanwhile { steps: [:click(from_noor)], answer: has_changed },
+  Meanwhile { steps: record_part, answer: has_changed },
+  Meanwhile {
+    steps: [:click("Remove $500.00 paid on Mar 1, 2027: {from_maya}")],
+    answer: has_changed,
+  },
+  Meanwhile { steps: [:click("Carried out: Reading chair")], answer: has_changed },
+  Meanwhile { steps: take_it_back, answer: has_changed },
+  Meanwhile {
+    steps: take_it_back + [:click("Roommates"), :click("Move out: Noor"), record_settlement],
+    answer: has_changed,
+  },
+  Meanwhile {
+    steps: [:click("Settlements"), :click("Combine payments"), record_settlement],
+    answer: not_the_latest,
+  },
+  Meanwhile {
+    steps: [:click("Settlements"), :click("Theo moves out"), :click("Jonas pays Theo $107.00")],
+    answer: "The settlement was taken back.",
+  },
+]
+
+test "whatever another tab does, a settlement is taken back only as the question showed it" {
+  set_time_limit(240s)
+  change = each(changes_meanwhile)
+  first = after_jonas_moves()
+  pay_part(first, from_maya, "500")
+  first.click("Take back")
+  second = open_tab("/?settlement=4")
+  follow(second, change.steps)
+  before = saved(second)
+  first.click("Take it back")
+  expect first.is_visible(change.answer)
+  expect (saved(first) == before) == [has_changed, not_the_latest].has(change.answer)
 }
