@@ -61,6 +61,7 @@ Parts and combinations (household.stet, from claims in ledger.stet and payments.
 - **A part is accepted just when it's from one cent to what's left** of an open payment, and takes exactly that much off it. Removing one puts that much back, and is refused unless the payment is open.
 - **Any two or more open payments can be combined,** up to ten billion in all. That adds one settlement, which carries just what was left of them, and changes nothing else.
 - **A combination's list is short.** Going by the chosen payments alone, only those who owe pay, and only those who are owed are paid. There are fewer payments than people with something to settle, and never more than were chosen.
+- **Taking a settlement back forgets only the money that's listed as paid on it.** That list has each of its payments with a tick or a part, and all that was paid on it. What anyone owes overall changes by that and by the settlement's own debts, and by nothing else. Showing the list in the question is only tested (settlement.stet).
 - **A combination can be taken back just when** it's the latest settlement and none of its payments has a tick or a part. The earlier settlements are then just as they were.
 
 What the dialogs propose:
@@ -72,7 +73,7 @@ What the dialogs propose:
 
 ### Where the proofs stop
 
-- **Taking a settlement back forgets what was paid on it.** The rules about money cover only the settlements that still stand. So if it's recorded again, it asks for the whole amount again. A combination can't be taken back while anything is paid on it.
+- **Taking a settlement back forgets what was paid on it.** The rules about money cover only the settlements that still stand. So if it's recorded again, it asks for the whole amount again, and what was paid has to be returned or entered again. A combination can't be taken back while anything is paid on it.
 - **Saved data and backups are checked as they're loaded,** for the four rules in SPEC.md and that no cent is asked for twice or forgotten. One that breaks any of those isn't read. One that was edited by hand can still have an unfair deal, an agreed value that doesn't match its debts, a long list of payments, or a history that doesn't match its shares.
 - **A thing is out of the home once its leaving is recorded,** even for a later date.
 - **A loan can be edited into a purchase** until it has been given back, and can then be bought out like any other thing.
@@ -82,6 +83,7 @@ What the dialogs propose:
 ### What's only tested
 
 - That someone counts as gone from their moving day on. Apart from who's ticked as a buyer, the proofs take that from the same function as the code does.
+- That the question before taking back shows what's been paid, and says so if another tab has changed the settlement.
 - That a settlement other than a combination can be taken back, and that a leaver then gets back the moving day that they had before.
 - Which thing and date are named when a settlement is dated too early, and that a household whose settlements are out of order still opens.
 - Who gets an odd cent, and that up to five people get the fewest payments possible.
@@ -138,9 +140,10 @@ Random histories are also compared with a plain model. model.tests makes one dea
 - A combined payment keeps its agreed amount and its parts, and can't be ticked. A combination's own payments are like any others.
 - A combination moves no shares, limits no later date, and leaves archived people archived.
 - Neither a part nor a combination is recorded if one of its payments has changed since the dialog was opened. A change to any other payment doesn't matter.
+- Before a settlement is taken back, the question lists each payment with anything paid on it, and says that the page will forget that money, or of a combination, that it's refused. With nothing paid, it doesn't speak of money. If the settlement changes in another tab meanwhile, even by a tick on something to carry out, it isn't taken back, and the page says that it has changed.
 - Taking a combination back reopens the old payments just as they were. It's refused while one of its own payments has a tick or a part. Any other settlement can be taken back whatever has been paid, and its parts go with it.
 - Saved data or a backup is damaged if it asks for a cent twice or forgets one, or if a combination doesn't balance. So is one whose parts come to the whole of a payment, since the page saves that as a tick.
 
 ## Stet's parts
 
-The page uses the look, icons, avatar, dialog, toasts, tabs, menus, tooltips, shortcuts, uploads, extra/data_table and extra/undo. It leaves out combobox's MultiSelect, since a home has so few people that a row of checkboxes shows them all and takes one press. The payments to combine are rows of checkboxes and not a data table, so that they look like the new list beside them. An agreed value's field holds text, which agreed.stet reads, since a field that's tied to an amount can't tell a mistake from an empty field. Stet has no part for charts here, so the value graph and the timeline are drawn by hand.
+The page uses the look, icons, avatar, dialog, toasts, tabs, menus, tooltips, shortcuts, uploads, extra/data_table and extra/undo. It leaves out combobox's MultiSelect, since a home has so few people that a row of checkboxes shows them all and takes one press. The payments to combine are rows of checkboxes and not a data table, so that they look like the new list beside them. An agreed value's field holds text, which agreed.stet reads, since a field that's tied to an amount can't tell a mistake from an empty field. So does the rate's, which has to keep a mistake. The question before taking back is a dialog like the forms, since `dialog.confirm` has no place for a list, or for the warning of unsaved changes. Stet has no part for charts here, so the value graph and the timeline are drawn by hand.

@@ -1,6 +1,5 @@
 // Whose Sofa? is a register of what roommates bought together.
 import site
-import widgets/dialog
 import widgets/shortcuts
 import widgets/toasts
 import widgets/tooltips
@@ -44,7 +43,6 @@ view Page() {
       <CurrentScreen/>
     </main>
     <CurrentDialog/>
-    <dialog.ConfirmDialog/>
     <toasts.ToastList/>
     <tooltips.Tooltips/>
   </div>

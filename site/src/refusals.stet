@@ -41,6 +41,8 @@ pub fn explain(refusal: Refusal) -> Text {
     }
     :nothing_to_settle => "There's nothing to settle yet."
     :not_the_latest => "Only the latest settlement can be taken back."
+    :settlement_changed =>
+      "This settlement has changed since you were asked, so it wasn't taken back."
     :not_open => "That payment is no longer open."
     :bad_part(left) =>
       "A part can be from {amount(1)} to {amount(left)}, which is what's left to pay."

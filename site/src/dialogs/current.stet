@@ -11,6 +11,7 @@ import ./move_out_form { MoveOutForm }
 import ./part_form { PartForm }
 import ./part_with_form { PartWithForm }
 import ./person_form { PersonForm }
+import ./take_back { TakeBackQuestion }
 
 pub type Request =
   | add_person
@@ -22,6 +23,7 @@ pub type Request =
   | buy_in(PersonId)
   | pay_part(settlement: Int, position: Int)
   | combine
+  | take_back(settlement: Int)
   | new_household
   | rename_household
   | restore
@@ -51,6 +53,7 @@ pub view CurrentDialog() {
       on.close={close()}
     />
     :combine => <CombineForm on.close={close()}/>
+    :take_back(number) => <TakeBackQuestion number={number} on.close={close()}/>
     :new_household => <HouseholdForm is_new on.close={close()}/>
     :rename_household => <HouseholdForm is_new={false} on.close={close()}/>
     :restore => <RestoreDialog on.close={close()}/>

@@ -11,6 +11,7 @@ pub view FormDialog(
   can_accept: Bool = true,
   accepts_on_enter: Bool = true,
   is_wide: Bool = false,
+  is_destructive: Bool = false,
   children: view(),
   on.accept,
   on.close,
@@ -27,11 +28,12 @@ pub view FormDialog(
       <UnsavedWarning/>
       <footer>
         if problem is some(message) { <p class="problem" role="alert">{message}</p> }
-        <button type="button" on.click={on.close()}>"Cancel"</button>
+        <button type="button" autofocus={is_destructive} on.click={on.close()}>"Cancel"</button>
+        tone: HtmlName = if is_destructive { "danger" } else { "primary" }
         if accepts_on_enter {
-          <button class="primary" disabled={not can_accept}>{accept}</button>
+          <button class={tone} disabled={not can_accept}>{accept}</button>
         } else {
-          <button type="button" class="primary" disabled={not can_accept} on.click={on.accept()}>
+          <button type="button" class={tone} disabled={not can_accept} on.click={on.accept()}>
             {accept}
           </button>
         }

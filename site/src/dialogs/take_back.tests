@@ -148,3 +148,22 @@ test "whatever another tab does, a settlement is taken back only as the question
   expect first.is_visible(change.answer)
   expect (saved(first) == before) == [has_changed, not_the_latest].has(change.answer)
 }
+
+test "the question about a combination that's paid on lists that, and doesn't offer to forget it" {
+  tab = after_jonas_moves()
+  for label in ["Settlements", "Combine payments", "Record settlement"] { tab.click(label) }
+  expect ask(tab).is_empty() and not tab.has_text(css("dialog"), "money")
+  tab.click("Cancel")
+  pay_part(tab, "Noor pays Theo $66.75", "5")
+  expect ask(tab) == ["Noor has paid Theo $5.00."] and not tab.is_visible(will_forget)
+  expect tab.has_text(css("dialog"), "This combination can't be taken back while")
+}
+
+test "Enter, Escape and the browser's Back all decline the question" {
+  tab = after_jonas_moves()
+  before = saved(tab)
+  tab.click("Take back")
+  way = each("enter", "escape", "back")
+  if way == "back" { tab.back() } else { tab.press(way) }
+  expect tab.count(css("dialog")) == 0 and saved(tab) == before
+}

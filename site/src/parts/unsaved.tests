@@ -142,6 +142,7 @@ const ways_to_dialogs: List<List<Text>> = [
   ["Move out: Jonas"],
   ["Add a roommate"],
   ["Household", "Restore a backup"],
+  ["Settlements", "Theo moves out", "Take back"],
 ]
 
 test "an open dialog has the warning in view, clear of its buttons, and its backup works" {

@@ -6,7 +6,7 @@ import ./deal { BadDeal, Deal, a_value_moves_no_share, is_outcome, makes_sense }
 import ./item { Item, ItemId, Kind }
 import ./ledger { cents_left, combined_into, is_accounted_for, left_of, standing }
 import ./money { Cents, Price }
-import ./payments { Part, is_short_for, max_amount }
+import ./payments { Part, is_short_for, max_amount, net }
 import ./person { Person, PersonId, Stay }
 import ./settlement {
   Due, Line, Occasion, PaymentId, Settlement, is_fair_line, is_tried_out, records_value,
@@ -34,6 +34,7 @@ pub type Refusal =
   | backdated(ItemId, last_dealt_on: Date)
   | nothing_to_settle
   | not_the_latest
+  | settlement_changed
   | not_open
   | bad_part(left: Cents)
   | unknown_part
@@ -530,6 +531,16 @@ pub fn Household.take_back(edit self, settlement: Settlement) {
       sets_moving_day(leaver, planned, old @people, @people)
     } else {
       @people == old @people
+    }
+  }
+
+  // Besides the settlement's own debts, all that anyone's standing loses is what `paid_so_far`
+  // lists.
+  claim if succeeds and old @settlements.last() is some(latest) {
+    every person: PersonId {
+      owed = net(latest.lines.flat_map(line => line.debts), person)
+      standing(@settlements, person)
+        == standing(old @settlements, person) - owed + net(latest.paid_so_far(), person)
     }
   }
 

@@ -235,6 +235,23 @@ pub spec fn Settlement.received_by(self, person: PersonId) -> Int {
   range_list(0, @payments.size).sum(at => effect(@payments[at], @paid_on(at), person))
 }
 
+// Each payment with anything paid on it, with all that's been paid as its amount.
+pub fn Settlement.paid_so_far(self) -> List<Payment> {
+  claim result.map(paid => (paid.from, paid.to, Int(paid.amount)))
+    == range_list(0, @payments.size)
+      .filter(at => @paid_on(at) > 0)
+      .map(at => (@payments[at].from, @payments[at].to, @paid_on(at)))
+  claim every person: PersonId { net(result, person) == @received_by(person) }
+
+  var all = List<Payment>()
+  for position, payment in @payments {
+    paid = payment.amount - (@rest_of(position)?.amount else 0)
+    if paid > 0 { all.push(Payment { ..payment, amount: paid }) }
+  }
+
+  all
+}
+
 // What's left of a payment after its parts. It's none for one that's ticked, or isn't there.
 pub fn Settlement.rest_of(self, position: Int) -> Payment? {
   claim never panics

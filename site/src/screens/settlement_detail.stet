@@ -1,7 +1,6 @@
 // One settlement: its payments and its things to tick off, and how it was worked out.
 import icons { Icon }
 import locale
-import widgets/dialog
 import widgets/toasts
 import ../dialogs/current
 import ../parts/receipt { ParcelRow, PaymentRow }
@@ -25,7 +24,7 @@ pub view SettlementDetail(number: Int, settlement: Settlement) {
     </hgroup>
     <div class="row screen-only">
       if number == store.home.settlements.size - 1 {
-        <button class="ghost" on.click={take_back(settlement)}>
+        <button class="ghost" on.click={current.open(:take_back(number))}>
           <Icon name={icons.rotate_ccw}/>"Take back"
         </button>
       }
@@ -174,25 +173,5 @@ action copy_message(message: Text) {
     toasts.show("Copied.", kind: :success)
   } else {
     toasts.show("This browser wouldn't copy it.", kind: :error)
-  }
-}
-
-action take_back(settlement: Settlement) {
-  skip if running
-
-  is_sure = await dialog.confirm(
-    "Take this settlement back?",
-    detail: if settlement.occasion is :combination(_) {
-      "The payments that it replaced will be open again, just as they were."
-    } else {
-      "Every share and thing goes back to how it was. Any money that was paid is for you to return."
-    },
-    accept: "Take it back",
-    is_destructive: true,
-  )
-
-  if is_sure and attempt(home => home.take_back(settlement)) {
-    screen.go(:settlements)
-    store.announce("The settlement was taken back.")
   }
 }
