@@ -237,3 +237,65 @@ test "a new date unticks someone who wasn't here then, unless they were ticked b
   tab.type("Moving day", "2027-03-01")
   expect ticked(tab, "Sofa", ["Jonas", "Noor", "Zed"]) == ["Jonas", "Zed"]
 }
+
+const has_changed = "This has changed since the form was opened. Cancel, and open it again."
+
+fn set_jonas_moving_day(tab: BrowserTab, day: Str) {
+  tab.click("Edit Jonas")
+  tab.type("Moved out", day)
+  tab.click("Save")
+}
+
+// Presses the dialog's button, if it can be pressed.
+fn try_to_record(tab: BrowserTab) {
+  if tab.is_enabled("Record settlement") { tab.click("Record settlement") }
+}
+
+// Jonas's move-out is open in the first tab, at 1 April.
+fn two_tabs_at_april() -> (BrowserTab, BrowserTab) {
+  first = open_roommates()
+  set_jonas_moving_day(first, "2027-04-01")
+  first.click("Move out: Jonas")
+  (first, open_roommates())
+}
+
+test "a move-out doesn't erase a moving day that another tab has corrected" {
+  (first, second) = two_tabs_at_april()
+  set_jonas_moving_day(second, "2027-06-01")
+  try_to_record(first)
+  expect problem(first) == has_changed
+  first.click("Cancel")
+  expect first.is_visible("Sep 1, 2025 to Jun 1, 2027")
+  for label in ["Move out: Jonas", "Record settlement"] { first.click(label) }
+  expect payments(first) == ["Maya pays Jonas $1,064.50", "Noor pays Jonas $64.50"]
+}
+
+test "a move-out isn't recorded over another tab's, for another day" {
+  (first, second) = two_tabs_at_april()
+  second.click("Move out: Jonas")
+  second.type("Moving day", "2027-05-01")
+  second.click("Record settlement")
+  try_to_record(first)
+  expect problem(first) == has_changed
+  first.click("Cancel")
+  expect first.is_visible("Sep 1, 2025 to May 1, 2027")
+  first.click("Settlements")
+  expect first.count(css(".settlements h3", text: "Jonas moves out")) == 1
+}
+
+test "a move-out is recorded though another tab has renamed a buyer" {
+  (first, second) = (start_jonas_move(), open_roommates())
+  second.click("Edit Noor")
+  second.type("Name", "Nora")
+  second.click("Save")
+  first.click("Record settlement")
+  expect first.texts(css("h1")) == ["Jonas moves out"]
+  expect payments(first) == ["Maya pays Jonas $1,120.50", "Nora pays Jonas $66.75"]
+}
+
+test "a move-out doesn't turn into a settling up when another tab gives a past moving day" {
+  first = start_jonas_move()
+  set_jonas_moving_day(open_roommates(), "2027-02-01")
+  try_to_record(first)
+  expect problem(first) == has_changed and first.is_visible("Jonas is moving out")
+}
