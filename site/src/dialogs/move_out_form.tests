@@ -1,4 +1,4 @@
-import test_tabs { BrowserTab, css }
+import test_tabs { BrowserTab, css, open_tab }
 import ../steps {
   add_roommate, open_roommates, owners_of, parcels, payments, problem, start_own_household,
 }
@@ -298,4 +298,29 @@ test "a move-out doesn't turn into a settling up when another tab gives a past m
   set_jonas_moving_day(open_roommates(), "2027-02-01")
   try_to_record(first)
   expect problem(first) == has_changed and first.is_visible("Jonas is moving out")
+}
+
+// None, one that makes the dialog a settling up, and two that lie ahead.
+const moving_days: List<Text> = ["", "2027-02-01", "2027-04-01", "2027-06-01"]
+
+test "whatever the moving day was and becomes, the dialog records just if it's still the same" {
+  set_time_limit(240s)
+  (before, after, is_heard) = (each(moving_days), each(moving_days), each(true, false))
+  tab = open_roommates()
+  set_jonas_moving_day(tab, before)
+  tab.click(if before == "2027-02-01" { "Settle up with Jonas" } else { "Move out: Jonas" })
+
+  // The other tab always corrects the day that he moved in. A frozen tab doesn't hear of its save.
+  other = open_tab("/?show=roommates", browser: "phone")
+  other.click("Edit Jonas")
+  other.type("Moved in", "2025-08-15")
+  other.type("Moved out", after)
+  other.click("Save")
+  saved = other.stored(:local, "whose-sofa")
+  tab.store(:local, "whose-sofa", saved, is_heard: is_heard)
+
+  try_to_record(tab)
+  expect tab.is_visible("The settlement is recorded.") == (after == before)
+  expect (tab.stored(:local, "whose-sofa") == saved) == (after != before)
+  expect (problem(tab) == has_changed) == (after != before)
 }

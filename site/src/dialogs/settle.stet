@@ -6,7 +6,7 @@ import ../parts/receipt { ParcelRow, PaymentRow }
 import ../refusals { attempt, explain }
 import ../rules/agreed { Valuation, with_values }
 import ../rules/deal { Deal, try_out }
-import ../rules/household { Proposal }
+import ../rules/household { Proposal, settle_as_seen }
 import ../rules/item { Item, ItemId }
 import ../rules/money { Price, max_price }
 import ../rules/payments { Payment }
@@ -22,11 +22,13 @@ pub type Draft = ready(Proposal) | incomplete(Text)
 pub type Preview = shown(Settlement) | problem(Text)
 
 pub view SettleDialog(title: Str, draft: Draft, children: view(), on.close) {
+  var seen = store.home
   live preview = preview_of(draft)
 
   fn record() {
     :ready(proposal) = copy draft else return
-    if not attempt(home => home.settle(proposal)) { return }
+    seen_home = @seen
+    if not attempt(home => settle_as_seen(edit home, seen_home, proposal)) { return }
     on.close()
     show_recorded()
   }

@@ -121,6 +121,8 @@ fn are_active(people: [Person], ids: [PersonId]) -> Bool { ids.all(id => is_acti
 
 pub fn Household.person(self, id: PersonId) -> Person? { @people.get(Int(id)) }
 
+pub fn Household.moving_day(self, id: PersonId) -> Date? { @person(id)?.stay.moved_out }
+
 pub fn Household.holds_anything(self, id: PersonId) -> Bool {
   claim result == any _, item in @items { item.holders().has(id) }
 
@@ -444,6 +446,23 @@ pub fn Household.preview(self, proposal: Proposal) -> Settlement {
   var trial = copy self
   trial.settle(proposal)
   trial.settlements.pop() else panic("a settlement was just added")
+}
+
+// Records the proposal of a dialog that was opened when the household was as in `seen`.
+pub fn settle_as_seen(edit home: Household, seen: Household, proposal: Proposal) {
+  // No moving day that was saved meanwhile is replaced.
+  claim every id: PersonId {
+    saved = old home.moving_day(id)
+    saved == seen.moving_day(id) or home.moving_day(id) == saved
+  }
+
+  // A new moving day for the leaver stops it, and nothing else that `settle` would accept does.
+  spec is_outdated = proposal.occasion is :move_out(leaver, _) | :settle_up(leaver)
+    and old home.moving_day(leaver) != seen.moving_day(leaver)
+  claim succeeds == (old home.accepts(proposal) and not is_outdated)
+  claim if fails { identical(home, old home) }
+
+  home.settle(proposal)
 }
 
 // Replaces some open payments with a list that comes to the same.
