@@ -66,6 +66,7 @@ Parts and combinations (household.stet, from claims in ledger.stet and payments.
 
 What the dialogs propose:
 
+- **No settlement replaces a moving day that has changed since its dialog was opened.** A move-out or a settling up is refused if the leaver's has, and no other change adds a reason to refuse it. That the dialog remembers the household as it opened is only tested (household.stet).
 - **A move-out forgets none of the leaver's shares,** unless it's left for later. Of a thing that stays, only the leaver's share is bought, and only by people who haven't left by the settlement's date. Only the leaver's loans go back (move_out.stet).
 - **Nobody is ticked as a buyer for you unless they live here** on the settlement's date, and haven't left by today. At first, the ticks are the thing's other owners among those people, or all of them if none is an owner. Anyone else who's billed for a share was ticked by hand (move_out.stet).
 - **A newcomer is offered only what's for sale:** a shared thing that's in the home on the buy-in's date, or a share in one whose owner has left by then. Whatever they choose, nobody else is made to buy (buy_in.stet).
@@ -107,6 +108,7 @@ Random histories are also compared with a plain model. model.tests makes one dea
 - A month is full when the day of the purchase comes round. If a month has no such day, it's full on the 1st of the next. So a month from 31 January is full on 1 March, and two months on 31 March.
 - A share is bought at the thing's value on the settlement's date, unless another is agreed (below). Settling up with someone who left earlier starts at today's value, and the date can be changed.
 - A settlement that's dated ahead takes effect at once, and settlements apply in the order that they're recorded. Editing someone's dates moves no shares.
+- A move-out or a settling up isn't recorded if the leaver's moving day has changed since its dialog was opened, and the dialog says so. Other changes don't stop it, and its preview follows them.
 - A settlement that's dated before another for one of its things can't be recorded. The dialog names the thing with the latest such date, and says to choose that date or later, or to take that settlement back, which lifts the limit. Any that were recorded after it have to be taken back first. A saved household whose settlements are out of order still opens and restores, with its amounts unchanged.
 - If there's nobody to tick as a buyer, the dialog asks who buys. Anyone who isn't archived and hasn't left by the settlement's date can be ticked by hand, even before they move in. A new date keeps those ticks while they're possible, and drops any other that's for someone who doesn't live here then.
 - A new date in a buy-in can change what's offered and chosen.

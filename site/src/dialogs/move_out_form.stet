@@ -20,7 +20,7 @@ table label_of(fate: Fate) -> Str {
 }
 
 pub view MoveOutForm(leaver: PersonId, on.close) {
-  live last_day = store.home.person(leaver)?.stay.moved_out
+  var last_day = store.home.moving_day(leaver)
   live has_left = @last_day is some(last) and last <= store.today
   var day: Date? = if @has_left { store.today } else { @last_day else store.today }
   var answers = Map<ItemId, Answer>()

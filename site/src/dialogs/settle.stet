@@ -6,7 +6,7 @@ import ../parts/receipt { ParcelRow, PaymentRow }
 import ../refusals { attempt, explain }
 import ../rules/agreed { Valuation, with_values }
 import ../rules/deal { Deal, try_out }
-import ../rules/household { Proposal, settle_as_seen }
+import ../rules/household { Household, Proposal, settle_as_seen }
 import ../rules/item { Item, ItemId }
 import ../rules/money { Price, max_price }
 import ../rules/payments { Payment }
@@ -23,7 +23,7 @@ pub type Preview = shown(Settlement) | problem(Text)
 
 pub view SettleDialog(title: Str, draft: Draft, children: view(), on.close) {
   var seen = store.home
-  live preview = preview_of(draft)
+  live preview = preview_of(draft, @seen)
 
   fn record() {
     :ready(proposal) = copy draft else return
@@ -180,10 +180,15 @@ fn outcome_of(deal: Deal?, item: Item, day: Date, valuation: Valuation) -> (Item
   (after, if valuation is :invalid { [] } else { debts })
 }
 
-fn preview_of(draft: Draft) -> Preview {
+fn preview_of(draft: Draft, seen: Household) -> Preview {
   match draft {
-    :ready(proposal) =>
+    :ready(proposal) => {
+      store.home.check_leaver_unchanged(seen, proposal.occasion) catch refusal {
+        return :problem(explain(refusal))
+      }
+
       :shown(store.home.preview(proposal) catch refusal { return :problem(explain(refusal)) })
+    }
     :incomplete(message) => :problem(message)
   }
 }

@@ -461,8 +461,16 @@ pub fn settle_as_seen(edit home: Household, seen: Household, proposal: Proposal)
     and old home.moving_day(leaver) != seen.moving_day(leaver)
   claim succeeds == (old home.accepts(proposal) and not is_outdated)
   claim if fails { identical(home, old home) }
+  claim if succeeds and (old home).settled(proposal) returns some(after) { identical(home, after) }
 
+  home.check_leaver_unchanged(seen, proposal.occasion)
   home.settle(proposal)
+}
+
+pub fn Household.check_leaver_unchanged(self, seen: Household, occasion: Occasion) fails Refusal {
+  if occasion is :move_out(leaver, _) | :settle_up(leaver) {
+    check_unchanged(seen.moving_day(leaver), @moving_day(leaver))
+  }
 }
 
 // Replaces some open payments with a list that comes to the same.
