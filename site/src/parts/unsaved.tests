@@ -171,3 +171,29 @@ test "a change that isn't saved is warned of beside saved text that can't be rea
   expect is_warning(tab) and tab.downloads()[0].text() == "not JSON"
   expect tab.downloads()[1].text().contains("Zed")
 }
+
+const later_changes: List<List<Text>> = [
+  ["Move out: Jonas", "Record settlement"],
+  ["Edit Jonas", "Save"],
+  ["Settlements", "Theo moves out", "Take back", "Take it back"],
+  ["Undo last change"],
+  ["Redo"],
+]
+
+test "a tab with unsaved changes never erases what another has saved since, and goes on warning" {
+  set_time_limit(120s)
+  tab = with_zed_unsaved()
+  for name in ["Yan", "Xia"] { add_roommate(tab, name, "2027-03-01") }
+  tab.click("Undo last change")
+  tab.set_storage_full(false)
+  other = open_roommates()
+  other.click("Edit Jonas")
+  other.type("Moved out", "2027-06-01")
+  other.click("Save")
+  saved = other.stored(:local, "whose-sofa")
+
+  for label in each(later_changes) { tab.click(label) }
+  expect tab.stored(:local, "whose-sofa") == saved and is_warning(tab)
+  tab.click(rescue)
+  expect tab.downloads()[0].text().contains("Zed")
+}
