@@ -20,7 +20,7 @@ A first visit shows an example household to play with. **Start your own** replac
 
 It's all saved in this browser, and nowhere else. The Household menu downloads and restores a backup, and refuses a file that lacks any part of one, or has a part that it doesn't know. Undo goes back 50 steps at most, and lasts until a reload or a change in another tab. The latest settlement can be taken back later too. A form isn't saved if what it edits has changed since it was opened.
 
-If the browser's storage is full or blocked, the page keeps your changes until a reload, and a warning stays in view on every screen and in every dialog. It can't be dismissed, and isn't printed. Its **Download backup** includes the unsaved changes. Each later change tries to save them all, and the warning goes once that works.
+If the browser's storage is full or blocked, the page keeps your changes until a reload, and a warning stays in view on every screen and in every dialog. It can't be dismissed, and isn't printed. Its **Download backup** includes the unsaved changes. Each later change tries to save them all, and the warning goes once that works. But if another tab saves meanwhile, or what was saved is cleared, this tab saves nothing more, so as not to erase anything, and goes on warning. Download its backup and reload, and then restore that if it's the one to keep.
 
 A browser that's killed can lose the last minute's changes. If what was saved can't be read, the page says so and shows the example. **Download what was saved,** in that warning, gives a file with exactly the unread text, and changes nothing. The next change sets the text aside and ends the warning, and the Household menu then offers the same for as long as the browser keeps it. If other texts can't be read later, that item gives the last to be set aside, and the menu lists each older one below it.
 
@@ -96,7 +96,7 @@ What the dialogs propose:
 - How a typed value is read, that the dialogs keep it and pass it on, and that it survives a reload and a backup.
 - That older households open with their ticks, parts and combinations as they were.
 - That saved text which can't be read can be downloaded.
-- That the page warns for as long as a change is unsaved.
+- That the page warns for as long as a change is unsaved, and that such a tab doesn't erase another's save.
 - Each owner's stake, the loose ends, the charts, and all that the page shows, saves and undoes.
 
 Random histories are also compared with a plain model. model.tests makes one deal at a time, and history.tests has several to a settlement, on days that are often at a month's end, with loans, move-outs, buy-ins, archiving, new rates and taking back. Both have agreed values. ledger_model.tests has ticks, parts and combinations.

@@ -48,14 +48,18 @@ pub fn change(make_change: pure fn(edit Household) fails Refusal) fails Refusal 
 pub fn step_back() {
   announce.stop()
   var restored = copy @home
-  if @history.undo(edit restored) { @slot.set(restored) }
+  if @history.undo(edit restored) { save(restored) }
 }
 
 pub fn step_forward() {
   announce.stop()
   var restored = copy @home
-  if @history.redo(edit restored) { @slot.set(restored) }
+  if @history.redo(edit restored) { save(restored) }
 }
+
+// While a change is unsaved, the slot doesn't hear other tabs. Its `set` would then erase what they
+// have saved, and its `change` goes on failing instead.
+fn save(restored: Household) { @slot.change(saved => saved = copy restored) }
 
 // Says what the latest change was, and offers to undo it. Any later change withdraws the offer.
 pub action announce(message: Text) {

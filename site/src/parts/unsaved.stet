@@ -6,7 +6,7 @@ pub view UnsavedWarning() {
   if not store.is_unsaved { return }
   <p class="unsaved screen-only" role="alert">
     <b>"Your latest changes aren't saved."</b>
-    " This browser's storage is full or blocked, so a reload would lose them. "
+    " A reload would lose them. This browser's storage may be full, or another tab may have saved since. "
     <button type="button" class="small" on.click={download_backup()}>"Download backup"</button>
   </p>
 }
