@@ -109,7 +109,7 @@ dialog.form-dialog.wide { width: min(66rem, 100vw - 1rem) }
 
 .unsaved button { margin-inline-start: 0.25rem; background: var(--card) }
 .shell > .unsaved { position: sticky; top: 3.25rem; z-index: 5 }
-.shell:has(dialog .unsaved) > .unsaved { visibility: hidden }
+.unsaved:has(~ dialog .unsaved) { visibility: hidden }
 :root:has(.unsaved) { scroll-padding-top: 10rem }
 
 /* A radio button that's drawn as its label still takes the clicks and the keys. */
