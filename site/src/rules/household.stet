@@ -451,9 +451,9 @@ pub fn Household.preview(self, proposal: Proposal) -> Settlement {
 // Records the proposal of a dialog that was opened when the household was as in `seen`.
 pub fn settle_as_seen(edit home: Household, seen: Household, proposal: Proposal) {
   // No moving day that was saved meanwhile is replaced.
-  claim every id: PersonId {
-    saved = old home.moving_day(id)
-    saved == seen.moving_day(id) or home.moving_day(id) == saved
+  claim every at, person in old home.people {
+    saved = person.stay.moved_out
+    saved == seen.people.get(at)?.stay.moved_out or home.people[at].stay.moved_out == saved
   }
 
   // A new moving day for the leaver stops it, and nothing else that `settle` would accept does.
