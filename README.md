@@ -66,7 +66,7 @@ Parts and combinations (household.stet, from claims in ledger.stet and payments.
 
 What the dialogs propose:
 
-- **No settlement replaces a moving day that has changed since its dialog was opened.** A move-out or a settling up is refused if the leaver's has, and no other change adds a reason to refuse it. That the dialog remembers the household as it opened is only tested (household.stet).
+- **No settlement replaces a moving day that has changed since its dialog was opened.** A move-out or a settling up is refused if the leaver's has, and is otherwise accepted and recorded just as above. That the dialog remembers the household as it opened is only tested (household.stet).
 - **A move-out forgets none of the leaver's shares,** unless it's left for later. Of a thing that stays, only the leaver's share is bought, and only by people who haven't left by the settlement's date. Only the leaver's loans go back (move_out.stet).
 - **Nobody is ticked as a buyer for you unless they live here** on the settlement's date, and haven't left by today. At first, the ticks are the thing's other owners among those people, or all of them if none is an owner. Anyone else who's billed for a share was ticked by hand (move_out.stet).
 - **A newcomer is offered only what's for sale:** a shared thing that's in the home on the buy-in's date, or a share in one whose owner has left by then. Whatever they choose, nobody else is made to buy (buy_in.stet).
@@ -104,11 +104,11 @@ Random histories are also compared with a plain model. model.tests makes one dea
 ## The other rules
 
 - A thing loses a fixed percentage of its *price* each year, a twelfth for each full month, down to nothing. A new rate applies from the purchase, with no record of the old one, but never changes a past settlement.
-- A new thing's rate follows its picture, and that its name, until something is typed in the rate's field. From then on neither changes it. Anything there but a whole number from 0 to 100 stops Save, and no worth is shown for it. A loan ignores it.
+- A new thing's rate follows its picture, which its name suggests, until something is typed in the rate's field. From then on neither changes it. Anything there but a whole number from 0 to 100 stops Save, and no worth is shown for it. A loan ignores it.
 - A month is full when the day of the purchase comes round. If a month has no such day, it's full on the 1st of the next. So a month from 31 January is full on 1 March, and two months on 31 March.
 - A share is bought at the thing's value on the settlement's date, unless another is agreed (below). Settling up with someone who left earlier starts at today's value, and the date can be changed.
 - A settlement that's dated ahead takes effect at once, and settlements apply in the order that they're recorded. Editing someone's dates moves no shares.
-- A move-out or a settling up isn't recorded if the leaver's moving day has changed since its dialog was opened, and the dialog says so. Other changes don't stop it, and its preview follows them.
+- A move-out or a settling up isn't recorded if the leaver's moving day has changed since its dialog was opened, and the dialog says so. Its preview follows any other change, which doesn't stop it so long as its deals are still possible.
 - A settlement that's dated before another for one of its things can't be recorded. The dialog names the thing with the latest such date, and says to choose that date or later, or to take that settlement back, which lifts the limit. Any that were recorded after it have to be taken back first. A saved household whose settlements are out of order still opens and restores, with its amounts unchanged.
 - If there's nobody to tick as a buyer, the dialog asks who buys. Anyone who isn't archived and hasn't left by the settlement's date can be ticked by hand, even before they move in. A new date keeps those ticks while they're possible, and drops any other that's for someone who doesn't live here then.
 - A new date in a buy-in can change what's offered and chosen.
@@ -142,7 +142,7 @@ Random histories are also compared with a plain model. model.tests makes one dea
 - A combined payment keeps its agreed amount and its parts, and can't be ticked. A combination's own payments are like any others.
 - A combination moves no shares, limits no later date, and leaves archived people archived.
 - Neither a part nor a combination is recorded if one of its payments has changed since the dialog was opened. A change to any other payment doesn't matter.
-- Before a settlement is taken back, the question lists each payment with anything paid on it, and says that the page will forget that money, or of a combination, that it's refused. With nothing paid, it doesn't speak of money. If the settlement changes in another tab meanwhile, even by a tick on something to carry out, it isn't taken back, and the page says that it has changed.
+- Before a settlement is taken back, the question lists each payment with anything paid on it: who paid whom, and how much in all. It says that the page will forget that money, or if it's a combination's, that it can't be taken back. With nothing paid, it doesn't speak of money. If the settlement changes in another tab meanwhile, even by a tick on something to carry out, it isn't taken back, and the page says that it has changed.
 - Taking a combination back reopens the old payments just as they were. It's refused while one of its own payments has a tick or a part. Any other settlement can be taken back whatever has been paid, and its parts go with it.
 - Saved data or a backup is damaged if it asks for a cent twice or forgets one, or if a combination doesn't balance. So is one whose parts come to the whole of a payment, since the page saves that as a tick.
 

@@ -1,5 +1,7 @@
 # Reviews
 
+Each is of the commit that it names. All that these two found has since been fixed, or accepted by the owner, and README.md says what holds today.
+
 ## 9 January 2027, at 3902d77
 
 I drove the built page in Chromium. Each case starts from the example household, on that date, unless it says otherwise.
