@@ -126,3 +126,16 @@ test "a form keeps what another tab did while it was open, and is saved unless t
   expect saved(first) == saved(in_turn)
   expect problem(first).starts_with("This has changed since the form was opened.") == do_clash
 }
+
+test "Undo goes back 50 steps, and no further" {
+  set_time_limit(120s)
+  payment = "Jonas pays Theo $107.00"
+  tab = open_tab("/?settlement=3")
+  for _ in 0..55 { tab.click(payment) }
+  for _ in 0..50 {
+    expect tab.is_enabled("Undo last change")
+    tab.click("Undo last change")
+  }
+
+  expect tab.is_disabled("Undo last change") and tab.is_checked(payment)
+}

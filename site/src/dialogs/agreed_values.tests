@@ -154,6 +154,17 @@ test "what was typed outlasts other answers and dates, even if it's wrong" {
   expect tab.is_focused("TV: Agreed value") and debts_for(tab, "TV") == ["Maya owes Jonas $90.00"]
 }
 
+test "what was typed is read again when another tab changes the currency" {
+  tab = open_dialog("Move out: Jonas")
+  agree(tab, "TV", "€120")
+  expect problem(tab) == refusal_of("TV")
+  other = open_tab("/")
+  choose_from_menu(other, "Name and currency")
+  other.type("Currency", "EUR")
+  other.click("Save")
+  expect problem(tab) == "" and debts_for(tab, "TV") == ["Maya owes Jonas €60.00"]
+}
+
 test "a thing that the leaver has no share in takes a value once it leaves, and a loan never" {
   tab = open_dialog("Move out: Jonas")
   tab.click("1 thing that Jonas has no share in")

@@ -65,3 +65,13 @@ test "a buy-in can come before a settlement only for the things that it didn't t
   for label in ["Fridge: Pass", "Record settlement"] { tab.click(label) }
   expect payments(tab) == ["Noor pays Maya $52.22", "Noor pays Jonas $52.22"]
 }
+
+test "a choice gives way on a date that rules it out, and comes back with the date" {
+  tab = start_noors_buy_in()
+  for label in ["Pass on all", "Sofa: Theo's share"] { tab.click(label) }
+  expect payments(tab) == ["Noor pays Theo $231.00"]
+  tab.type("Value things as of", "2026-09-15")
+  expect payments(tab) == ["Noor pays Priya $262.50"]
+  tab.type("Value things as of", "2027-03-01")
+  expect payments(tab) == ["Noor pays Theo $231.00"]
+}

@@ -1,5 +1,5 @@
 import test_tabs { css, open_tab }
-import ../steps { Step, follow }
+import ../steps { Step, choose_from_menu, debts, follow, payments }
 
 with test_tabs
 
@@ -22,4 +22,15 @@ test "starting over warns after any change to the example, unless that was undon
   tab.reload()
   tab.click("Start your own")
   expect tab.count(css("dialog .alert.warning")) == if is_undone { 0 } else { 1 }
+}
+
+test "a new currency converts nothing, even in past settlements" {
+  tab = open_tab("/")
+  choose_from_menu(tab, "Name and currency")
+  tab.type("Currency", "EUR")
+  tab.click("Save")
+  expect tab.texts(css(".thing:first-child :is(h3, .amount)")) == ["Sofa", "€693.00"]
+  expect debts(tab) == ["Jonas still owes Theo €107.00."]
+  for label in ["Settlements", "Theo moves out"] { tab.click(label) }
+  expect payments(tab) == ["Maya pays Theo €272.00", "Jonas pays Theo €107.00"]
 }

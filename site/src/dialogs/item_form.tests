@@ -72,6 +72,63 @@ test "a loan needs a lender, and adds nothing to the total even if a price was t
   expect tab.is_visible("11 things, worth $2,878.50 today")
 }
 
+// What a thing's own screen says of its owners and their stakes.
+fn stakes(tab: BrowserTab) -> List<Text> { tab.texts(css(".owner-list :is(.name, .amount)")) }
+
+fn enter_desk(tab: BrowserTab) {
+  for label in ["Belongings", "Add a thing"] { tab.click(label) }
+  tab.type("What is it?", "Desk")
+  tab.type("Price", "300")
+  tab.type("Bought on", "2025-03-01")
+}
+
+test "someone who's archived isn't offered as a payer until they're brought back" {
+  tab = open_tab("/")
+  for label in ["Settle up with Priya", "Record settlement", "Roommates", "Archive Priya"] {
+    tab.click(label)
+  }
+
+  enter_desk(tab)
+  expect ["Maya", "Theo", "Jonas", "Noor"].filter(name => tab.is_checked("Paid: {name}"))
+    == ["Maya", "Theo"]
+  expect not tab.is_visible("Paid: Priya")
+
+  for label in ["Cancel", "Roommates", "Bring back Priya"] { tab.click(label) }
+  enter_desk(tab)
+  expect tab.is_checked("Paid: Priya")
+  expect save_and_open(tab, "Desk").starts_with("Worth $240.00 today")
+  expect stakes(tab)
+    == ["Maya owns 1/3", "$80.00", "Theo owns 1/3", "$80.00", "Priya owns 1/3", "$80.00"]
+}
+
+test "a loan that has been given back takes a new name and picture, and no rate" {
+  tab = open_tab("/")
+  for label in ["Wool rug", "Give it back", "Record settlement"] { tab.click(label) }
+  for label in ["Belongings", "Full register", "Wool rug", "Edit"] { tab.click(label) }
+  expect not tab.is_visible(rate_field) and not tab.is_visible("We bought it")
+  tab.type("What is it?", "Red rug")
+  for label in ["Plant picture", "Save"] { tab.click(label) }
+
+  expect tab.texts(css("h1")) == ["Red rug"]
+  expect tab.is_visible("A loan has no shares, and is never bought out.")
+  expect tab.texts(css(".chapters :is(span, a)"))
+    == ["Lent by Maya's aunt", "Goes back to Maya's aunt"]
+  tab.click("Edit")
+  expect tab.is_checked("Plant picture")
+  for label in ["Cancel", "Goes back to Maya's aunt"] { tab.click(label) }
+  expect tab.texts(css("h1")) == ["Parting with Wool rug"]
+}
+
+test "a loan that's still here can be corrected into a purchase" {
+  tab = open_tab("/")
+  for label in ["Wool rug", "Edit", "We bought it"] { tab.click(label) }
+  tab.type("Price", "300")
+  tab.click("Save")
+  expect tab.texts(css(".summary")) == ["Worth $165.00 today, and loses 20% of its price a year"]
+  expect stakes(tab)
+    == ["Maya owns 1/3", "$55.00", "Theo owns 1/3", "$55.00", "Priya owns 1/3", "$55.00"]
+}
+
 const rate_field = "Loses % a year"
 const bad_rate = "The rate has to be a whole number from 0 to 100."
 

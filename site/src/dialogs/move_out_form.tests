@@ -50,6 +50,15 @@ test "things that stay, leave and are sold come down to two payments" {
   expect tab.is_visible("Jonas can't be archived yet. First settle up for: Oak table.")
 }
 
+test "a thing that's sold for nothing is given away" {
+  tab = start_jonas_move()
+  tab.click("TV: Sold")
+  tab.type("TV: Sold for", "0")
+  tab.click("Record settlement")
+  expect parcels(tab) == ["TV: To give away or throw out", "Reading chair: Goes back to Jonas"]
+  expect payments(tab) == ["Maya pays Jonas $970.50", "Noor pays Jonas $66.75"]
+}
+
 test "the moving day decides what things are worth" {
   tab = start_jonas_move()
   tab.type("Moving day", "2028-03-01")
@@ -323,4 +332,17 @@ test "whatever the moving day was and becomes, the dialog records just if it's s
   expect tab.is_visible("The settlement is recorded.") == (after == before)
   expect (tab.stored(:local, "whose-sofa") == saved) == (after != before)
   expect (problem(tab) == has_changed) == (after != before)
+}
+
+test "taking a move-out back restores the planned day, even over a later correction" {
+  tab = open_roommates()
+  set_jonas_moving_day(tab, "2027-04-01")
+  for label in ["Move out: Jonas", "Record settlement", "Roommates"] { tab.click(label) }
+  set_jonas_moving_day(tab, "2027-06-01")
+  expect tab.is_visible("Sep 1, 2025 to Jun 1, 2027")
+  for label in ["Settlements", "Jonas moves out", "Take back", "Take it back", "Roommates"] {
+    tab.click(label)
+  }
+
+  expect tab.is_visible("Sep 1, 2025 to Apr 1, 2027")
 }

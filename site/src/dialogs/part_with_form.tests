@@ -21,6 +21,27 @@ test "a sale's money is passed on to the cent, to owners who have left too" {
   expect owners_of(tab, "Sofa").is_empty()
 }
 
+test "a thing that's sold for nothing still goes to its buyer" {
+  tab = start_parting_with("TV")
+  tab.type("Sold for", "0")
+  tab.click("Record settlement")
+  expect tab.is_visible("Nobody owes anything.") and parcels(tab) == ["TV: Goes to its buyer"]
+  expect tab.is_visible("Jonas sells it for $0.00")
+}
+
+test "a thing that's taken on a later date is out of the home at once" {
+  tab = start_parting_with("TV")
+  tab.click("Taken")
+  tab.type("Goes with", "Maya")
+  tab.type("Date", "2027-06-01")
+  tab.click("Record settlement")
+  expect payments(tab) == ["Maya pays Jonas $135.00"]
+  tab.click("Belongings")
+  expect tab.is_visible("9 things, worth $2,578.50 today")
+  for label in ["Full register", "TV"] { tab.click(label) }
+  expect tab.texts(css(".summary")) == ["Leaves the home on Jun 1, 2027"]
+}
+
 test "someone who takes a thing pays for the shares that aren't theirs" {
   tab = start_parting_with("Espresso machine")
   tab.click("Taken")

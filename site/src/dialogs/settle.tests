@@ -1,4 +1,5 @@
 import test_tabs { css, open_tab }
+import ../steps { payments, problem }
 
 with test_tabs
 
@@ -37,4 +38,24 @@ test "Enter records a settlement on its button, and in no field of any dialog" {
   expect tab.stored(:local, "whose-sofa") is none and tab.count(css(".form-dialog")) == 1
   tab.press_in("Record settlement", "enter")
   expect tab.is_visible("The settlement is recorded.")
+}
+
+test "no dialog records a settlement without a date" {
+  case = each(cases)
+  tab = open_tab("/")
+  for label in case.clicks { tab.click(label) }
+  tab.type(css("input[type=date]"), "")
+  expect problem(tab) == "Please enter a date." and tab.is_disabled("Record settlement")
+  expect payments(tab).is_empty()
+}
+
+test "with neither a date nor a price, a move-out asks for the date, and parting for the price" {
+  tab = open_tab("/")
+  for label in ["TV", "Part with it"] { tab.click(label) }
+  for field in ["Date", "Sold for"] { tab.type(field, "") }
+  expect problem(tab) == "Enter a price from 0 to $1,000,000.00."
+
+  for label in ["Cancel", "Roommates", "Move out: Jonas", "TV: Sold"] { tab.click(label) }
+  for field in ["Moving day", "TV: Sold for"] { tab.type(field, "") }
+  expect problem(tab) == "Please enter a date."
 }
