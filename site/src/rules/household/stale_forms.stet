@@ -1,0 +1,48 @@
+// A form stays open while other tabs save. Each of these refuses its change if what the form was
+// filled from, which is `seen`, has changed since.
+part of household
+
+// A form saves all of its fields, so it would erase any change since it was filled from `seen`.
+pub fn check_unchanged<T: Equal>(seen: T, now: T) fails Refusal {
+  if seen != now { fail Refusal.changed_meanwhile }
+}
+
+// Records the proposal of a dialog that was opened when the household was as in `seen`.
+pub fn settle_as_seen(edit home: Household, seen: Household, proposal: Proposal) {
+  // No moving day that was saved meanwhile is replaced.
+  claim every at, person in old home.people {
+    saved = person.stay.moved_out
+    saved == seen.people.get(at)?.stay.moved_out or home.people[at].stay.moved_out == saved
+  }
+
+  // A new moving day for the leaver stops it, and nothing else that `settle` would accept does.
+  spec is_outdated = proposal.occasion is :move_out(leaver, _) | :settle_up(leaver)
+    and old home.moving_day(leaver) != seen.moving_day(leaver)
+  claim succeeds == (old home.accepts(proposal) and not is_outdated)
+  claim if fails { identical(home, old home) }
+  claim if succeeds and (old home).settled(proposal) returns some(after) { identical(home, after) }
+
+  home.check_leaver_unchanged(seen, proposal.occasion)
+  home.settle(proposal)
+}
+
+pub fn Household.check_leaver_unchanged(self, seen: Household, occasion: Occasion) fails Refusal {
+  if occasion is :move_out(leaver, _) | :settle_up(leaver) {
+    check_unchanged(seen.moving_day(leaver), @moving_day(leaver))
+  }
+}
+
+// Another settlement may have taken the place of the one that was seen, with the same amounts.
+pub fn Household.check_payment_unchanged(self, seen: Household, number: Int, position: Int)
+    fails Refusal {
+  was = seen.settlements.get(number) else fail Refusal.changed_meanwhile
+  now = @settlements.get(number) else fail Refusal.changed_meanwhile
+  is_unchanged = was.occasion == now.occasion
+    and was.day == now.day
+    and was.lines == now.lines
+    and was.payments == now.payments
+    and was.parts.get(position) == now.parts.get(position)
+    and seen.left_to_pay(number, position) == @left_to_pay(number, position)
+
+  if not is_unchanged { fail Refusal.changed_meanwhile }
+}
