@@ -1,6 +1,5 @@
 // Asks before a settlement is taken back, and shows the paid money that would go with it.
 import ../refusals { attempt, explain }
-import ../rules/household { Refusal }
 import ../rules/settlement { Settlement }
 import ../screen
 import ../store
@@ -58,7 +57,7 @@ pub view TakeBackQuestion(number: Int, on.close) {
 
 fn take_back(number: Int, seen: Settlement) {
   is_done = attempt(home => {
-    if home.settlements.get(number) != seen { fail Refusal.settlement_changed }
+    home.check_settlement_unchanged(seen, number)
     home.take_back(seen)
   })
 
