@@ -83,10 +83,7 @@ fn preview_of(home: Household, chosen: [PaymentId]) -> Preview {
 fn save_combination(seen: Household, chosen: [PaymentId]) {
   today = store.today
   store.change(home => {
-    for id in chosen {
-      home.check_payment_unchanged(seen, id.settlement, id.position)
-    }
-
+    for id in chosen { home.check_payment_unchanged(seen, id) }
     home.combine(chosen, today)
   })
 }

@@ -1,6 +1,7 @@
 // The one dialog that's open. Any screen can ask for any of them.
 import ../rules/item { ItemId }
 import ../rules/person { PersonId }
+import ../rules/settlement { PaymentId }
 import ../store
 import ./backup { RestoreDialog }
 import ./buy_in_form { BuyInForm }
@@ -21,7 +22,7 @@ pub type Request =
   | part_with(ItemId)
   | move_out(PersonId)
   | buy_in(PersonId)
-  | pay_part(settlement: Int, position: Int)
+  | pay_part(PaymentId)
   | combine
   | take_back(settlement: Int)
   | new_household
@@ -47,11 +48,7 @@ pub view CurrentDialog() {
     }
     :move_out(id) => <MoveOutForm leaver={id} on.close={close()}/>
     :buy_in(id) => <BuyInForm buyer={id} on.close={close()}/>
-    :pay_part(number, position) => <PartForm
-      number={number}
-      position={position}
-      on.close={close()}
-    />
+    :pay_part(id) => <PartForm id={id} on.close={close()}/>
     :combine => <CombineForm on.close={close()}/>
     :take_back(number) => <TakeBackQuestion number={number} on.close={close()}/>
     :new_household => <HouseholdForm is_new on.close={close()}/>

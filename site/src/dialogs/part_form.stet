@@ -2,13 +2,15 @@
 import time { Date }
 import ../refusals { explain }
 import ../rules/household { Household }
+import ../rules/ledger { left_of }
 import ../rules/money { Money }
+import ../rules/settlement { PaymentId }
 import ../statement { describe_payment }
 import ../store
 import ../words { amount }
 import ./frame { FormDialog }
 
-pub view PartForm(number: Int, position: Int, on.close) {
+pub view PartForm(id: PaymentId, on.close) {
   var seen = store.home
   var paid: Money? = none
   var day: Date? = store.today
@@ -20,7 +22,7 @@ pub view PartForm(number: Int, position: Int, on.close) {
       return
     }
 
-    save_part(@seen, number, position, part, @day else return) catch refusal {
+    save_part(@seen, id, part, @day else return) catch refusal {
       @problem = explain(refusal)
       return
     }
@@ -28,7 +30,8 @@ pub view PartForm(number: Int, position: Int, on.close) {
     on.close()
   }
 
-  left = @seen.left_to_pay(number, position) else return
+  left = left_of(@seen.settlements, id)?.amount else return
+  payment = @seen.settlements[id.settlement].payments[id.position]
 
   <FormDialog
     title="Record a part"
@@ -37,9 +40,7 @@ pub view PartForm(number: Int, position: Int, on.close) {
     on.accept={record(left)}
     on.close={on.close()}
   >
-    <p>
-      "{describe_payment(@seen.settlements[number].payments[position])}, and {amount(left)} is left."
-    </p>
+    <p>"{describe_payment(payment)}, and {amount(left)} is left."</p>
     <div class="fields">
       <label>
         "Amount"
@@ -56,9 +57,9 @@ pub view PartForm(number: Int, position: Int, on.close) {
   </FormDialog>
 }
 
-fn save_part(seen: Household, number: Int, position: Int, paid: Money, day: Date) {
+fn save_part(seen: Household, id: PaymentId, paid: Money, day: Date) {
   store.change(home => {
-    home.check_payment_unchanged(seen, number, position)
-    home.pay_part(number, position, paid.units, day)
+    home.check_payment_unchanged(seen, id)
+    home.pay_part(id, paid.units, day)
   })
 }

@@ -5,6 +5,7 @@ import ./household { Household, Proposal }
 import ./item { Asset, Item, ItemId, Kind, Lender }
 import ./money { Price }
 import ./person { PersonId, Stay }
+import ./settlement { PaymentId }
 import ./shares { Shares }
 
 pub fn example(today: Date) -> Household {
@@ -76,12 +77,13 @@ fn build(now: Date) -> Household {
 fn tick_off(edit home: Household, carried: ItemId) {
   for number in 0..home.settlements.size {
     for position in 0..home.settlements[number].payments.size {
-      home.mark_paid(number, position, true)
+      home.mark_paid(PaymentId { settlement: number, position }, true)
     }
   }
 
   latest = home.settlements.size - 1
-  home.mark_paid(latest, home.settlements[latest].payments.size - 1, false)
+  last = PaymentId { settlement: latest, position: home.settlements[latest].payments.size - 1 }
+  home.mark_paid(last, false)
   home.mark_packed(latest, carried, true)
 }
 

@@ -68,6 +68,10 @@ fn bens_move() -> Proposal {
   }
 }
 
+// The two payments of that move-out.
+const ana_to_ben = PaymentId { settlement: 0, position: 0 }
+const cleo_to_ben = PaymentId { settlement: 0, position: 1 }
+
 test "a move-out ends the stay, pays the leaver and frees them to be archived" {
   var home = flat()
   preview = home.preview(bens_move())
@@ -190,7 +194,7 @@ test "an earlier settlement has its own ticks, and its payments stay loose ends 
   var home = flat()
   home.settle(bens_move())
   home.settle(Proposal { occasion: :clear_out, day: today, deals: [(sofa_id, :sold(60_00, ana))] })
-  home.mark_paid(0, 1, true)
+  home.mark_paid(cleo_to_ben, true)
   home.mark_packed(0, lamp_id, true)
   expect home.settlements.map(settlement => settlement.is_packed(lamp_id)) == [true, false]
   expect loose_ends(home, today)
@@ -246,45 +250,45 @@ fn after_bens_move() -> Household {
 
 test "a part runs from one cent to what's left, and all that's left is a tick" {
   var home = after_bens_move()
-  home.pay_part(0, 1, 1, today)
+  home.pay_part(cleo_to_ben, 1, today)
   var ticked = copy home
   for amount in [Int.min_value(), -1, 0, 100_00, Int.max_value()] {
-    expect home.pay_part(0, 1, amount, today) fails Refusal.bad_part(99_99)
+    expect home.pay_part(cleo_to_ben, amount, today) fails Refusal.bad_part(99_99)
   }
 
   expect home == ticked
-  home.pay_part(0, 1, 99_99, today)
-  ticked.mark_paid(0, 1, true)
-  expect home == ticked and home.left_to_pay(0, 0) == 100_00
+  home.pay_part(cleo_to_ben, 99_99, today)
+  ticked.mark_paid(cleo_to_ben, true)
+  expect home == ticked and left_of(home.settlements, ana_to_ben)?.amount == 100_00
 }
 
 test "parts can't be changed while their payment is ticked, and are kept for when it isn't" {
   var home = after_bens_move()
   part = Part { amount: 40_00, day: today }
-  home.pay_part(0, 1, part.amount, part.day)
-  home.mark_paid(0, 1, true)
-  expect home.pay_part(0, 1, 1, today) fails Refusal.not_open
-  expect home.remove_part(0, 1, 0, part) fails Refusal.not_open
-  home.mark_paid(0, 1, false)
-  expect home.left_to_pay(0, 1) == 60_00
-  home.remove_part(0, 1, 0, part)
+  home.pay_part(cleo_to_ben, part.amount, part.day)
+  home.mark_paid(cleo_to_ben, true)
+  expect home.pay_part(cleo_to_ben, 1, today) fails Refusal.not_open
+  expect home.remove_part(cleo_to_ben, 0, part) fails Refusal.not_open
+  home.mark_paid(cleo_to_ben, false)
+  expect left_of(home.settlements, cleo_to_ben)?.amount == 60_00
+  home.remove_part(cleo_to_ben, 0, part)
   expect home == after_bens_move()
 }
 
 test "only the very part that was seen is removed" {
   var home = after_bens_move()
-  for amount in [40_00, 5_00, 40_00] { home.pay_part(0, 0, amount, today) }
+  for amount in [40_00, 5_00, 40_00] { home.pay_part(ana_to_ben, amount, today) }
   part = Part { amount: 40_00, day: today }
-  expect home.remove_part(0, 0, 1, part) fails Refusal.unknown_part
-  home.remove_part(0, 0, 2, part)
+  expect home.remove_part(ana_to_ben, 1, part) fails Refusal.unknown_part
+  home.remove_part(ana_to_ben, 2, part)
   expect home.settlements[0].parts[0] == [part, Part { amount: 5_00, day: today }]
-  expect home.remove_part(0, 0, 2, part) fails Refusal.unknown_part
+  expect home.remove_part(ana_to_ben, 2, part) fails Refusal.unknown_part
 }
 
 test "a payment that isn't there takes no part" {
   var home = after_bens_move()
-  (number, position) = each((-1, 0), (1, 0), (0, -1), (0, 2))
-  expect home.pay_part(number, position, 1, today) fails Refusal.not_open
+  (settlement, position) = each((-1, 0), (1, 0), (0, -1), (0, 2))
+  expect home.pay_part(PaymentId { settlement, position }, 1, today) fails Refusal.not_open
 }
 
 // Both the sofa and the lamp that's only lent are given the value.

@@ -23,7 +23,7 @@ fn owing() -> Household {
   })
 
   home.settle(Proposal { occasion: :clear_out, day, deals: [(sofa_id, :taken(cleo))] })
-  home.pay_part(0, 0, part.amount, part.day)
+  home.pay_part(ana_to_ben, part.amount, part.day)
   home
 }
 
@@ -42,7 +42,7 @@ test "a combination carries what's left of its payments, which are then no longe
 
 test "it takes two or more different payments that are open" {
   var home = owing()
-  home.mark_paid(0, 1, true)
+  home.mark_paid(cleo_to_ben, true)
   before = copy home
   expect home.combine([ana_to_ben], today) fails Refusal.too_few_to_combine
   expect home.combine([ana_to_ben, ana_to_ben], today) fails Refusal.chosen_twice
@@ -55,9 +55,9 @@ test "it takes two or more different payments that are open" {
 
 test "a combined payment can't be ticked, paid, changed or combined again" {
   var home = combined()
-  expect home.mark_paid(0, 0, true) fails Refusal.not_open
-  expect home.pay_part(0, 0, 1, today) fails Refusal.not_open
-  expect home.remove_part(0, 0, 0, part) fails Refusal.not_open
+  expect home.mark_paid(ana_to_ben, true) fails Refusal.not_open
+  expect home.pay_part(ana_to_ben, 1, today) fails Refusal.not_open
+  expect home.remove_part(ana_to_ben, 0, part) fails Refusal.not_open
   expect home.combine([ana_to_ben, cleo_to_ben], today) fails Refusal.not_open
   expect home == combined()
 }
@@ -68,12 +68,13 @@ fn take_back_latest(edit home: Household) {
 
 test "a combination is taken back only while it has no tick and no part" {
   var home = combined()
-  home.mark_paid(2, 1, true)
+  its_own = PaymentId { settlement: 2, position: 1 }
+  home.mark_paid(its_own, true)
   expect take_back_latest(edit home) fails Refusal.combination_is_paid_on
-  home.mark_paid(2, 1, false)
-  home.pay_part(2, 1, part.amount, part.day)
+  home.mark_paid(its_own, false)
+  home.pay_part(its_own, part.amount, part.day)
   expect take_back_latest(edit home) fails Refusal.combination_is_paid_on
-  home.remove_part(2, 1, 0, part)
+  home.remove_part(its_own, 0, part)
   take_back_latest(edit home)
   expect home == owing()
 }

@@ -99,29 +99,29 @@ fn take_back(edit home: Household, edit slips: List<Slip>) {
 }
 
 fn change_one(event: Event, edit home: Household, edit slip: Slip) {
-  (number, position) = (slip.id.settlement, slip.id.position)
+  id = slip.id
   match event {
     :tick(_, is_paid) if slip.state is :combined(_) => {
-      expect home.mark_paid(number, position, is_paid) fails _
+      expect home.mark_paid(id, is_paid) fails _
     }
     :tick(_, is_paid) => {
-      home.mark_paid(number, position, is_paid)
+      home.mark_paid(id, is_paid)
       slip.state = if is_paid { :ticked } else { :open }
     }
     :pay(_, cents) if cents == 0 or cents > slip.left() => {
-      expect home.pay_part(number, position, cents, day) fails _
+      expect home.pay_part(id, cents, day) fails _
     }
     :pay(_, cents) => {
-      home.pay_part(number, position, cents, day)
+      home.pay_part(id, cents, day)
       if cents == slip.left() { slip.state = :ticked } else { slip.parts.push(cents) }
     }
     else => {
-      part = home.settlements[number].parts[position].first() else return
+      part = home.settlements[id.settlement].parts[id.position].first() else return
       if slip.state is :open {
-        home.remove_part(number, position, 0, part)
+        home.remove_part(id, 0, part)
         slip.parts.remove(0)
       } else {
-        expect home.remove_part(number, position, 0, part) fails _
+        expect home.remove_part(id, 0, part) fails _
       }
     }
   }

@@ -7,7 +7,7 @@ import ../parts/receipt { ParcelRow, PaymentRow }
 import ../parts/workings { Workings }
 import ../refusals { attempt }
 import ../rules/item { ItemId }
-import ../rules/ledger { combined_into }
+import ../rules/ledger { combined_into, left_of }
 import ../rules/payments { Part }
 import ../rules/settlement { Due, PaymentId, Settlement }
 import ../screen { Screen }
@@ -58,28 +58,28 @@ view Payments(number: Int, settlement: Settlement) {
     <h2>"Payments"</h2>
     if settlement.payments.is_empty() { <p class="muted">"Nobody owes anything."</p> }
     for position, payment in settlement.payments key position {
-      combination =
-        combined_into(store.home.settlements, PaymentId { settlement: number, position })
+      id = PaymentId { settlement: number, position }
+      combination = combined_into(store.home.settlements, id)
       <label class="to-do">
         <input
           type="checkbox"
           aria-label={describe_payment(payment)}
           checked={settlement.is_paid(position)}
           disabled={combination is not none}
-          on.change={mark_paid(number, position, checked)}
+          on.change={mark_paid(id, checked)}
         />
         <PaymentRow payment={payment}/>
       </label>
-      <SoFar number={number} settlement={settlement} position={position} combination={combination}/>
+      <SoFar id={id} settlement={settlement} combination={combination}/>
     }
   </section>
 }
 
 // A payment's parts, and what has become of the rest.
-view SoFar(number: Int, settlement: Settlement, position: Int, combination: Int?) {
-  payment = describe_payment(settlement.payments.get(position) else return)
-  parts = settlement.parts[position]
-  left = store.home.left_to_pay(number, position)
+view SoFar(id: PaymentId, settlement: Settlement, combination: Int?) {
+  payment = describe_payment(settlement.payments.get(id.position) else return)
+  parts = settlement.parts[id.position]
+  left = left_of(store.home.settlements, id)?.amount
 
   <div class="so-far" tabindex="-1">
     // Removing a part gives every row a new key. The page drops the second half of a double-click
@@ -92,7 +92,7 @@ view SoFar(number: Int, settlement: Settlement, position: Int, combination: Int?
           <button
             class="small ghost screen-only"
             aria-label="Remove {words}: {payment}"
-            on.click={remove_part(number, position, at, part)}
+            on.click={remove_part(id, at, part)}
           >
             "Remove"
           </button>
@@ -105,12 +105,12 @@ view SoFar(number: Int, settlement: Settlement, position: Int, combination: Int?
         <button
           class="small screen-only"
           aria-label="Record a part: {payment}"
-          on.click={current.open(:pay_part(number, position))}
+          on.click={current.open(:pay_part(id))}
         >
           "Record a part"
         </button>
       </p>
-    } else if combination is some(into) and settlement.rest_of(position) is some(rest) {
+    } else if combination is some(into) and settlement.rest_of(id.position) is some(rest) {
       <p class="rest">
         <span><b>"Combined:"</b> " {amount(rest.amount)} carried into " <Link number={into}/></span>
       </p>
@@ -154,12 +154,10 @@ view Parcels(number: Int, settlement: Settlement) {
   </section>
 }
 
-fn mark_paid(number: Int, position: Int, is_paid: Bool) {
-  attempt(home => home.mark_paid(number, position, is_paid))
-}
+fn mark_paid(id: PaymentId, is_paid: Bool) { attempt(home => home.mark_paid(id, is_paid)) }
 
-fn remove_part(number: Int, position: Int, at: Int, part: Part) {
-  attempt(home => home.remove_part(number, position, at, part))
+fn remove_part(id: PaymentId, at: Int, part: Part) {
+  attempt(home => home.remove_part(id, at, part))
 }
 
 fn mark_packed(number: Int, id: ItemId, is_packed: Bool) {

@@ -15,16 +15,15 @@ pub fn Household.check_leaver_unchanged(self, seen: Household, occasion: Occasio
 }
 
 // Another settlement may have taken the place of the one that was seen, with the same amounts.
-pub fn Household.check_payment_unchanged(self, seen: Household, number: Int, position: Int)
-    fails Refusal {
-  was = seen.settlements.get(number) else fail Refusal.changed_meanwhile
-  now = @settlements.get(number) else fail Refusal.changed_meanwhile
+pub fn Household.check_payment_unchanged(self, seen: Household, id: PaymentId) fails Refusal {
+  was = seen.settlements.get(id.settlement) else fail Refusal.changed_meanwhile
+  now = @settlements.get(id.settlement) else fail Refusal.changed_meanwhile
   is_unchanged = was.occasion == now.occasion
     and was.day == now.day
     and was.lines == now.lines
     and was.payments == now.payments
-    and was.parts.get(position) == now.parts.get(position)
-    and seen.left_to_pay(number, position) == @left_to_pay(number, position)
+    and was.parts.get(id.position) == now.parts.get(id.position)
+    and left_of(seen.settlements, id) == left_of(@settlements, id)
 
   if not is_unchanged { fail Refusal.changed_meanwhile }
 }
