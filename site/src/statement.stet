@@ -73,7 +73,7 @@ pub fn as_message(number: Int, settlement: Settlement) -> Text {
 }
 
 fn mark_of(settlement: Settlement, id: PaymentId) -> Text {
-  rest = settlement.rest_of(id.position) else return " (paid)"
+  rest = settlement.unpaid_at(id.position) else return " (paid)"
   paid = settlement.payments[id.position].amount - rest.amount
   so_far = if paid == 0 { "" } else { "{amount(paid)} paid, " }
   if combined_into(store.home.settlements, id) is some(number) {

@@ -2,7 +2,7 @@
 import time { Date }
 import ../refusals { explain }
 import ../rules/household { Household }
-import ../rules/ledger { left_of }
+import ../rules/ledger { open_payment }
 import ../rules/money { Money }
 import ../rules/settlement { PaymentId }
 import ../statement { describe_payment }
@@ -30,7 +30,7 @@ pub view PartForm(id: PaymentId, on.close) {
     on.close()
   }
 
-  left = left_of(@seen.settlements, id)?.amount else return
+  left = open_payment(@seen.settlements, id)?.amount else return
   payment = @seen.settlements[id.settlement].payments[id.position]
 
   <FormDialog

@@ -5,7 +5,7 @@ import time { Date }
 import unicode
 import ./deal { BadDeal, Deal, a_value_moves_no_share, is_outcome, makes_sense }
 import ./item { Item, ItemId, Kind }
-import ./ledger { cents_left, combined_into, is_accounted_for, left_of, standing }
+import ./ledger { open_cents, combined_into, is_accounted_for, open_payment, standing }
 import ./money { Cents, Price }
 import ./payments { Part, is_short_for, max_amount, net }
 import ./person { Person, PersonId, Stay }

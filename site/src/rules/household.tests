@@ -259,7 +259,7 @@ test "a part runs from one cent to what's left, and all that's left is a tick" {
   expect home == ticked
   home.pay_part(cleo_to_ben, 99_99, today)
   ticked.mark_paid(cleo_to_ben, true)
-  expect home == ticked and left_of(home.settlements, ana_to_ben)?.amount == 100_00
+  expect home == ticked and open_payment(home.settlements, ana_to_ben)?.amount == 100_00
 }
 
 test "parts can't be changed while their payment is ticked, and are kept for when it isn't" {
@@ -270,7 +270,7 @@ test "parts can't be changed while their payment is ticked, and are kept for whe
   expect home.pay_part(cleo_to_ben, 1, today) fails Refusal.not_open
   expect home.remove_part(cleo_to_ben, 0, part) fails Refusal.not_open
   home.mark_paid(cleo_to_ben, false)
-  expect left_of(home.settlements, cleo_to_ben)?.amount == 60_00
+  expect open_payment(home.settlements, cleo_to_ben)?.amount == 60_00
   home.remove_part(cleo_to_ben, 0, part)
   expect home == after_bens_move()
 }

@@ -13,8 +13,9 @@ pub spec fn standing(settlements: [Settlement], person: PersonId) -> Int {
   })
 }
 
-pub spec fn cents_left(settlements: [Settlement], id: PaymentId) -> Int {
-  if left_of(settlements, id) is some(rest) { rest.amount } else { 0 }
+// It's 0 for a payment that isn't open.
+pub spec fn open_cents(settlements: [Settlement], id: PaymentId) -> Int {
+  if open_payment(settlements, id) is some(rest) { rest.amount } else { 0 }
 }
 
 // All that's been carried into combinations.
@@ -29,7 +30,7 @@ pub proof fn no_cent_is_doubled_or_forgotten(settlements: [Settlement], id: Paym
   require 0 <= id.position < settlements[id.settlement].payments.size
 
   spec settlement = settlements[id.settlement]
-  spec left = cents_left(settlements, id)
+  spec left = open_cents(settlements, id)
   spec moved = carried(settlements).filter(due => due.id == id)
   claim settlement.payments[id.position].amount
     == settlement.paid_on(id.position) + left + moved.sum(due => due.rest.amount)
@@ -38,7 +39,7 @@ pub proof fn no_cent_is_doubled_or_forgotten(settlements: [Settlement], id: Paym
   nothing_is_carried_twice(settlements, settlements.size)
   prove moved.size <= 1
   prove moved.is_empty() == (combined_into(settlements, id) is none)
-  prove every due in moved { rest_of(settlements, id) == due.rest }
+  prove every due in moved { unpaid_even_if_combined(settlements, id) == due.rest }
 }
 
 // Whether each combination carries exactly what's left of payments that were open until then, and
@@ -47,19 +48,20 @@ pub fn is_accounted_for(settlements: [Settlement]) -> Bool {
   every number, settlement in settlements {
     every at, due in settlement.replaced() {
       due.id.settlement < number
-        and rest_of(settlements, due.id) == due.rest
+        and unpaid_even_if_combined(settlements, due.id) == due.rest
         and (every earlier in 0..number { not settlements[earlier].replaces(due.id) })
         and every earlier in 0..at { settlement.replaced()[earlier].id != due.id }
     }
   }
 }
 
-// What hasn't been paid of a payment, whether or not it's been combined.
-pub fn rest_of(settlements: [Settlement], id: PaymentId) -> Payment? {
+// What hasn't been paid of a payment. A combined one isn't owed, so to know what is, ask
+// `open_payment`.
+pub fn unpaid_even_if_combined(settlements: [Settlement], id: PaymentId) -> Payment? {
   claim never panics
   claim terminates
 
-  (try settlements.get(id.settlement)).rest_of(id.position)
+  (try settlements.get(id.settlement)).unpaid_at(id.position)
 }
 
 // The position of the combination that replaced a payment, if any did.
@@ -67,18 +69,22 @@ pub fn combined_into(settlements: [Settlement], id: PaymentId) -> Int? {
   settlements.find_where(settlement => settlement.replaces(id))
 }
 
-// What's left of a payment. It's none for one that isn't open.
-pub fn left_of(settlements: [Settlement], id: PaymentId) -> Payment? {
+// What's left of a payment that's open. It's none for one that's ticked or combined.
+pub fn open_payment(settlements: [Settlement], id: PaymentId) -> Payment? {
   claim never panics
   claim terminates
 
-  if combined_into(settlements, id) is none { rest_of(settlements, id) } else { none }
+  if combined_into(settlements, id) is none {
+    unpaid_even_if_combined(settlements, id)
+  } else {
+    none
+  }
 }
 
 // What's left of each open payment, oldest first.
 pub fn open_payments(settlements: [Settlement]) -> List<Due> {
   claim every due: Due {
-    result.has(due) == (left_of(settlements, due.id) == due.rest)
+    result.has(due) == (open_payment(settlements, due.id) == due.rest)
   }
 
   claim result.all_distinct(due => due.id)
@@ -92,7 +98,8 @@ pub fn open_payments(settlements: [Settlement]) -> List<Due> {
   for number, settlement in settlements {
     invariant all.all_distinct(due => due.id)
     invariant every due: Due {
-      all.has(due) == (due.id.settlement < number and rest_of(settlements, due.id) == due.rest)
+      all.has(due)
+        == (due.id.settlement < number and unpaid_even_if_combined(settlements, due.id) == due.rest)
     }
 
     all.append(unticked_in(number, settlement))
@@ -114,7 +121,7 @@ fn unticked_in(number: Int, settlement: Settlement) -> List<Due> {
   claim result.all_distinct(due => due.id)
   claim every due: Due {
     result.has(due)
-      == (due.id.settlement == number and settlement.rest_of(due.id.position) == due.rest)
+      == (due.id.settlement == number and settlement.unpaid_at(due.id.position) == due.rest)
   }
 
   claim every person: PersonId {
@@ -128,7 +135,7 @@ fn unticked_in(number: Int, settlement: Settlement) -> List<Due> {
       all.has(due)
         == (due.id.settlement == number
           and due.id.position < position
-          and settlement.rest_of(due.id.position) == due.rest)
+          and settlement.unpaid_at(due.id.position) == due.rest)
     }
 
     invariant every person: PersonId {
@@ -137,7 +144,7 @@ fn unticked_in(number: Int, settlement: Settlement) -> List<Due> {
           .sum(at => effect(settlement.payments[at], settlement.paid_on(at), person))
     }
 
-    if settlement.rest_of(position) is some(rest) {
+    if settlement.unpaid_at(position) is some(rest) {
       all.push(Due { id: PaymentId { settlement: number, position }, rest })
     }
   }

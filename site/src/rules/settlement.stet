@@ -245,15 +245,16 @@ pub fn Settlement.paid_so_far(self) -> List<Payment> {
 
   var all = List<Payment>()
   for position, payment in @payments {
-    paid = payment.amount - (@rest_of(position)?.amount else 0)
+    paid = payment.amount - (@unpaid_at(position)?.amount else 0)
     if paid > 0 { all.push(Payment { ..payment, amount: paid }) }
   }
 
   all
 }
 
-// What's left of a payment after its parts. It's none for one that's ticked, or isn't there.
-pub fn Settlement.rest_of(self, position: Int) -> Payment? {
+// What's left of a payment after its parts. It's none for one that's ticked, or isn't there. A
+// settlement can't tell whether a later one has combined it, as `ledger.open_payment` does.
+pub fn Settlement.unpaid_at(self, position: Int) -> Payment? {
   claim never panics
   claim terminates
 
@@ -268,9 +269,9 @@ pub fn Settlement.mark_paid(edit self, position: Int, is_paid: Bool) {
 
 // Paying exactly what's left is the same as ticking.
 pub fn Settlement.pay_part(edit self, position: Int, part: Part) {
-  require @rest_of(position) is some(rest) and part.amount <= rest.amount
+  require @unpaid_at(position) is some(rest) and part.amount <= rest.amount
 
-  if @rest_of(position)?.amount == part.amount {
+  if @unpaid_at(position)?.amount == part.amount {
     @paid.add(position)
   } else {
     @parts[position].push(part)

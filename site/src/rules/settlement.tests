@@ -22,7 +22,7 @@ test "what someone is owed for one thing counts against what they owe for anothe
 test "a payment can be ticked off, and unticked" {
   var settlement = bens_move()
   settlement.mark_paid(0, true)
-  expect settlement.rest_of(0) is none and settlement.rest_of(1) == pays(ben, cleo, 100_00)
+  expect settlement.unpaid_at(0) is none and settlement.unpaid_at(1) == pays(ben, cleo, 100_00)
   settlement.mark_paid(0, false)
   expect settlement == bens_move()
 }

@@ -7,7 +7,7 @@ import ../parts/receipt { ParcelRow, PaymentRow }
 import ../parts/workings { Workings }
 import ../refusals { attempt }
 import ../rules/item { ItemId }
-import ../rules/ledger { combined_into, left_of }
+import ../rules/ledger { combined_into, open_payment }
 import ../rules/payments { Part }
 import ../rules/settlement { Due, PaymentId, Settlement }
 import ../screen { Screen }
@@ -79,7 +79,7 @@ view Payments(number: Int, settlement: Settlement) {
 view SoFar(id: PaymentId, settlement: Settlement, combination: Int?) {
   payment = describe_payment(settlement.payments.get(id.position) else return)
   parts = settlement.parts[id.position]
-  left = left_of(store.home.settlements, id)?.amount
+  left = open_payment(store.home.settlements, id)?.amount
 
   <div class="so-far" tabindex="-1">
     // Removing a part gives every row a new key. The page drops the second half of a double-click
@@ -110,7 +110,7 @@ view SoFar(id: PaymentId, settlement: Settlement, combination: Int?) {
           "Record a part"
         </button>
       </p>
-    } else if combination is some(into) and settlement.rest_of(id.position) is some(rest) {
+    } else if combination is some(into) and settlement.unpaid_at(id.position) is some(rest) {
       <p class="rest">
         <span><b>"Combined:"</b> " {amount(rest.amount)} carried into " <Link number={into}/></span>
       </p>

@@ -29,12 +29,12 @@ pub fn Household.combination_of(self, chosen: [PaymentId], today: Date) -> Settl
   for at, id in chosen {
     invariant replaced.map(due => due.id) == chosen[..at]
       and chosen[..at].all_distinct(each => each)
-    invariant every due in replaced { left_of(@settlements, due.id) == due.rest }
+    invariant every due in replaced { open_payment(@settlements, due.id) == due.rest }
     invariant replaced.sum(due => due.rest.amount)
-      == chosen[..at].sum(each => cents_left(@settlements, each))
+      == chosen[..at].sum(each => open_cents(@settlements, each))
 
     if chosen[..at].has(id) { fail Refusal.chosen_twice }
-    replaced.push(Due { id, rest: left_of(@settlements, id) else fail Refusal.not_open })
+    replaced.push(Due { id, rest: open_payment(@settlements, id) else fail Refusal.not_open })
   }
 
   // They may all become one payment. Only an edited backup has amounts that wouldn't fit in it.
@@ -50,8 +50,8 @@ pub spec fn keeps_standings(before: [Settlement], after: [Settlement]) -> Bool {
 pub spec fn can_combine(chosen: [PaymentId], settlements: [Settlement]) -> Bool {
   chosen.size >= 2
     and chosen.all_distinct(id => id)
-    and (every id in chosen { left_of(settlements, id) is not none })
-    and chosen.sum(id => cents_left(settlements, id)) <= max_amount
+    and (every id in chosen { open_payment(settlements, id) is not none })
+    and chosen.sum(id => open_cents(settlements, id)) <= max_amount
 }
 
 // Whether it replaces just what was left of the chosen payments, with a short list on which nothing
@@ -65,7 +65,7 @@ pub spec fn is_combination_of(
   added.occasion is :combination(replaced)
     and added.day == day
     and replaced.map(due => due.id) == chosen
-    and (every due in replaced { left_of(before, due.id) == due.rest })
+    and (every due in replaced { open_payment(before, due.id) == due.rest })
     and is_short_for(added.payments, replaced.map(due => due.rest))
     and not added.has_tick_or_part()
 }

@@ -9,14 +9,14 @@ pub fn Household.mark_paid(edit self, id: PaymentId, is_paid: Bool) {
 }
 
 pub fn Household.pay_part(edit self, id: PaymentId, amount: Cents, day: Date) {
-  claim succeeds == (1 <= amount <= cents_left(old @settlements, id))
+  claim succeeds == (1 <= amount <= open_cents(old @settlements, id))
   claim if fails {
     identical(self, old self)
   } else {
-    cents_left(@settlements, id) == cents_left(old @settlements, id) - amount
+    open_cents(@settlements, id) == open_cents(old @settlements, id) - amount
   }
 
-  left = left_of(@settlements, id)?.amount else fail Refusal.not_open
+  left = open_payment(@settlements, id)?.amount else fail Refusal.not_open
   if not (1 <= amount <= left) { fail Refusal.bad_part(left) }
   @settlements[id.settlement].pay_part(id.position, Part { amount, day })
 }
@@ -26,11 +26,11 @@ pub fn Household.remove_part(edit self, id: PaymentId, at: Int, part: Part) {
   claim if fails {
     identical(self, old self)
   } else {
-    cents_left(old @settlements, id) > 0
-      and cents_left(@settlements, id) == cents_left(old @settlements, id) + part.amount
+    open_cents(old @settlements, id) > 0
+      and open_cents(@settlements, id) == open_cents(old @settlements, id) + part.amount
   }
 
-  if left_of(@settlements, id) is none { fail Refusal.not_open }
+  if open_payment(@settlements, id) is none { fail Refusal.not_open }
   if @settlements[id.settlement].parts[id.position].get(at) != part { fail Refusal.unknown_part }
   @settlements[id.settlement].remove_part(id.position, at)
 }

@@ -23,7 +23,7 @@ pub fn Household.check_payment_unchanged(self, seen: Household, id: PaymentId) f
     and was.lines == now.lines
     and was.payments == now.payments
     and was.parts.get(id.position) == now.parts.get(id.position)
-    and left_of(seen.settlements, id) == left_of(@settlements, id)
+    and open_payment(seen.settlements, id) == open_payment(@settlements, id)
 
   if not is_unchanged { fail Refusal.changed_meanwhile }
 }
