@@ -7,8 +7,7 @@ import ../rules/settlement { PaymentId }
 import ../statement { dated_title_of, describe_payment }
 import ../store
 import ./current
-import ./frame { FormDialog }
-import ./settle { Preview, WithPreview, show_recorded }
+import ./record { Preview, RecordDialog, show_recorded }
 
 pub view CombineOffer() {
   live count = open_payments(store.home.settlements).size
@@ -44,34 +43,29 @@ pub view CombineForm(on.close) {
     show_recorded()
   }
 
-  <FormDialog
+  <RecordDialog
     title="Combine payments"
-    accept="Record settlement"
-    problem={if @preview is :problem(message) { message } else { @problem }}
-    can_accept={@preview is :shown(_)}
-    accepts_on_enter={false}
-    is_wide
-    on.accept={record()}
+    preview={@preview}
+    refusal={@problem}
+    on.record={record()}
     on.close={on.close()}
   >
-    <WithPreview preview={@preview}>
-      <p class="muted">
-        "Choose the payments to replace. What each person owes or is owed overall stays the same."
-      </p>
-      for position, due in @dues key position {
-        source = dated_title_of(@seen.settlements[due.id.settlement])
-        <label>
-          <input
-            type="checkbox"
-            aria-label="{describe_payment(due.rest)}, from {source}"
-            checked={not @left_out.has(due.id)}
-            on.change={choose(due.id, checked)}
-          />
-          <PaymentRow payment={due.rest}><small>{source}</small></PaymentRow>
-        </label>
-      }
-    </WithPreview>
-  </FormDialog>
+    <p class="muted">
+      "Choose the payments to replace. What each person owes or is owed overall stays the same."
+    </p>
+    for position, due in @dues key position {
+      source = dated_title_of(@seen.settlements[due.id.settlement])
+      <label>
+        <input
+          type="checkbox"
+          aria-label="{describe_payment(due.rest)}, from {source}"
+          checked={not @left_out.has(due.id)}
+          on.change={choose(due.id, checked)}
+        />
+        <PaymentRow payment={due.rest}><small>{source}</small></PaymentRow>
+      </label>
+    }
+  </RecordDialog>
 }
 
 fn preview_of(home: Household, chosen: [PaymentId]) -> Preview {

@@ -2,7 +2,6 @@
 import time { Date }
 import ../parts/drawing { Drawing }
 import ../parts/owners { Owners }
-import ../parts/receipt { ParcelRow, PaymentRow }
 import ../refusals { attempt, explain }
 import ../rules/agreed { Valuation, with_values }
 import ../rules/deal { Deal, try_out }
@@ -10,16 +9,12 @@ import ../rules/household { Household, Proposal, settle_as_seen }
 import ../rules/item { Item, ItemId }
 import ../rules/money { Price, max_price }
 import ../rules/payments { Payment }
-import ../rules/settlement { Settlement }
-import ../screen
 import ../store
 import ../words { amount, currency_sign, name_of }
-import ./frame { FormDialog }
+import ./record { Preview, RecordDialog, show_recorded }
 
 // Either a proposal, or what has to be entered before there is one.
 pub type Draft = ready(Proposal) | incomplete(Text)
-
-pub type Preview = shown(Settlement) | problem(Text)
 
 pub view SettleDialog(title: Str, draft: Draft, children: view(), on.close) {
   var seen = store.home
@@ -33,18 +28,9 @@ pub view SettleDialog(title: Str, draft: Draft, children: view(), on.close) {
     show_recorded()
   }
 
-  <FormDialog
-    title={title}
-    accept="Record settlement"
-    problem={if @preview is :problem(message) { message } else { none }}
-    can_accept={@preview is :shown(_)}
-    accepts_on_enter={false}
-    is_wide
-    on.accept={record()}
-    on.close={on.close()}
-  >
-    <WithPreview preview={@preview}>children()</WithPreview>
-  </FormDialog>
+  <RecordDialog title={title} preview={@preview} on.record={record()} on.close={on.close()}>
+    children()
+  </RecordDialog>
 }
 
 // `typed` has the text of each thing's field for an agreed value.
@@ -56,34 +42,6 @@ pub fn draft_with_values(proposal: Proposal, typed: Map<ItemId, Text>) -> Draft 
       "The agreed value of {name} has to be from {amount(0)} to {amount(max_price)}, in whole cents, or empty."
     )
   })
-}
-
-pub fn show_recorded() {
-  screen.go(:settlement(store.home.settlements.size - 1))
-  store.announce("The settlement is recorded.")
-}
-
-pub view WithPreview(preview: Preview, children: view()) {
-  <div class="settle">
-    <div class="questions">children()</div>
-    <aside class="receipt" aria-label="Preview">
-      match preview {
-        :shown(settlement) => <Receipt settlement={settlement}/>
-        :problem(_) => <p class="muted">"The payments will show here once every answer is in."</p>
-      }
-    </aside>
-  </div>
-}
-
-view Receipt(settlement: Settlement) {
-  <h3>"Payments"</h3>
-  if settlement.payments.is_empty() { <p class="muted">"Nobody owes anything."</p> }
-  for position, payment in settlement.payments key position { <PaymentRow payment={payment}/> }
-  if settlement.occasion is not :combination(_) {
-    <h3>"To carry out"</h3>
-    if settlement.outgoing().is_empty() { <p class="muted">"Everything stays where it is."</p> }
-    for line in settlement.outgoing() key Int(line.id) { <ParcelRow line={line}/> }
-  }
 }
 
 // One thing and the controls that decide it. Its picture shows the shares as the deal leaves them.
