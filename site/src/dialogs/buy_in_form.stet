@@ -6,12 +6,15 @@ import ../rules/item { Item, ItemId }
 import ../rules/person { PersonId }
 import ../store
 import ../words { name_of }
-import ./settle { DealRow, SettleDialog, draft_with_values }
+import ./agreed_values { TypedValue, draft_with_values, nothing_typed, read_values }
+import ./deal_row { DealRow }
+import ./settle { SettleDialog }
 
 pub view BuyInForm(buyer: PersonId, on.close) {
   var day: Date? = max(store.today, store.home.person(buyer)?.stay.moved_in else store.today)
   var choices = Map<ItemId, Offer>()
-  var typed = Map<ItemId, Text>()
+  var texts = Map<ItemId, Text>()
+  live values = read_values(@texts)
   live plan = BuyIn { buyer, day: @day else store.today, choices: @choices }
   live chances = @plan.chances(store.home)
 
@@ -21,7 +24,7 @@ pub view BuyInForm(buyer: PersonId, on.close) {
       if @day is none {
         :incomplete("Please enter a date.")
       } else {
-        draft_with_values(@plan.proposal(store.home), @typed)
+        draft_with_values(@plan.proposal(store.home), @values)
       }
     }
     on.close={on.close()}
@@ -44,21 +47,23 @@ pub view BuyInForm(buyer: PersonId, on.close) {
         <ChanceRow
           chance={chance}
           plan={@plan}
-          typed={edit @typed}
+          typed={@values.get(chance.id) else nothing_typed}
           on.choose={@choices[chance.id] = value}
+          on.type={@texts[chance.id] = value}
         />
       }
     </ul>
   </SettleDialog>
 }
 
-view ChanceRow(chance: Chance, plan: BuyIn, edit typed: Map<ItemId, Text>, on.choose: Offer) {
+view ChanceRow(chance: Chance, plan: BuyIn, typed: TypedValue, on.choose: Offer, on.type: Text) {
   <DealRow
     item={chance.item}
     deal={chance.deal(plan.buyer)}
     day={plan.day}
-    typed={@typed.get(chance.id) else ""}
-    on.type={@typed[chance.id] = value}
+    takes_value
+    typed={typed}
+    on.type={on.type(value)}
   >
     view controls() {
       <div class="switcher" role="radiogroup" aria-label="What to buy of {chance.item.name}">

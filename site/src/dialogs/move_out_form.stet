@@ -10,7 +10,9 @@ import ../rules/person { PersonId }
 import ../rules/settlement { Occasion }
 import ../store
 import ../words { amount, name_of }
-import ./settle { DealRow, Draft, SettleDialog, draft_with_values }
+import ./agreed_values { TypedValue, draft_with_values, nothing_typed, read_values }
+import ./deal_row { DealRow }
+import ./settle { Draft, SettleDialog }
 
 table label_of(fate: Fate) -> Str {
   :stays  => "Stays"
@@ -24,7 +26,8 @@ pub view MoveOutForm(leaver: PersonId, on.close) {
   live has_left = @last_day is some(last) and last <= store.today
   var day: Date? = if @has_left { store.today } else { @last_day else store.today }
   var answers = Map<ItemId, Answer>()
-  var typed = Map<ItemId, Text>()
+  var texts = Map<ItemId, Text>()
+  live values = read_values(@texts)
   live plan = MoveOut { leaver, day: @day else store.today, today: store.today, answers: @answers }
   live questions = @plan.questions(store.home)
   live others = @questions.filter(question => not question.is_leavers)
@@ -42,7 +45,7 @@ pub view MoveOutForm(leaver: PersonId, on.close) {
       if @day is none {
         :incomplete("Please enter a date.")
       } else {
-        draft_of(@plan, @occasion, @typed)
+        draft_of(@plan, @occasion, @values)
       }
     }
     on.close={on.close()}
@@ -56,7 +59,13 @@ pub view MoveOutForm(leaver: PersonId, on.close) {
     }
     <ul>
       for question in @questions if question.is_leavers {
-        <QuestionRow question={question} plan={@plan} answers={edit @answers} typed={edit @typed}/>
+        <QuestionRow
+          question={question}
+          plan={@plan}
+          answers={edit @answers}
+          typed={@values.get(question.id) else nothing_typed}
+          on.type={@texts[question.id] = value}
+        />
       }
     </ul>
     if not @others.is_empty() {
@@ -70,7 +79,8 @@ pub view MoveOutForm(leaver: PersonId, on.close) {
               question={question}
               plan={@plan}
               answers={edit @answers}
-              typed={edit @typed}
+              typed={@values.get(question.id) else nothing_typed}
+              on.type={@texts[question.id] = value}
             />
           }
         </ul>
@@ -83,7 +93,8 @@ view QuestionRow(
   question: Question,
   plan: MoveOut,
   edit answers: Map<ItemId, Answer>,
-  edit typed: Map<ItemId, Text>,
+  typed: TypedValue,
+  on.type: Text,
 ) {
   live name = question.item.name
   live leaver = name_of(plan.leaver)
@@ -103,8 +114,9 @@ view QuestionRow(
     item={question.item}
     deal={question.deal(plan.leaver) catch _ { none }}
     day={plan.day}
-    typed={@typed.get(question.id) else ""}
-    on.type={@typed[question.id] = value}
+    takes_value
+    typed={typed}
+    on.type={on.type(value)}
   >
     view controls() {
       <div class="switcher" role="radiogroup" aria-label="What happens to {@name}">
@@ -185,11 +197,11 @@ view PriceField(name: Str, first: Money?, on.enter: Money?) {
   </label>
 }
 
-fn draft_of(plan: MoveOut, occasion: Occasion, typed: Map<ItemId, Text>) -> Draft {
+fn draft_of(plan: MoveOut, occasion: Occasion, values: Map<ItemId, TypedValue>) -> Draft {
   proposal = plan.proposal(store.home, occasion) catch missing {
     name = store.home.items[missing.item].name
     return :incomplete("Enter what {name} sold for, from 0 to {amount(max_price)}.")
   }
 
-  draft_with_values(proposal, typed)
+  draft_with_values(proposal, values)
 }

@@ -11,7 +11,8 @@ import ../rules/overview
 import ../rules/person { PersonId }
 import ../store
 import ../words { amount }
-import ./settle { DealRow, Draft, SettleDialog }
+import ./deal_row { DealRow }
+import ./settle { Draft, SettleDialog }
 
 table Way   | label: Str {
   sold      | "Sold"

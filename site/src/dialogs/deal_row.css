@@ -16,17 +16,6 @@
 .more:has(*) { padding-top: 0.5rem }
 .money { display: flex; flex-wrap: wrap; align-items: center; gap: 0.35rem 0.6rem }
 .debts { flex: 1 1 9rem }
-.agreed-value { flex-basis: 100%; max-width: none }
-
-.agree {
-  order: 1;
-  margin-block: -0.25rem;
-  margin-inline-start: auto;
-  padding-inline: 0.25rem;
-  color: var(--muted-foreground);
-  font-weight: 400;
-  text-decoration: underline;
-}
 
 @media (width < 38rem) {
   .question { grid-template-columns: 3.6rem minmax(0, 1fr) }
