@@ -8,25 +8,19 @@ import ../store
 import ../words { name_of }
 import ./agreed_values { TypedValue, draft_with_values, nothing_typed, read_values }
 import ./deal_row { DealRow }
-import ./settle { SettleDialog }
+import ./settle { SettleDialog, day_for_rows, draft_on }
 
 pub view BuyInForm(buyer: PersonId, on.close) {
   var day: Date? = max(store.today, store.home.person(buyer)?.stay.moved_in else store.today)
   var choices = Map<ItemId, Offer>()
   var texts = Map<ItemId, Text>()
   live values = read_values(@texts)
-  live plan = BuyIn { buyer, day: @day else store.today, choices: @choices }
+  live plan = BuyIn { buyer, day: day_for_rows(@day), choices: @choices }
   live chances = @plan.chances(store.home)
 
   <SettleDialog
     title="{name_of(buyer)} buys in"
-    draft={
-      if @day is none {
-        :incomplete("Please enter a date.")
-      } else {
-        draft_with_values(@plan.proposal(store.home), @values)
-      }
-    }
+    draft={draft_on(@day, _ => draft_with_values(@plan.proposal(store.home), @values))}
     on.close={on.close()}
   >
     <div class="row">

@@ -12,7 +12,7 @@ import ../store
 import ../words { amount, name_of }
 import ./agreed_values { TypedValue, draft_with_values, nothing_typed, read_values }
 import ./deal_row { DealRow }
-import ./settle { Draft, SettleDialog }
+import ./settle { Draft, SettleDialog, day_for_rows, draft_on }
 
 table label_of(fate: Fate) -> Str {
   :stays  => "Stays"
@@ -28,7 +28,7 @@ pub view MoveOutForm(leaver: PersonId, on.close) {
   var answers = Map<ItemId, Answer>()
   var texts = Map<ItemId, Text>()
   live values = read_values(@texts)
-  live plan = MoveOut { leaver, day: @day else store.today, today: store.today, answers: @answers }
+  live plan = MoveOut { leaver, day: day_for_rows(@day), today: store.today, answers: @answers }
   live questions = @plan.questions(store.home)
   live others = @questions.filter(question => not question.is_leavers)
   live occasion: Occasion = if @has_left {
@@ -41,13 +41,7 @@ pub view MoveOutForm(leaver: PersonId, on.close) {
     title={
       if @has_left { "Settle up with {name_of(leaver)}" } else { "{name_of(leaver)} is moving out" }
     }
-    draft={
-      if @day is none {
-        :incomplete("Please enter a date.")
-      } else {
-        draft_of(@plan, @occasion, @values)
-      }
-    }
+    draft={draft_on(@day, _ => draft_of(@plan, @occasion, @values))}
     on.close={on.close()}
   >
     <label class="inline">

@@ -12,7 +12,7 @@ import ../rules/person { PersonId }
 import ../store
 import ../words { amount }
 import ./deal_row { DealRow }
-import ./settle { Draft, SettleDialog }
+import ./settle { Draft, SettleDialog, day_for_rows, draft_on }
 
 table Way   | label: Str {
   sold      | "Sold"
@@ -34,7 +34,7 @@ pub view PartWithForm(id: ItemId, item: Item, on.close) {
   >
     <label class="inline">"Date" <input type="date" value={edit @day}/></label>
     <ul>
-      <DealRow item={item} deal={@deal} day={@day else store.today}>
+      <DealRow item={item} deal={@deal} day={day_for_rows(@day)}>
         view controls() {
           if not item.is_lent() {
             <div class="switcher" role="radiogroup" aria-label="What happens to it">
@@ -83,6 +83,5 @@ fn deal_for(way: Way, price: Money?, person: PersonId?) -> Deal? {
 
 fn draft_of(id: ItemId, deal: Deal?, day: Date?) -> Draft {
   chosen = deal else return :incomplete("Enter a price from 0 to {amount(max_price)}.")
-  date = day else return :incomplete("Please enter a date.")
-  :ready(Proposal { occasion: :clear_out, day: date, deals: [(id, chosen)] })
+  draft_on(day, date => :ready(Proposal { occasion: :clear_out, day: date, deals: [(id, chosen)] }))
 }

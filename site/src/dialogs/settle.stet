@@ -1,4 +1,5 @@
 // The dialog for a settlement that deals with things, which previews and records a proposal.
+import time { Date }
 import ../refusals { attempt, explain }
 import ../rules/household { Household, Proposal, settle_as_seen }
 import ../store
@@ -6,6 +7,14 @@ import ./record { Preview, RecordDialog, show_recorded }
 
 // Either a proposal, or what has to be entered before there is one.
 pub type Draft = ready(Proposal) | incomplete(Text)
+
+// A dialog's date is missing while its field is empty or half typed. There's then no proposal.
+pub fn draft_on(day: Date?, make_draft: fn(Date) -> Draft) -> Draft {
+  make_draft(day else return :incomplete("Please enter a date."))
+}
+
+// The rows stay in view while the date is missing, and go by today.
+pub fn day_for_rows(day: Date?) -> Date { day else store.today }
 
 pub view SettleDialog(title: Str, draft: Draft, children: view(), on.close) {
   var seen = store.home
