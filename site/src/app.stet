@@ -3,8 +3,8 @@ import site
 import widgets/shortcuts
 import widgets/toasts
 import widgets/tooltips
-import ./dialogs/backup { download_unread }
 import ./dialogs/current { CurrentDialog }
+import ./downloads { download_unread }
 import ./parts/unsaved { UnsavedWarning }
 import ./screen
 import ./screens/belongings { Belongings }

@@ -1,7 +1,7 @@
 import icons { Icon }
 import widgets/menus
-import ./dialogs/backup { download_backup, download_unread }
 import ./dialogs/current
+import ./downloads { download_backup, download_unread }
 import ./screen { Screen }
 import ./store
 

@@ -6,18 +6,7 @@ import ../rules/ledger { open_payments }
 import ../rules/settlement { PaymentId }
 import ../statement { dated_title_of, describe_payment }
 import ../store
-import ./current
 import ./record { Preview, RecordDialog, show_recorded }
-
-pub view CombineOffer() {
-  live count = open_payments(store.home.settlements).size
-
-  if @count < 2 { return }
-  <div class="banner screen-only">
-    <span>"{@count} payments are open."</span>
-    <button class="small" on.click={current.open(:combine)}>"Combine payments"</button>
-  </div>
-}
 
 // It goes on showing the payments as they were when it opened, so none changes unnoticed.
 pub view CombineForm(on.close) {

@@ -3,7 +3,6 @@ import ../rules/item { ItemId }
 import ../rules/person { PersonId }
 import ../rules/settlement { PaymentId }
 import ../store
-import ./backup { RestoreDialog }
 import ./buy_in_form { BuyInForm }
 import ./combine_form { CombineForm }
 import ./household_form { HouseholdForm }
@@ -12,6 +11,7 @@ import ./move_out_form { MoveOutForm }
 import ./part_form { PartForm }
 import ./part_with_form { PartWithForm }
 import ./person_form { PersonForm }
+import ./restore { RestoreDialog }
 import ./take_back { TakeBackQuestion }
 
 pub type Request =

@@ -1,4 +1,4 @@
-import ../dialogs/backup { download_backup }
+import ../downloads { download_backup }
 import ../store
 
 // The page draws this under its top bar. A dialog may cover that one, and so draws its own.

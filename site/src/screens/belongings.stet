@@ -2,8 +2,8 @@
 import icons { Icon }
 import widgets/menus
 import widgets/tabs
-import ../dialogs/combine_form { CombineOffer }
 import ../dialogs/current
+import ../parts/combine_offer { CombineOffer }
 import ../parts/drawing { Drawing }
 import ../parts/owners { Owners }
 import ../parts/people { Dot, Face, color_class }

@@ -1,6 +1,6 @@
 // Every settlement so far, newest first.
 import locale
-import ../dialogs/combine_form { CombineOffer }
+import ../parts/combine_offer { CombineOffer }
 import ../parts/drawing { Drawing }
 import ../rules/ledger { open_payments }
 import ../rules/settlement { Due, Settlement }

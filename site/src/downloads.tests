@@ -1,5 +1,5 @@
 import test_tabs { BrowserTab, css, open_tab, wait }
-import ../steps { add_roommate, choose_from_menu, open_roommates }
+import ./steps { add_roommate, choose_from_menu, open_roommates }
 
 with test_tabs
 

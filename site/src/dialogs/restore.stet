@@ -1,20 +1,12 @@
-// The household as a file, to keep safe or to pass to another roommate.
+// Replaces the household with the one in a backup.
 import browser
 import uploads
 import widgets/dialog
 import ../parts/unsaved { UnsavedWarning }
 import ../refusals { attempt }
-import ../rules/backup_file { read_backup, write_backup }
+import ../rules/backup_file { read_backup }
 import ../screen
 import ../store
-
-pub fn download_backup() {
-  Files.download(File([write_backup(store.home)], "whose-sofa-{store.today}.json"))
-}
-
-pub fn download_unread(text: Str) {
-  Files.download(File([text], "whose-sofa-unread-{store.today}.txt"))
-}
 
 pub view RestoreDialog(on.close) {
   var is_refused = false
