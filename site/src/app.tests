@@ -1,5 +1,8 @@
 import test_tabs { css, open_tab }
-import ./steps { add_roommate, choose_from_menu, payments, progress, restore, start_own_household }
+import ./steps {
+  add_roommate, choose_from_menu, payments, progress, put_saved, restore, saved,
+  start_own_household,
+}
 
 with test_tabs
 
@@ -66,7 +69,7 @@ test "a backup restores the household in another browser" {
   phone = open_tab("/", browser: "phone")
   restore(phone, tab.downloads()[0].text())
   expect phone.texts(css("h1")) == ["The Burrow"]
-  expect phone.stored(:local, "whose-sofa") == tab.stored(:local, "whose-sofa")
+  expect saved(phone) == saved(tab)
 }
 
 test "a backup whose shares or payments were tampered with is refused" {
@@ -84,7 +87,7 @@ test "things can be added to a restored household, however many its backup says 
   tab = open_tab("/")
   choose_from_menu(tab, "Download a backup")
   restore(tab, tab.downloads()[0].text().replace(`"items_added":11`, `"items_added":` + "{count}"))
-  expect (tab.stored(:local, "whose-sofa") else "").contains("{count}")
+  expect (saved(tab) else "").contains("{count}")
 
   before = tab.count(css(".thing"))
   for name in ["Kettle", "Toaster"] {
@@ -122,7 +125,7 @@ test "restoring the household as it already is doesn't offer to undo the change 
 
 test "the page says so if what was saved can't be read" {
   tab = open_tab("/")
-  tab.store(:local, "whose-sofa", "not JSON")
+  put_saved(tab, "not JSON")
   tab.reload()
   expect tab.has_text(css(".alert"), "couldn't be read")
 }
@@ -171,7 +174,7 @@ test "a household whose settlements are out of order restores and opens, just as
   restore(tab, out_of_order_backup)
   tab.visit("/?settlement=5")
   expect payments(tab) == ["Maya pays Jonas $200.00", "Maya pays Noor $200.00"]
-  expect tab.stored(:local, "whose-sofa") == out_of_order_backup
+  expect saved(tab) == out_of_order_backup
 }
 
 test "a household from before there were parts restores and opens with its ticks as they were" {
@@ -180,7 +183,7 @@ test "a household from before there were parts restores and opens with its ticks
   if each(true, false) {
     restore(tab, out_of_order_backup)
   } else {
-    tab.store(:local, "whose-sofa", out_of_order_backup)
+    put_saved(tab, out_of_order_backup)
   }
 
   tab.visit("/?show=settlements")
@@ -197,11 +200,7 @@ const parts_backup: Str = embed "parts_backup.json"
 test "a household from before there were agreed values restores and opens as it was" {
   set_time_limit(120s)
   tab = open_tab("/")
-  if each(true, false) {
-    restore(tab, parts_backup)
-  } else {
-    tab.store(:local, "whose-sofa", parts_backup)
-  }
+  if each(true, false) { restore(tab, parts_backup) } else { put_saved(tab, parts_backup) }
 
   tab.visit("/?settlement=5")
   expect payments(tab, within: ".to-do")

@@ -1,5 +1,5 @@
 import test_tabs { BrowserTab, css, open_tab, wait }
-import ./steps { add_roommate, choose_from_menu, open_roommates }
+import ./steps { add_roommate, choose_from_menu, open_roommates, put_saved, saved, storage_key }
 
 with test_tabs
 
@@ -7,11 +7,11 @@ const rescue = "Download what was saved"
 const cut_short = `{"name":"Flat 3B","peo`
 
 fn damage(tab: BrowserTab, text: Str) {
-  tab.store(:local, "whose-sofa", text)
+  put_saved(tab, text)
   tab.reload()
 }
 
-fn has_warning(tab: BrowserTab) -> Bool { tab.count(css(".alert.danger")) > 0 }
+fn warns_of_unreadable(tab: BrowserTab) -> Bool { tab.count(css(".alert.danger")) > 0 }
 
 fn downloaded(tab: BrowserTab) -> List<Text> { tab.downloads().map(file => file.text()) }
 
@@ -19,12 +19,12 @@ test "saved text that can't be read is downloaded from the warning, and later fr
   tab = open_roommates()
   damage(tab, cut_short)
   tab.click(rescue)
-  expect downloaded(tab) == [cut_short] and has_warning(tab)
-  expect tab.stored_keys(:local) == ["whose-sofa"] and tab.stored(:local, "whose-sofa") == cut_short
+  expect downloaded(tab) == [cut_short] and warns_of_unreadable(tab)
+  expect tab.stored_keys(:local) == [storage_key] and saved(tab) == cut_short
 
   add_roommate(tab, "Sam", "2027-01-01")
   tab.reload()
-  expect not has_warning(tab) and not tab.is_visible(rescue)
+  expect not warns_of_unreadable(tab) and not tab.is_visible(rescue)
   choose_from_menu(tab, rescue)
   expect downloaded(tab) == [cut_short, cut_short]
 
@@ -52,7 +52,7 @@ fn end_warning(tab: BrowserTab, ending: Ending) {
     :change_once_there_is_room => {
       tab.set_storage_full(true)
       add_roommate(tab, "Sam", "2027-01-01")
-      expect has_warning(tab)
+      expect warns_of_unreadable(tab)
       tab.set_storage_full(false)
       add_roommate(tab, "Tam", "2027-01-01")
     }
@@ -66,13 +66,13 @@ test "any text that can't be read can be had exactly, however its warning goes" 
   damage(tab, text)
   tab.click(rescue)
   end_warning(tab, ending)
-  expect not has_warning(tab)
+  expect not warns_of_unreadable(tab)
   choose_from_menu(tab, rescue)
   tab.reload()
   choose_from_menu(tab, rescue)
   expect downloaded(tab) == [text, text, text]
 
-  tab.store(:local, "whose-sofa.unread", none)
+  tab.store(:local, "{storage_key}.unread", none)
   tab.click("Household")
   expect tab.is_visible("Download a backup") and not tab.is_visible(rescue)
 }
@@ -108,8 +108,8 @@ test "a new warning gives its own text, and the menu still has the one before" {
 test "the warning gives its text though another tab has just saved over it" {
   tab = open_roommates()
   damage(tab, cut_short)
-  tab.store(:local, "whose-sofa.unread", cut_short, is_heard: false)
-  tab.store(:local, "whose-sofa", `{"name":"Elsewhere"}`, is_heard: false)
+  tab.store(:local, "{storage_key}.unread", cut_short, is_heard: false)
+  put_saved(tab, `{"name":"Elsewhere"}`, is_heard: false)
   tab.click(rescue)
   expect downloaded(tab) == [cut_short]
 }

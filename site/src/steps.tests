@@ -4,6 +4,17 @@ import test_tabs { BrowserTab, css, open_tab }
 // The simulated calendar starts on 1 March 2027.
 pub fn open_roommates() -> BrowserTab { open_tab("/?show=roommates") }
 
+// It's spelled out again here, since a page with another key would lose what people have saved.
+pub const storage_key = "whose-sofa"
+
+// What the tab's browser has saved. It's none until the first change.
+pub fn saved(tab: BrowserTab) -> Text? { tab.stored(:local, storage_key) }
+
+// Saves the text as another tab would. A frozen tab doesn't hear of that.
+pub fn put_saved(tab: BrowserTab, text: Text?, is_heard: Bool = true) {
+  tab.store(:local, storage_key, text, is_heard: is_heard)
+}
+
 // Something to click, or a field and what to type in it.
 pub type Step = click(Text) | fill(Text, Text)
 

@@ -1,6 +1,6 @@
 import test_tabs { BrowserTab, open_tab }
 import ./steps {
-  Step, add_roommate, choose_from_menu, follow, open_roommates, problem, restore,
+  Step, add_roommate, choose_from_menu, follow, open_roommates, problem, restore, saved,
   start_own_household,
 }
 
@@ -17,8 +17,6 @@ type Announced =
   | restore_the_same
   | start_another
   | start_the_same
-
-fn saved(tab: BrowserTab) -> Text { tab.stored(:local, "whose-sofa") else "" }
 
 fn start_afresh(tab: BrowserTab, name: Str) {
   choose_from_menu(tab, "Start a new household")
@@ -40,8 +38,8 @@ fn perform(tab: BrowserTab, step: Announced) {
     :take_back => for label in ["Settlements", "Theo moves out", "Take back", "Take it back"] {
       tab.click(label)
     }
-    :restore_another => restore(tab, saved(tab).replace("Juniper", "Cedar"))
-    :restore_the_same => restore(tab, saved(tab))
+    :restore_another => restore(tab, (saved(tab) else "").replace("Juniper", "Cedar"))
+    :restore_the_same => restore(tab, saved(tab) else "")
     :start_another => start_afresh(tab, "Elsewhere")
     :start_the_same => start_afresh(tab, "Flat 3B")
   }

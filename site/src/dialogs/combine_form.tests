@@ -1,7 +1,7 @@
 import test_tabs { BrowserTab, css, open_tab }
 import ../steps {
   Step, add_roommate, after_changeover, debts, follow, open_roommates, pay_part, payments, problem,
-  standings,
+  saved, standings,
 }
 
 with test_tabs
@@ -179,11 +179,11 @@ test "it isn't recorded if another tab has changed a chosen payment, and is as s
 
   other = open_tab(change.address)
   follow(other, change.steps)
-  saved = other.stored(:local, "whose-sofa")
+  before = saved(other)
   tab.click("Record settlement")
   if change.does_clash {
     expect problem(tab).starts_with("This has changed since the form was opened.")
-    expect tab.stored(:local, "whose-sofa") == saved
+    expect saved(tab) == before
   } else {
     expect tab.texts(css("h1")) == ["Combined payments"]
       and payments(tab, within: ".to-do") == shown

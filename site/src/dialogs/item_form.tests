@@ -1,5 +1,5 @@
 import test_tabs { BrowserTab, css, open_tab }
-import ../steps { problem }
+import ../steps { problem, saved }
 
 with test_tabs
 
@@ -178,7 +178,7 @@ test "a rate that isn't a whole number from 0 to 100 stays in its field, and sto
   tab.click("Plant picture")
   expect tab.value(rate_field) == typed and worth_shown(tab).is_empty()
   tab.click("Save")
-  expect problem(tab) == bad_rate and tab.stored(:local, "whose-sofa") is none
+  expect problem(tab) == bad_rate and saved(tab) is none
 
   // The TV cost $600 too, 30 months ago.
   tab.type(rate_field, "7")

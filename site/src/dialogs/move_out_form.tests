@@ -1,6 +1,7 @@
 import test_tabs { BrowserTab, css, open_tab }
 import ../steps {
-  add_roommate, open_roommates, owners_of, parcels, payments, problem, start_own_household,
+  add_roommate, open_roommates, owners_of, parcels, payments, problem, put_saved, saved,
+  start_own_household,
 }
 
 with test_tabs
@@ -325,12 +326,12 @@ test "whatever the moving day was and becomes, the dialog records just if it's s
   other.type("Moved in", "2025-08-15")
   other.type("Moved out", after)
   other.click("Save")
-  saved = other.stored(:local, "whose-sofa")
-  tab.store(:local, "whose-sofa", saved, is_heard: is_heard)
+  theirs = saved(other)
+  put_saved(tab, theirs, is_heard: is_heard)
 
   try_to_record(tab)
   expect tab.is_visible("The settlement is recorded.") == (after == before)
-  expect (tab.stored(:local, "whose-sofa") == saved) == (after != before)
+  expect (saved(tab) == theirs) == (after != before)
   expect (problem(tab) == has_changed) == (after != before)
 }
 

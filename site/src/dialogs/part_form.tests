@@ -1,5 +1,5 @@
 import test_tabs { BrowserTab, css, open_tab, wait }
-import ../steps { debts, pay_part, payments, problem, progress }
+import ../steps { debts, pay_part, payments, problem, progress, saved }
 
 with test_tabs
 
@@ -39,10 +39,10 @@ test "a printout has the agreed amount, the parts and what's left, and none of t
 
 test "a part that isn't from one cent to what's left is refused, with the reason" {
   tab = with_a_part()
-  saved = tab.stored(:local, "whose-sofa")
+  before = saved(tab)
   pay_part(tab, to_theo, each("0.00", "67.01", "-5", "", "1.2345", "ten", "99999999999999999999"))
   expect problem(tab) == "A part can be from $0.01 to $67.00, which is what's left to pay."
-  expect tab.stored(:local, "whose-sofa") == saved
+  expect saved(tab) == before
 }
 
 test "paying what's left ticks the payment, and unticking keeps the parts before it" {

@@ -1,5 +1,5 @@
 import test_tabs { css, open_tab }
-import ../steps { payments, problem }
+import ../steps { payments, problem, saved }
 
 with test_tabs
 
@@ -35,7 +35,7 @@ test "Enter records a settlement on its button, and in no field of any dialog" {
   for label in case.clicks { tab.click(label) }
 
   tab.press_in(field, key)
-  expect tab.stored(:local, "whose-sofa") is none and tab.count(css(".form-dialog")) == 1
+  expect saved(tab) is none and tab.count(css(".form-dialog")) == 1
   tab.press_in("Record settlement", "enter")
   expect tab.is_visible("The settlement is recorded.")
 }

@@ -1,5 +1,5 @@
 import test_tabs { BrowserTab, css, open_tab }
-import ../steps { Step, follow, open_roommates, owners_of, pay_part }
+import ../steps { Step, follow, open_roommates, owners_of, pay_part, saved }
 
 with test_tabs
 
@@ -11,8 +11,6 @@ const will_forget =
 
 const has_changed = "This settlement has changed since you were asked, so it wasn't taken back."
 const not_the_latest = "Only the latest settlement can be taken back."
-
-fn saved(tab: BrowserTab) -> Text? { tab.stored(:local, "whose-sofa") }
 
 // Presses Take back, and returns the payments that the question lists.
 fn ask(tab: BrowserTab) -> List<Text> {

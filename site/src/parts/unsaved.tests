@@ -1,11 +1,11 @@
 import test_tabs { BoundingBox, BrowserTab, css, open_tab, wait }
-import ../steps { add_roommate, choose_from_menu, debts, open_roommates, restore }
+import ../steps { add_roommate, choose_from_menu, debts, open_roommates, put_saved, restore, saved }
 
 with test_tabs
 
 const rescue = "Download backup"
 
-fn is_warning(tab: BrowserTab) -> Bool {
+fn warns_of_unsaved(tab: BrowserTab) -> Bool {
   tab.texts(css("[role=alert]")).any(text => text.contains("Your latest changes aren't saved"))
 }
 
@@ -29,7 +29,7 @@ test "a settlement that isn't saved is warned of on every screen, and backed up,
   wait(1m)
   for label in ["Move out: Jonas", "Record settlement", "Belongings", "Roommates", "Settlements"] {
     tab.click(label)
-    expect is_warning(tab) == is_full
+    expect warns_of_unsaved(tab) == is_full
   }
 
   if is_full {
@@ -44,7 +44,7 @@ test "a settlement that isn't saved is warned of on every screen, and backed up,
 
   tab.set_storage_full(false)
   for label in ["Jonas moves out", "Noor pays Jonas $66.75"] { tab.click(label) }
-  expect not is_warning(tab)
+  expect not warns_of_unsaved(tab)
   tab.reload()
   expect_zed_and_debts(tab, ["Maya still owes Jonas $1,120.50."])
 }
@@ -99,7 +99,7 @@ test "whatever is done, the page warns just while it has something that a reload
     wait(1s)
     choose_from_menu(tab, "Download a backup")
     backup = tab.downloads().last()?.text()
-    expect is_warning(tab) == (backup != tab.stored(:local, "whose-sofa"))
+    expect warns_of_unsaved(tab) == (backup != saved(tab))
   }
 }
 
@@ -135,7 +135,7 @@ test "the warning stays in view on every screen, in any size of window, and isn'
   }
 
   tab.set_printing(true)
-  expect not is_warning(tab)
+  expect not warns_of_unsaved(tab)
 }
 
 const ways_to_dialogs: List<List<Text>> = [
@@ -158,17 +158,17 @@ test "an open dialog has the warning in view, clear of its buttons, and its back
   tab.click(rescue)
   expect tab.downloads()[0].text().contains("Zed")
   tab.click("Cancel")
-  expect is_warning(tab)
+  expect warns_of_unsaved(tab)
 }
 
 test "a change that isn't saved is warned of beside saved text that can't be read" {
   tab = open_roommates()
-  tab.store(:local, "whose-sofa", "not JSON")
+  put_saved(tab, "not JSON")
   tab.reload()
   tab.set_storage_full(true)
   add_roommate(tab, "Zed", "2027-03-01")
   for label in ["Download what was saved", rescue] { tab.click(label) }
-  expect is_warning(tab) and tab.downloads()[0].text() == "not JSON"
+  expect warns_of_unsaved(tab) and tab.downloads()[0].text() == "not JSON"
   expect tab.downloads()[1].text().contains("Zed")
 }
 
@@ -190,10 +190,10 @@ test "a tab with unsaved changes never erases what another has saved since, and 
   other.click("Edit Jonas")
   other.type("Moved out", "2027-06-01")
   other.click("Save")
-  saved = other.stored(:local, "whose-sofa")
+  before = saved(other)
 
   for label in each(later_changes) { tab.click(label) }
-  expect tab.stored(:local, "whose-sofa") == saved and is_warning(tab)
+  expect saved(tab) == before and warns_of_unsaved(tab)
   tab.click(rescue)
   expect tab.downloads()[0].text().contains("Zed")
 }

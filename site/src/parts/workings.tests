@@ -5,6 +5,7 @@ import ../rules/example { example }
 import ../rules/item { ItemId }
 import ../rules/move_out { MoveOut }
 import ../rules/person { PersonId }
+import ../steps { put_saved }
 
 with test_tabs
 
@@ -19,7 +20,7 @@ fn open_workings() -> BrowserTab {
   home.settle(proposal)
 
   tab = open_tab("/")
-  tab.store(:local, "whose-sofa", write_backup(home))
+  put_saved(tab, write_backup(home))
   tab.visit("/?settlement=4")
   tab
 }

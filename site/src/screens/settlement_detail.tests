@@ -1,5 +1,7 @@
 import test_tabs { BrowserTab, css, open_tab }
-import ../steps { after_changeover, choose_from_menu, debts, pay_part, payments, progress, restore }
+import ../steps {
+  after_changeover, choose_from_menu, debts, pay_part, payments, progress, restore, saved,
+}
 
 with test_tabs
 
@@ -149,5 +151,5 @@ test "a backup whose part or combination was tampered with is refused, and chang
   backup = tab.downloads()[0].text()
   restore(tab, backup.replace(`"amount":` + "{honest}", `"amount":` + "{tampered}"))
   expect tab.is_visible("That file isn't a backup, or it's damaged. Nothing was changed.")
-  expect tab.stored(:local, "whose-sofa") == backup
+  expect saved(tab) == backup
 }
