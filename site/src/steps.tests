@@ -1,8 +1,33 @@
 // What several files' page tests do.
 import test_tabs { BrowserTab, css, open_tab }
 
-// The simulated calendar starts on 1 March 2027.
-pub fn open_roommates() -> BrowserTab { open_tab("/?show=roommates") }
+// These two open a screen of the example household, and then click each label in turn. The
+// simulated calendar starts on 1 March 2027.
+pub fn open_belongings(labels: [Text] = []) -> BrowserTab { open_and_click("/", labels) }
+
+pub fn open_roommates(labels: [Text] = []) -> BrowserTab {
+  open_and_click("/?show=roommates", labels)
+}
+
+fn open_and_click(address: Str, labels: [Text]) -> BrowserTab {
+  tab = open_tab(address)
+  for label in labels { tab.click(label) }
+  tab
+}
+
+// From Roommates, these record his move-out with the usual answers.
+pub const jonas_moves_out: List<Text> = ["Move out: Jonas", "Record settlement"]
+
+// The ways from Roommates to a tall dialog, a short one, one without a form, and a question. `tall`
+// is the button of the first, and `latest` is the title of the latest settlement.
+pub fn ways_to_dialogs(tall: Str, latest: Str) -> List<List<Text>> {
+  [
+    [tall],
+    ["Add a roommate"],
+    ["Household", "Restore a backup"],
+    ["Settlements", latest, "Take back"],
+  ]
+}
 
 // It's spelled out again here, since a page with another key would lose what people have saved.
 pub const storage_key = "whose-sofa"
@@ -116,10 +141,5 @@ pub fn standings(tab: BrowserTab, names: [Text]) -> List<Text> {
 
 // Jonas moves out, and then Noor buys in, both with the usual answers.
 pub fn after_changeover() -> BrowserTab {
-  tab = open_roommates()
-  for label in ["Move out: Jonas", "Buy in: Noor"] {
-    follow(tab, [:click("Roommates"), :click(label), :click("Record settlement")])
-  }
-
-  tab
+  open_roommates(jonas_moves_out + ["Roommates", "Buy in: Noor", "Record settlement"])
 }

@@ -1,7 +1,7 @@
 import test_tabs { BrowserTab, open_tab }
 import ./steps {
-  Step, add_roommate, choose_from_menu, follow, open_roommates, problem, restore, saved,
-  start_own_household,
+  Step, add_roommate, choose_from_menu, follow, jonas_moves_out, open_roommates, problem, restore,
+  saved, start_own_household,
 }
 
 with test_tabs
@@ -34,7 +34,7 @@ fn perform(tab: BrowserTab, step: Announced) {
     }
     :delete_thing => for label in ["Belongings", "Monstera", "Delete"] { tab.click(label) }
     :archive => tab.click("Archive Sam")
-    :settle => for label in ["Move out: Jonas", "Record settlement"] { tab.click(label) }
+    :settle => for label in jonas_moves_out { tab.click(label) }
     :take_back => for label in ["Settlements", "Theo moves out", "Take back", "Take it back"] {
       tab.click(label)
     }

@@ -1,20 +1,14 @@
 // Agreed values, from the dialogs that take them to the settlements that keep them.
 import test_tabs { BrowserTab, css, open_tab }
 import ../steps {
-  agree, agreed_values, choose_from_menu, open_roommates, owners_of, parcels, payments, problem,
-  restore,
+  agree, agreed_values, choose_from_menu, open_belongings, open_roommates, owners_of, parcels,
+  payments, problem, restore,
 }
 
 with test_tabs
 
 const noors = "Noor pays Jonas $66.75"
 const tv_marked = "TV: $120.00 agreed $300.00 by the rate"
-
-fn open_dialog(label: Str) -> BrowserTab {
-  tab = open_roommates()
-  tab.click(label)
-  tab
-}
 
 fn debts_for(tab: BrowserTab, thing: Str) -> List<Text> {
   tab.texts(css(".question[aria-label='{thing}'] .debts"))
@@ -25,7 +19,7 @@ fn refusal_of(thing: Str) -> Text {
 }
 
 test "the payments follow an agreed value, and the register goes on by the rate" {
-  tab = open_dialog("Move out: Jonas")
+  tab = open_roommates(["Move out: Jonas"])
   expect not tab.is_visible("TV: Agreed value")
   tab.click("TV: Agree on a value")
   expect tab.is_focused("TV: Agreed value") and tab.value("TV: Agreed value") == ""
@@ -43,7 +37,7 @@ test "the payments follow an agreed value, and the register goes on by the rate"
 }
 
 test "a thing can be taken at more than it cost" {
-  tab = open_dialog("Move out: Jonas")
+  tab = open_roommates(["Move out: Jonas"])
   agree(tab, "Espresso machine", "500.00")
   tab.click("Espresso machine: Leaves")
   expect debts_for(tab, "Espresso machine") == ["Jonas owes Maya $125.00"]
@@ -53,7 +47,7 @@ test "a thing can be taken at more than it cost" {
 }
 
 test "things that are agreed at nothing still change hands" {
-  tab = open_dialog("Move out: Jonas")
+  tab = open_roommates(["Move out: Jonas"])
   for thing in ["Monstera", "Floor lamp"] { agree(tab, thing, "0.00") }
   tab.click("Record settlement")
   expect payments(tab) == ["Maya pays Jonas $1,113.00"]
@@ -76,7 +70,7 @@ test "a thing that the rate makes worthless can have an agreed value" {
 }
 
 test "a newcomer joins at the agreed value, whatever the date" {
-  tab = open_dialog("Buy in: Noor")
+  tab = open_roommates(["Buy in: Noor"])
   agree(tab, "Fridge", "abc")
   expect problem(tab) == refusal_of("Fridge")
   for label in ["Pass on all", "Sofa: Join for 1/4"] { tab.click(label) }
@@ -91,7 +85,7 @@ test "a newcomer joins at the agreed value, whatever the date" {
 }
 
 test "a value is kept while a date takes its thing off the list" {
-  tab = open_dialog("Buy in: Noor")
+  tab = open_roommates(["Buy in: Noor"])
   tab.click("Pass on all")
   tab.click("Sofa: Theo's share")
   agree(tab, "Sofa", "90")
@@ -104,7 +98,7 @@ test "a value is kept while a date takes its thing off the list" {
 
 test "the largest value fits a phone, in a dialog and in the workings" {
   set_time_limit(120s)
-  tab = open_dialog(each("Move out: Jonas", "Buy in: Noor"))
+  tab = open_roommates([each("Move out: Jonas", "Buy in: Noor")])
   tab.resize(360, 740)
   agree(tab, "TV", "1000000")
   expect not tab.overflows_horizontally(css(".dialog-body"))
@@ -114,7 +108,7 @@ test "the largest value fits a phone, in a dialog and in the workings" {
 }
 
 test "an agreed value is for that settlement alone" {
-  tab = open_dialog("Settle up with Priya")
+  tab = open_roommates(["Settle up with Priya"])
   agree(tab, "Sofa", "300.00")
   tab.click("Record settlement")
   expect payments(tab) == ["Maya pays Priya $100.00"]
@@ -126,7 +120,7 @@ test "an agreed value is for that settlement alone" {
 
 test "a value that isn't accepted stops the settlement, and a sale goes by its price" {
   set_time_limit(120s)
-  tab = open_dialog("Move out: Jonas")
+  tab = open_roommates(["Move out: Jonas"])
   agree(tab, "TV", each("-5", "abc", "1000000.01"))
   expect problem(tab) == refusal_of("TV") and tab.is_disabled("Record settlement")
   expect payments(tab).is_empty() and debts_for(tab, "TV").is_empty()
@@ -140,7 +134,7 @@ test "a value that isn't accepted stops the settlement, and a sale goes by its p
 }
 
 test "what was typed outlasts other answers and dates, even if it's wrong" {
-  tab = open_dialog("Move out: Jonas")
+  tab = open_roommates(["Move out: Jonas"])
   agree(tab, "TV", "abc")
   agree(tab, "Fridge", "4")
   for day in ["", "2028-03-01"] { tab.type("Moving day", day) }
@@ -155,7 +149,7 @@ test "what was typed outlasts other answers and dates, even if it's wrong" {
 }
 
 test "what was typed is read again when another tab changes the currency" {
-  tab = open_dialog("Move out: Jonas")
+  tab = open_roommates(["Move out: Jonas"])
   agree(tab, "TV", "€120")
   expect problem(tab) == refusal_of("TV")
   other = open_tab("/")
@@ -166,7 +160,7 @@ test "what was typed is read again when another tab changes the currency" {
 }
 
 test "a thing that the leaver has no share in takes a value once it leaves, and a loan never" {
-  tab = open_dialog("Move out: Jonas")
+  tab = open_roommates(["Move out: Jonas"])
   tab.click("1 thing that Jonas has no share in")
   expect not tab.is_visible("Sofa: Agree on a value")
   expect not tab.is_visible("Reading chair: Agree on a value")
@@ -177,15 +171,14 @@ test "a thing that the leaver has no share in takes a value once it leaves, and 
 }
 
 test "parting with a thing takes no agreed value" {
-  tab = open_tab("/")
-  for label in ["TV", "Part with it", "Taken"] { tab.click(label) }
+  tab = open_belongings(["TV", "Part with it", "Taken"])
   expect not tab.is_visible("TV: Agree on a value")
   expect debts_for(tab, "TV") == ["Jonas owes Maya $150.00"]
 }
 
 test "an agreed value outlasts a new rate, a reload and a backup, and can be taken back" {
   set_time_limit(180s)
-  var tab = open_dialog("Move out: Jonas")
+  var tab = open_roommates(["Move out: Jonas"])
   agree(tab, "TV", "120.00")
   for label in ["Record settlement", "Belongings", "TV", "Edit"] { tab.click(label) }
   tab.type("Loses % a year", "5")

@@ -1,16 +1,10 @@
-import test_tabs { BrowserTab, css }
+import test_tabs { css }
 import ../steps { open_roommates, owners_of, payments, problem }
 
 with test_tabs
 
-fn start_noors_buy_in() -> BrowserTab {
-  tab = open_roommates()
-  tab.click("Buy in: Noor")
-  tab
-}
-
 test "a newcomer is offered what they don't own, and no loans" {
-  tab = start_noors_buy_in()
+  tab = open_roommates(["Buy in: Noor"])
   expect tab.texts(css(".question h3")).map(text => text.cut_text(" worth").0)
     == ["Sofa", "Fridge", "TV", "Oak table", "Washing machine", "Espresso machine"]
 
@@ -21,7 +15,7 @@ test "a newcomer is offered what they don't own, and no loans" {
 }
 
 test "a newcomer can join one thing and take over a share of another" {
-  tab = start_noors_buy_in()
+  tab = open_roommates(["Buy in: Noor"])
   tab.click("Pass on all")
   expect problem(tab) == "There's nothing to settle yet."
   tab.click("Sofa: Theo's share")
@@ -35,7 +29,7 @@ test "a newcomer can join one thing and take over a share of another" {
 }
 
 test "buying in again doesn't buy the same things twice" {
-  tab = start_noors_buy_in()
+  tab = open_roommates(["Buy in: Noor"])
   tab.click("Record settlement")
   tab.click("Roommates")
   tab.click("Buy in: Noor")
@@ -54,7 +48,7 @@ test "the share of someone who only plans to leave isn't on offer until their mo
 }
 
 test "a buy-in can come before a settlement only for the things that it didn't touch" {
-  tab = start_noors_buy_in()
+  tab = open_roommates(["Buy in: Noor"])
   tab.type("Value things as of", "2026-11-30")
   for label in ["Pass on all", "Oak table: Join for 1/3", "Fridge: Join for 1/3"] {
     tab.click(label)
@@ -67,7 +61,7 @@ test "a buy-in can come before a settlement only for the things that it didn't t
 }
 
 test "a choice gives way on a date that rules it out, and comes back with the date" {
-  tab = start_noors_buy_in()
+  tab = open_roommates(["Buy in: Noor"])
   for label in ["Pass on all", "Sofa: Theo's share"] { tab.click(label) }
   expect payments(tab) == ["Noor pays Theo $231.00"]
   tab.type("Value things as of", "2026-09-15")

@@ -1,35 +1,24 @@
 import test_tabs { css }
-import ../steps { open_roommates }
+import ../steps { jonas_moves_out, open_roommates, ways_to_dialogs }
 
 with test_tabs
 
 test "one settlement can be recorded straight after another" {
   set_time_limit(120s)
-  tab = open_roommates()
-  for label in ["Move out: Jonas", "Record settlement", "Roommates", "Buy in: Noor"] {
-    tab.click(label)
-  }
-
+  tab = open_roommates(jonas_moves_out + ["Roommates", "Buy in: Noor"])
   expect not tab.bounding_box(css(".toast")).overlaps(tab.bounding_box("Record settlement"))
   tab.click("Record settlement")
   expect tab.texts(css("h1")) == ["Noor buys in"]
 }
 
-// A tall dialog, a short one, one without a form, and a question.
-const ways_to_dialogs: List<List<Text>> = [
-  ["Buy in: Noor"],
-  ["Add a roommate"],
-  ["Household", "Restore a backup"],
-  ["Settlements", "Jonas moves out", "Take back"],
-]
-
 test "however many messages are passing, none covers a dialog's buttons, in any size of window" {
   set_time_limit(240s)
-  ((width, height), way) = (each((1280, 720), (360, 640), (740, 360)), each(ways_to_dialogs))
+  (width, height) = each((1280, 720), (360, 640), (740, 360))
+  way = each(ways_to_dialogs("Buy in: Noor", "Jonas moves out"))
   tab = open_roommates()
   tab.resize(width, height)
-  announced: List<Text> = ["Move out: Jonas", "Record settlement", "Roommates", "Archive Priya"]
-  for label in announced + ["Archive Theo"] + way { tab.press_in(label, "enter") }
+  announced = jonas_moves_out + ["Roommates", "Archive Priya", "Archive Theo"]
+  for label in announced + way { tab.press_in(label, "enter") }
 
   messages = tab.bounding_boxes(css(".toast"))
   buttons = tab.bounding_boxes(css("dialog button:not(.toast *)"))

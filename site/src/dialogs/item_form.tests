@@ -1,11 +1,10 @@
 import test_tabs { BrowserTab, css, open_tab }
-import ../steps { problem, saved }
+import ../steps { open_belongings, problem, saved }
 
 with test_tabs
 
 fn start_adding(name: Str) -> BrowserTab {
-  tab = open_tab("/")
-  tab.click("Add a thing")
+  tab = open_belongings(["Add a thing"])
   tab.type("What is it?", name)
   tab
 }
@@ -83,11 +82,7 @@ fn enter_desk(tab: BrowserTab) {
 }
 
 test "someone who's archived isn't offered as a payer until they're brought back" {
-  tab = open_tab("/")
-  for label in ["Settle up with Priya", "Record settlement", "Roommates", "Archive Priya"] {
-    tab.click(label)
-  }
-
+  tab = open_belongings(["Settle up with Priya", "Record settlement", "Roommates", "Archive Priya"])
   enter_desk(tab)
   expect ["Maya", "Theo", "Jonas", "Noor"].filter(name => tab.is_checked("Paid: {name}"))
     == ["Maya", "Theo"]
@@ -102,8 +97,7 @@ test "someone who's archived isn't offered as a payer until they're brought back
 }
 
 test "a loan that has been given back takes a new name and picture, and no rate" {
-  tab = open_tab("/")
-  for label in ["Wool rug", "Give it back", "Record settlement"] { tab.click(label) }
+  tab = open_belongings(["Wool rug", "Give it back", "Record settlement"])
   for label in ["Belongings", "Full register", "Wool rug", "Edit"] { tab.click(label) }
   expect not tab.is_visible(rate_field) and not tab.is_visible("We bought it")
   tab.type("What is it?", "Red rug")
@@ -120,8 +114,7 @@ test "a loan that has been given back takes a new name and picture, and no rate"
 }
 
 test "a loan that's still here can be corrected into a purchase" {
-  tab = open_tab("/")
-  for label in ["Wool rug", "Edit", "We bought it"] { tab.click(label) }
+  tab = open_belongings(["Wool rug", "Edit", "We bought it"])
   tab.type("Price", "300")
   tab.click("Save")
   expect tab.texts(css(".summary")) == ["Worth $165.00 today, and loses 20% of its price a year"]

@@ -1,19 +1,13 @@
 import test_tabs { BrowserTab, css, open_tab }
 import ../steps {
-  add_roommate, open_roommates, owners_of, parcels, payments, problem, put_saved, saved,
-  start_own_household,
+  add_roommate, jonas_moves_out, open_roommates, owners_of, parcels, payments, problem, put_saved,
+  saved, start_own_household,
 }
 
 with test_tabs
 
-fn start_jonas_move() -> BrowserTab {
-  tab = open_roommates()
-  tab.click("Move out: Jonas")
-  tab
-}
-
 test "by default the other owners buy the leaver's shares, and a loan goes for nothing" {
-  tab = start_jonas_move()
+  tab = open_roommates(["Move out: Jonas"])
 
   // Maya buys half of the fridge, TV, table and washer (807), three quarters of the espresso
   // machine (306) and half of his third of the plant. Noor buys the rest of that, and half the
@@ -23,7 +17,7 @@ test "by default the other owners buy the leaver's shares, and a loan goes for n
 }
 
 test "things that stay, leave and are sold come down to two payments" {
-  tab = start_jonas_move()
+  tab = open_roommates(["Move out: Jonas"])
   tab.click("Espresso machine: Leaves")
   tab.click("TV: Sold")
   tab.type("TV: Sold for", "250.01")
@@ -52,7 +46,7 @@ test "things that stay, leave and are sold come down to two payments" {
 }
 
 test "a thing that's sold for nothing is given away" {
-  tab = start_jonas_move()
+  tab = open_roommates(["Move out: Jonas"])
   tab.click("TV: Sold")
   tab.type("TV: Sold for", "0")
   tab.click("Record settlement")
@@ -61,7 +55,7 @@ test "a thing that's sold for nothing is given away" {
 }
 
 test "the moving day decides what things are worth" {
-  tab = start_jonas_move()
+  tab = open_roommates(["Move out: Jonas"])
   tab.type("Moving day", "2028-03-01")
   expect tab.texts(css(".question .worth"))[0] == "worth $432.00"
   expect tab.texts(css(".debts"))[0] == "Maya owes Jonas $216.00"
@@ -79,7 +73,7 @@ test "someone who left earlier can be bought out, and then archived" {
 }
 
 test "a leaver can buy a thing that they had no share in, from owners who have left too" {
-  tab = start_jonas_move()
+  tab = open_roommates(["Move out: Jonas"])
   tab.click("1 thing that Jonas has no share in")
   tab.click("Sofa: Leaves")
   expect payments(tab).sorted() == [
@@ -91,7 +85,7 @@ test "a leaver can buy a thing that they had no share in, from owners who have l
 }
 
 test "nothing can be recorded while an answer is missing or impossible" {
-  tab = start_jonas_move()
+  tab = open_roommates(["Move out: Jonas"])
   tab.click("Buys Fridge: Maya")
   expect problem(tab) == "Choose who buys the share of Fridge."
     and tab.is_disabled("Record settlement")
@@ -106,7 +100,7 @@ test "nothing can be recorded while an answer is missing or impossible" {
 }
 
 test "a dialog that's canceled changes nothing, and starts afresh" {
-  tab = start_jonas_move()
+  tab = open_roommates(["Move out: Jonas"])
   tab.click("Fridge: Leaves")
   tab.press("escape")
   expect tab.is_disabled("Undo last change")
@@ -125,7 +119,7 @@ test "a buyout that another tab has just recorded isn't paid twice" {
 }
 
 test "Enter in a field doesn't record the settlement" {
-  tab = start_jonas_move()
+  tab = open_roommates(["Move out: Jonas"])
   tab.click("TV: Sold")
   tab.press_in("TV: Sold for", "enter")
   tab.press_in("Moving day", "enter")
@@ -133,13 +127,13 @@ test "Enter in a field doesn't record the settlement" {
 }
 
 test "Enter on a buyer's checkbox doesn't record the settlement" {
-  tab = start_jonas_move()
+  tab = open_roommates(["Move out: Jonas"])
   tab.press_in("Buys Fridge: Noor", "enter")
   expect tab.is_visible("Record settlement")
 }
 
 test "a thing's picture shows the shares as the answer would leave them" {
-  tab = start_jonas_move()
+  tab = open_roommates(["Move out: Jonas"])
   expect tab.count(css(".question[aria-label=Fridge] .stripe.person-3")) == 0
   tab.click("Fridge: Later")
   expect tab.count(css(".question[aria-label=Fridge] .stripe.person-3")) == 1
@@ -161,7 +155,7 @@ test "a planned moving day is offered, and comes back if the settlement is taken
 }
 
 test "a move-out can't come before one that dealt with the same things, until that's taken back" {
-  tab = start_jonas_move()
+  tab = open_roommates(["Move out: Jonas"])
   tab.type("Moving day", "2027-06-01")
   for label in ["Record settlement", "Roommates", "Move out: Noor"] { tab.click(label) }
   tab.type("Moving day", "2027-04-01")
@@ -276,7 +270,7 @@ test "a move-out doesn't erase a moving day that another tab has corrected" {
   expect problem(first) == has_changed
   first.click("Cancel")
   expect first.is_visible("Sep 1, 2025 to Jun 1, 2027")
-  for label in ["Move out: Jonas", "Record settlement"] { first.click(label) }
+  for label in jonas_moves_out { first.click(label) }
   expect payments(first) == ["Maya pays Jonas $1,064.50", "Noor pays Jonas $64.50"]
 }
 
@@ -294,7 +288,7 @@ test "a move-out isn't recorded over another tab's, for another day" {
 }
 
 test "a move-out is recorded though another tab has renamed a buyer" {
-  (first, second) = (start_jonas_move(), open_roommates())
+  (first, second) = (open_roommates(["Move out: Jonas"]), open_roommates())
   second.click("Edit Noor")
   second.type("Name", "Nora")
   second.click("Save")
@@ -304,7 +298,7 @@ test "a move-out is recorded though another tab has renamed a buyer" {
 }
 
 test "a move-out doesn't turn into a settling up when another tab gives a past moving day" {
-  first = start_jonas_move()
+  first = open_roommates(["Move out: Jonas"])
   set_jonas_moving_day(open_roommates(), "2027-02-01")
   try_to_record(first)
   expect problem(first) == has_changed and first.is_visible("Jonas is moving out")
@@ -338,7 +332,7 @@ test "whatever the moving day was and becomes, the dialog records just if it's s
 test "taking a move-out back restores the planned day, even over a later correction" {
   tab = open_roommates()
   set_jonas_moving_day(tab, "2027-04-01")
-  for label in ["Move out: Jonas", "Record settlement", "Roommates"] { tab.click(label) }
+  for label in jonas_moves_out + ["Roommates"] { tab.click(label) }
   set_jonas_moving_day(tab, "2027-06-01")
   expect tab.is_visible("Sep 1, 2025 to Jun 1, 2027")
   for label in ["Settlements", "Jonas moves out", "Take back", "Take it back", "Roommates"] {

@@ -1,17 +1,10 @@
-import test_tabs { BrowserTab, css, open_tab }
-import ../steps { owners_of, parcels, payments, problem }
+import test_tabs { css }
+import ../steps { open_belongings, owners_of, parcels, payments, problem }
 
 with test_tabs
 
-fn start_parting_with(name: Str, button: Str = "Part with it") -> BrowserTab {
-  tab = open_tab("/")
-  tab.click(name)
-  tab.click(button)
-  tab
-}
-
 test "a sale's money is passed on to the cent, to owners who have left too" {
-  tab = start_parting_with("Sofa")
+  tab = open_belongings(["Sofa", "Part with it"])
   tab.type("Sold for", "")
   expect problem(tab) == "Enter a price from 0 to $1,000,000.00."
   tab.type("Sold for", "100")
@@ -22,7 +15,7 @@ test "a sale's money is passed on to the cent, to owners who have left too" {
 }
 
 test "a thing that's sold for nothing still goes to its buyer" {
-  tab = start_parting_with("TV")
+  tab = open_belongings(["TV", "Part with it"])
   tab.type("Sold for", "0")
   tab.click("Record settlement")
   expect tab.is_visible("Nobody owes anything.") and parcels(tab) == ["TV: Goes to its buyer"]
@@ -30,7 +23,7 @@ test "a thing that's sold for nothing still goes to its buyer" {
 }
 
 test "a thing that's taken on a later date is out of the home at once" {
-  tab = start_parting_with("TV")
+  tab = open_belongings(["TV", "Part with it"])
   tab.click("Taken")
   tab.type("Goes with", "Maya")
   tab.type("Date", "2027-06-01")
@@ -43,7 +36,7 @@ test "a thing that's taken on a later date is out of the home at once" {
 }
 
 test "someone who takes a thing pays for the shares that aren't theirs" {
-  tab = start_parting_with("Espresso machine")
+  tab = open_belongings(["Espresso machine", "Part with it"])
   tab.click("Taken")
   tab.type("Goes with", "Jonas")
   expect payments(tab) == ["Jonas pays Maya $102.00"]
@@ -51,7 +44,7 @@ test "someone who takes a thing pays for the shares that aren't theirs" {
 }
 
 test "a thing that's thrown out costs nobody anything, and can't be parted with again" {
-  tab = start_parting_with("TV")
+  tab = open_belongings(["TV", "Part with it"])
   tab.click("Thrown out")
   tab.click("Record settlement")
   expect tab.is_visible("Nobody owes anything.")
@@ -60,18 +53,14 @@ test "a thing that's thrown out costs nobody anything, and can't be parted with 
 }
 
 test "a loan can only be given back" {
-  tab = start_parting_with("Wool rug", button: "Give it back")
+  tab = open_belongings(["Wool rug", "Give it back"])
   expect not tab.is_visible("Sold") and payments(tab).is_empty()
   tab.click("Record settlement")
   expect parcels(tab) == ["Wool rug: Goes back to Maya's aunt"]
 }
 
 test "a thing can't be taken as of a date before someone bought into it" {
-  tab = open_tab("/")
-  for label in ["Buy in: Noor", "Pass on all", "TV: Join for 1/3", "Record settlement"] {
-    tab.click(label)
-  }
-
+  tab = open_belongings(["Buy in: Noor", "Pass on all", "TV: Join for 1/3", "Record settlement"])
   expect payments(tab) == ["Noor pays Jonas $50.00", "Noor pays Maya $50.00"]
   for label in ["Belongings", "TV", "Part with it", "Taken"] { tab.click(label) }
   tab.type("Goes with", "Maya")

@@ -1,5 +1,5 @@
-import test_tabs { css, open_tab }
-import ../steps { payments, problem, saved }
+import test_tabs { css }
+import ../steps { open_belongings, payments, problem, saved }
 
 with test_tabs
 
@@ -31,8 +31,7 @@ test "Enter records a settlement on its button, and in no field of any dialog" {
   set_time_limit(240s)
   case = each(cases)
   (field, key) = (each(case.fields), each("enter", "shift+enter"))
-  tab = open_tab("/")
-  for label in case.clicks { tab.click(label) }
+  tab = open_belongings(case.clicks)
 
   tab.press_in(field, key)
   expect saved(tab) is none and tab.count(css(".form-dialog")) == 1
@@ -42,16 +41,14 @@ test "Enter records a settlement on its button, and in no field of any dialog" {
 
 test "no dialog records a settlement without a date" {
   case = each(cases)
-  tab = open_tab("/")
-  for label in case.clicks { tab.click(label) }
+  tab = open_belongings(case.clicks)
   tab.type(css("input[type=date]"), "")
   expect problem(tab) == "Please enter a date." and tab.is_disabled("Record settlement")
   expect payments(tab).is_empty()
 }
 
 test "with neither a date nor a price, a move-out asks for the date, and parting for the price" {
-  tab = open_tab("/")
-  for label in ["TV", "Part with it"] { tab.click(label) }
+  tab = open_belongings(["TV", "Part with it"])
   for field in ["Date", "Sold for"] { tab.type(field, "") }
   expect problem(tab) == "Enter a price from 0 to $1,000,000.00."
 

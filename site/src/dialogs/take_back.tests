@@ -1,5 +1,5 @@
 import test_tabs { BrowserTab, css, open_tab }
-import ../steps { Step, follow, open_roommates, owners_of, pay_part, saved }
+import ../steps { Step, follow, jonas_moves_out, open_roommates, owners_of, pay_part, saved }
 
 with test_tabs
 
@@ -18,14 +18,8 @@ fn ask(tab: BrowserTab) -> List<Text> {
   tab.texts(css("dialog li"))
 }
 
-fn after_jonas_moves() -> BrowserTab {
-  tab = open_roommates()
-  for label in ["Move out: Jonas", "Record settlement"] { tab.click(label) }
-  tab
-}
-
 test "the question says who has paid whom how much in all, and that this will be forgotten" {
-  tab = after_jonas_moves()
+  tab = open_roommates(jonas_moves_out)
   for (payment, part) in [(from_maya, "500"), (from_maya, "100"), (from_noor, "16.75")] {
     pay_part(tab, payment, part)
   }
@@ -41,7 +35,7 @@ test "the question says who has paid whom how much in all, and that this will be
 }
 
 test "with nothing paid, the question doesn't speak of money" {
-  tab = after_jonas_moves()
+  tab = open_roommates(jonas_moves_out)
   expect ask(tab).is_empty()
   expect tab.texts(css("dialog p")) == ["Every share and thing goes back to how it was."]
 }
@@ -62,7 +56,7 @@ test "a settlement that's ticked in another tab stays, until the question has sh
 test "a settlement that another tab has followed with its own is no longer the latest" {
   first = open_tab("/?settlement=3")
   first.click("Take back")
-  before = saved(after_jonas_moves())
+  before = saved(open_roommates(jonas_moves_out))
   first.click("Take it back")
   expect first.is_visible(not_the_latest) and saved(first) == before
 }
@@ -81,7 +75,7 @@ const payings = [
 
 test "however its payments stand, the question lists just the money that has changed hands" {
   set_time_limit(240s)
-  tab = after_jonas_moves()
+  tab = open_roommates(jonas_moves_out)
   var expected = List<Text>()
   for (payer, whole) in [("Maya", "$1,120.50"), ("Noor", "$66.75")] {
     (paying, payment) = (each(payings), "{payer} pays Jonas {whole}")
@@ -136,7 +130,7 @@ const changes_meanwhile = [
 test "whatever another tab does, a settlement is taken back only as the question showed it" {
   set_time_limit(240s)
   change = each(changes_meanwhile)
-  first = after_jonas_moves()
+  first = open_roommates(jonas_moves_out)
   pay_part(first, from_maya, "500")
   first.click("Take back")
   second = open_tab("/?settlement=4")
@@ -148,7 +142,7 @@ test "whatever another tab does, a settlement is taken back only as the question
 }
 
 test "the question about a combination that's paid on lists that, and doesn't offer to forget it" {
-  tab = after_jonas_moves()
+  tab = open_roommates(jonas_moves_out)
   for label in ["Settlements", "Combine payments", "Record settlement"] { tab.click(label) }
   expect ask(tab).is_empty() and not tab.has_text(css("dialog"), "money")
   tab.click("Cancel")
@@ -158,7 +152,7 @@ test "the question about a combination that's paid on lists that, and doesn't of
 }
 
 test "Enter, Escape and the browser's Back all decline the question" {
-  tab = after_jonas_moves()
+  tab = open_roommates(jonas_moves_out)
   before = saved(tab)
   tab.click("Take back")
   way = each("enter", "escape", "back")

@@ -1,12 +1,7 @@
-import test_tabs { BrowserTab, css, open_tab, role, wait }
+import test_tabs { BrowserTab, css, role, wait }
+import ../steps { open_belongings }
 
 with test_tabs
-
-fn open_register() -> BrowserTab {
-  tab = open_tab("/")
-  tab.click("Full register")
-  tab
-}
 
 fn cells_of(tab: BrowserTab, name: Str) -> List<Text> {
   position = tab.texts(css(".row-link")).find(name) else return []
@@ -14,7 +9,7 @@ fn cells_of(tab: BrowserTab, name: Str) -> List<Text> {
 }
 
 test "the register has what's owned, what's on loan and what has gone" {
-  tab = open_register()
+  tab = open_belongings(["Full register"])
   expect tab.count(css(".row-link")) == 11
   expect cells_of(tab, "TV")
     == ["TV", "Owned", "Maya 1/2", "Jonas 1/2", "Sep 1, 2024", "$600.00", "20%", "$300.00"]
@@ -24,7 +19,7 @@ test "the register has what's owned, what's on loan and what has gone" {
 }
 
 test "it can be searched by an owner's name, and sorted by value as a number" {
-  tab = open_register()
+  tab = open_belongings(["Full register"])
   tab.type(css("input[type=search]"), "noor")
   wait(1s)
   tab.click(role(:button, "Worth today"))

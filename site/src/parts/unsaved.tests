@@ -1,5 +1,8 @@
 import test_tabs { BoundingBox, BrowserTab, css, open_tab, wait }
-import ../steps { add_roommate, choose_from_menu, debts, open_roommates, put_saved, restore, saved }
+import ../steps {
+  add_roommate, choose_from_menu, debts, jonas_moves_out, open_roommates, put_saved, restore, saved,
+  ways_to_dialogs,
+}
 
 with test_tabs
 
@@ -27,7 +30,7 @@ test "a settlement that isn't saved is warned of on every screen, and backed up,
   add_roommate(tab, "Zed", "2027-03-01")
   dismiss_all(tab)
   wait(1m)
-  for label in ["Move out: Jonas", "Record settlement", "Belongings", "Roommates", "Settlements"] {
+  for label in jonas_moves_out + ["Belongings", "Roommates", "Settlements"] {
     tab.click(label)
     expect warns_of_unsaved(tab) == is_full
   }
@@ -138,16 +141,9 @@ test "the warning stays in view on every screen, in any size of window, and isn'
   expect not warns_of_unsaved(tab)
 }
 
-const ways_to_dialogs: List<List<Text>> = [
-  ["Move out: Jonas"],
-  ["Add a roommate"],
-  ["Household", "Restore a backup"],
-  ["Settlements", "Theo moves out", "Take back"],
-]
-
 test "an open dialog has the warning in view, clear of its buttons, and its backup works" {
   set_time_limit(240s)
-  (size, way) = (each(sizes), each(ways_to_dialogs))
+  (size, way) = (each(sizes), each(ways_to_dialogs("Move out: Jonas", "Theo moves out")))
   tab = with_zed_unsaved()
   tab.resize(size.0, size.1)
   for label in way { tab.click(label) }
@@ -173,7 +169,7 @@ test "a change that isn't saved is warned of beside saved text that can't be rea
 }
 
 const later_changes: List<List<Text>> = [
-  ["Move out: Jonas", "Record settlement"],
+  jonas_moves_out,
   ["Edit Jonas", "Save"],
   ["Settlements", "Theo moves out", "Take back", "Take it back"],
   ["Undo last change"],

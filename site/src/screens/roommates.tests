@@ -1,5 +1,7 @@
 import test_tabs { BrowserTab, css }
-import ../steps { add_roommate, after_changeover, open_roommates, pay_part, problem }
+import ../steps {
+  add_roommate, after_changeover, jonas_moves_out, open_roommates, pay_part, problem,
+}
 
 with test_tabs
 
@@ -92,8 +94,7 @@ test "a form that was open before another tab recorded a move-out doesn't erase 
   first = open_roommates()
   second = open_roommates()
   first.click("Edit Jonas")
-  second.click("Move out: Jonas")
-  second.click("Record settlement")
+  for label in jonas_moves_out { second.click(label) }
   first.type("Name", "Jon")
   first.click("Save")
   second.click("Roommates")

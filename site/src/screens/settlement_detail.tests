@@ -1,6 +1,7 @@
 import test_tabs { BrowserTab, css, open_tab }
 import ../steps {
-  after_changeover, choose_from_menu, debts, pay_part, payments, progress, restore, saved,
+  after_changeover, choose_from_menu, debts, jonas_moves_out, pay_part, payments, progress, restore,
+  saved,
 }
 
 with test_tabs
@@ -109,10 +110,8 @@ test "a combination is paid in part and combined again, and it's all taken back"
 fn combined_after_a_part() -> BrowserTab {
   tab = open_tab("/?settlement=3")
   pay_part(tab, "Jonas pays Theo $107.00", "40")
-  for label in ["Roommates", "Move out: Jonas", "Record settlement", "Noor pays Jonas $66.75"] {
-    tab.click(label)
-  }
-
+  tab.click("Roommates")
+  for label in jonas_moves_out + ["Noor pays Jonas $66.75"] { tab.click(label) }
   for label in ["Settlements", "Combine payments"] { tab.click(label) }
   expect payments(tab, within: ".questions")
     == ["Jonas pays Theo $67.00", "Maya pays Jonas $1,120.50"]

@@ -1,5 +1,5 @@
 import test_tabs { BrowserTab, css, open_tab }
-import ../steps { parcels, payments }
+import ../steps { open_roommates, parcels, payments }
 
 with test_tabs
 
@@ -83,11 +83,7 @@ test "on a tablet, a minus sign stays beside its amount" {
 
 test "no total is split over two lines, at any width of the table, on a screen or on paper" {
   set_time_limit(240s)
-  tab = open_tab("/?show=roommates")
-  for label in ["Move out: Jonas", "1 thing that Jonas has no share in", "Sofa: Leaves"] {
-    tab.click(label)
-  }
-
+  tab = open_roommates(["Move out: Jonas", "1 thing that Jonas has no share in", "Sofa: Leaves"])
   tab.click("Record settlement")
 
   // On a narrower screen, the table turns into a card for each row.

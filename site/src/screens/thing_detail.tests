@@ -1,15 +1,10 @@
-import test_tabs { BrowserTab, css, open_blank_tab, open_tab, wait }
+import test_tabs { css, open_blank_tab, wait }
+import ../steps { open_belongings }
 
 with test_tabs
 
-fn open_thing(name: Str) -> BrowserTab {
-  tab = open_tab("/")
-  tab.click(name)
-  tab
-}
-
 test "a thing's screen shows its owners, their stakes and its story" {
-  tab = open_thing("TV")
+  tab = open_belongings(["TV"])
   expect tab.is_visible("Worth $300.00 today, and loses 20% of its price a year")
   expect tab.texts(css(".owner-list :is(.name, .amount)"))
     == ["Maya owns 1/2", "$150.00", "Jonas owns 1/2", "$150.00"]
@@ -22,7 +17,7 @@ test "a thing's screen shows its owners, their stakes and its story" {
 }
 
 test "who paid what can be corrected until a settlement relies on it" {
-  tab = open_thing("Espresso machine")
+  tab = open_belongings(["Espresso machine"])
   tab.click("Edit")
   expect tab.value("Maya paid") == "120.00" and tab.value("Jonas paid") == "360.00"
   tab.click("They paid different amounts")
@@ -31,7 +26,7 @@ test "who paid what can be corrected until a settlement relies on it" {
 }
 
 test "after a settlement the name and rate can change, but not the price or the shares" {
-  tab = open_thing("TV")
+  tab = open_belongings(["TV"])
   expect not tab.is_visible("Delete")
   tab.click("Edit")
   expect not tab.is_visible("Price")
@@ -46,7 +41,7 @@ test "after a settlement the name and rate can change, but not the price or the 
 }
 
 test "a thing that's deleted by mistake comes back with Undo" {
-  tab = open_thing("Monstera")
+  tab = open_belongings(["Monstera"])
   tab.click("Delete")
   expect tab.is_visible("9 things, worth $2,833.50 today")
   tab.click("Undo")
@@ -68,7 +63,7 @@ test "values fall in a tab that stays open past the turn of a month" {
 }
 
 test "the graph has a band for each owner in each period, and looks a year ahead" {
-  tab = open_thing("TV")
+  tab = open_belongings(["TV"])
   expect [0, 1, 2, 3].map(color => tab.count(css("polygon.person-{color}"))) == [1, 2, 1, 2]
 
   // Priya's quarter lies on top of the first 12 months of 42, in which the TV lost a fifth.
