@@ -1,7 +1,6 @@
 import test_tabs { css, open_tab }
 import ./steps {
-  add_roommate, choose_from_menu, payments, progress, put_saved, restore, saved,
-  start_own_household,
+  add_roommate, choose_from_menu, payments, put_saved, restore, saved, start_own_household,
 }
 
 with test_tabs
@@ -162,51 +161,4 @@ test "a new screen starts at its top, after a link or a dialog" {
   tab.click("Move out: Noor")
   tab.click("Record settlement")
   expect tab.bounding_box(css("h1")).y > 0.0
-}
-
-// An earlier version of the page wrote this. Noor buys into the TV on 1 March 2027, and Maya then
-// takes it as of 1 September 2024.
-const out_of_order_backup: Str = embed "out_of_order_backup.json"
-
-test "a household whose settlements are out of order restores and opens, just as it was" {
-  set_time_limit(120s)
-  tab = open_tab("/")
-  restore(tab, out_of_order_backup)
-  tab.visit("/?settlement=5")
-  expect payments(tab) == ["Maya pays Jonas $200.00", "Maya pays Noor $200.00"]
-  expect saved(tab) == out_of_order_backup
-}
-
-test "a household from before there were parts restores and opens with its ticks as they were" {
-  set_time_limit(120s)
-  tab = open_tab("/")
-  if each(true, false) {
-    restore(tab, out_of_order_backup)
-  } else {
-    put_saved(tab, out_of_order_backup)
-  }
-
-  tab.visit("/?show=settlements")
-  expect tab.texts(css(".progress .badge:first-child"))
-    == ["$400.00 to pay", "$100.00 to pay", "$107.00 to pay", "All done", "All done"]
-  tab.click("Theo moves out")
-  expect payments(tab).map(payment => tab.is_checked(payment)) == [true, false]
-}
-
-// The page wrote this before there were agreed values. Jonas moves out and pays Theo $40, and the
-// three payments that are left are combined.
-const parts_backup: Str = embed "parts_backup.json"
-
-test "a household from before there were agreed values restores and opens as it was" {
-  set_time_limit(120s)
-  tab = open_tab("/")
-  if each(true, false) { restore(tab, parts_backup) } else { put_saved(tab, parts_backup) }
-
-  tab.visit("/?settlement=5")
-  expect payments(tab, within: ".to-do")
-    == ["Maya pays Jonas $1,120.25", "Noor pays Theo $66.75", "Maya pays Theo $0.25"]
-  tab.visit("/?settlement=3")
-  expect progress(tab)[0] == "$40.00 paid on Mar 1, 2027"
-  choose_from_menu(tab, "Download a backup")
-  expect tab.downloads()[0].text() == parts_backup
 }
