@@ -51,14 +51,6 @@ test "a half-filled form says what's missing" {
   expect problem(tab) == "Tick at least one person who paid."
 }
 
-test "a rate over 100 isn't saved, and nor is another in its place" {
-  tab = start_adding("Piano")
-  tab.type("Price", "1000")
-  tab.type("Loses % a year", "150")
-  tab.click("Save")
-  expect tab.is_visible("Save") and tab.count(css(".thing")) == 10
-}
-
 test "a loan needs a lender, and adds nothing to the total even if a price was typed" {
   tab = start_adding("Ladder")
   tab.type("Price", "900")

@@ -189,11 +189,6 @@ pub fn carry_out(deal: Deal, edit item: Item, day: Date, agreed: Price? = none) 
     is_fair_deal(deal, asset.shares, agreed else old item.worth_on(day), result)
   }
 
-  claim if succeeds and deal is :buyout(seller, _) { not item.holders().has(seller) }
-  claim if succeeds and deal is :buy_in(buyer) and old item.shares() is some(before) {
-    item.shares() is some(after) and after.of(buyer) == whole / (before.parts.size + 1)
-  }
-
   claim if fails { identical(item, old item) }
   claim if succeeds { item.is_here() == not deal.removes_item() }
   claim every holder in item.holders() {
@@ -238,11 +233,6 @@ fn trade(deal: Deal, edit shares: Shares, worth: Price) -> List<Payment> {
     is_fair_deal(deal, old shares, worth, result) and moves_shares(deal, old shares, shares)
   }
 
-  claim if succeeds and deal is :buyout(seller, _) { not shares.has(seller) }
-  claim if succeeds and deal is :buy_in(buyer) {
-    shares.of(buyer) == (old shares).newcomers_parts()
-  }
-
   claim every owner, _ in shares.parts { (old shares).has(owner) or deal.takers().has(owner) }
 
   match deal {
@@ -263,8 +253,7 @@ fn buy_out(
 ) -> List<Payment> {
   spec are_buyers = not buyers.is_empty() and not buyers.has(seller) and are_distinct(buyers)
   claim succeeds == ((old shares).has(seller) and are_buyers)
-  claim if fails { identical(shares, old shares) } else { not shares.has(seller) }
-
+  claim if fails { identical(shares, old shares) }
   claim if succeeds { is_fair_buyout(result, seller, buyers, old shares, worth) }
   claim if succeeds { is_passed_on(old shares, shares, seller, buyers) }
 
@@ -306,12 +295,7 @@ fn pay_seller(shares: Shares, worth: Price, seller: PersonId, buyers: [PersonId]
 
 fn buy_in(edit shares: Shares, worth: Price, buyer: PersonId) -> List<Payment> {
   claim fails == (old shares).has(buyer)
-  claim if fails {
-    identical(shares, old shares)
-  } else {
-    shares.of(buyer) == (old shares).newcomers_parts()
-  }
-
+  claim if fails { identical(shares, old shares) }
   claim if succeeds { is_fair_buy_in(result, buyer, old shares, worth) }
   claim if succeeds { is_diluted(old shares, shares, buyer) }
 

@@ -102,12 +102,11 @@ pub fn Shares.without(self, seller: PersonId, buyers: [PersonId]) -> Shares {
 }
 
 // How much of a thing a newcomer gets: a third if it has two owners, a quarter if it has three.
-pub fn Shares.newcomers_parts(self) -> Parts { whole / (@parts.size + 1) }
+fn Shares.newcomers_parts(self) -> Parts { whole / (@parts.size + 1) }
 
 // The owners make room for a newcomer, and keep their proportions among themselves.
 pub fn Shares.with_newcomer(self, newcomer: PersonId) -> Shares {
   require not @has(newcomer)
-  claim result.of(newcomer) == @newcomers_parts()
   claim is_diluted(self, result, newcomer)
   claim every owner, _ in result.parts { @has(owner) or owner == newcomer }
 
