@@ -175,13 +175,11 @@ view LoanFields(edit entry: Entry) {
 }
 
 fn save_item(id: ItemId?, seen: Item?, item: Item, is_locked: Bool) {
-  // A loan has no rate, and `describe_item` gives it none.
-  rate = if item.tenure is :shared(asset) { asset.rate } else { item.kind.usual_rate }
   store.change(home => {
     if id is some(known) { check_unchanged<Item?>(seen, home.items.get(known)) }
     match id {
       none => _ = home.add_item(item)
-      some(known) if is_locked => home.describe_item(known, item.name, item.kind, rate)
+      some(known) if is_locked => home.describe_item(known, item.name, item.kind, item.rate())
       some(known) => home.correct_item(known, item)
     }
   })

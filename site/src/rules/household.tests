@@ -179,6 +179,13 @@ test "a thing needs a name" {
   expect home == flat()
 }
 
+test "a thing that's described without a rate keeps the one that it has, and a loan stays a loan" {
+  var home = flat()
+  for id in [sofa_id, lamp_id] { home.describe_item(id, "Fern", :plant, none) }
+  expect home.items.values()
+    == [sofa(), lamp_lent_by(ben)].map(item => Item { ..item, name: "Fern", kind: :plant })
+}
+
 test "a settlement in the middle of a month keeps its date and its values" {
   var home = flat()
   home.correct_item(sofa_id, Item { ..sofa(), since: Date { year: 2020, month: 1, day: 20 } })

@@ -51,6 +51,11 @@ pub fn Item.shares(self) -> Shares? {
   if @tenure is :shared(asset) { asset.shares } else { none }
 }
 
+// It's none for a loan.
+pub fn Item.rate(self) -> Rate? {
+  if @tenure is :shared(asset) { asset.rate } else { none }
+}
+
 // A loan is worth nothing to the household.
 pub fn Item.worth_on(self, day: Date) -> Price {
   claim if @tenure is :shared(asset) {

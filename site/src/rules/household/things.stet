@@ -54,13 +54,14 @@ pub fn Household.correct_item(edit self, id: ItemId, item: Item) {
   @items[id] = item
 }
 
-// These details can change at any time, since each settlement keeps the ones that it used.
-pub fn Household.describe_item(edit self, id: ItemId, name: Str, kind: Kind, rate: Rate) {
+// These details can change at any time, since each settlement keeps the ones that it used. A loan
+// has no rate.
+pub fn Household.describe_item(edit self, id: ItemId, name: Str, kind: Kind, rate: Rate?) {
   if unicode.trim(name).is_empty() { fail Refusal.no_name }
   edit item = @items.get(id) else fail Refusal.unknown_item
   item.name = unicode.trim(name)
   item.kind = kind
-  if edit item.tenure is :shared(asset) { asset.rate = rate }
+  if rate is some(new_rate) and edit item.tenure is :shared(asset) { asset.rate = new_rate }
 }
 
 pub fn Household.delete_item(edit self, id: ItemId) {
