@@ -8,7 +8,8 @@ import ./rules/overview
 import ./store
 import ./words { amount, name_of }
 
-// Makes a change that has no form to show a refusal in, and says whether it was made.
+// Makes a change, and says whether it was made. It shows a refusal as a passing message, so a form
+// that shows its own calls `store.change` instead.
 pub fn attempt(make_change: pure fn(edit Household) fails Refusal) -> ignorable Bool {
   store.change(make_change) catch refusal {
     toasts.show(explain(refusal), kind: :warning, duration: 8s)

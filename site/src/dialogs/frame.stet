@@ -1,9 +1,9 @@
 import widgets/dialog
 import ../parts/unsaved { UnsavedWarning }
 
-// What every dialog has: a title, a form, and its buttons. A stray click outside doesn't close it,
-// since that would lose what has been entered. Without `accepts_on_enter`, only its button accepts
-// it, and Enter in a field doesn't.
+// A dialog with a title, a form and its buttons. A stray click outside doesn't close it, since that
+// would lose what has been entered. Without `accepts_on_enter`, only its button accepts it, and
+// Enter in a field doesn't.
 pub view FormDialog(
   title: Str,
   accept: Str,
