@@ -3,10 +3,9 @@ import time { Date }
 import ../parts/people { PersonSelect }
 import ../parts/switcher { Choice }
 import ../rules/deal { Deal }
-import ../rules/entry { as_price }
 import ../rules/household { Proposal }
 import ../rules/item { Item, ItemId }
-import ../rules/money { Money, max_price }
+import ../rules/money { Money, as_price, max_price }
 import ../rules/overview
 import ../rules/person { PersonId }
 import ../store

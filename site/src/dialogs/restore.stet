@@ -1,5 +1,4 @@
 // Replaces the household with the one in a backup.
-import browser
 import uploads
 import widgets/dialog
 import ../parts/unsaved { UnsavedWarning }

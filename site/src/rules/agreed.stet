@@ -1,9 +1,8 @@
 // The values that are typed for things in a dialog, and what they add to its proposal.
 import unicode
-import ./entry { as_price }
 import ./household { Proposal }
 import ./item { ItemId }
-import ./money { Money, Price }
+import ./money { Money, Price, as_price }
 
 // What's in one thing's field.
 pub type Valuation = blank | agreed(Price) | invalid

@@ -5,7 +5,7 @@ import ./item { Asset, Item }
 import ./money { Price, is_fair, split_evenly }
 import ./payments { Payment, net }
 import ./person { PersonId, are_distinct }
-import ./shares { Parts, Portions, Shares, is_diluted, is_passed_on, whole }
+import ./shares { Parts, Shares, is_diluted, is_passed_on, whole }
 
 part proofs/deal
 

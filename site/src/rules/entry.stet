@@ -2,7 +2,7 @@
 import time { Date }
 import unicode
 import ./item { Asset, Item, Kind, Lender, Tenure }
-import ./money { Cents, Money, Price }
+import ./money { Cents, Money, as_price }
 import ./person { PersonId }
 import ./shares { Shares }
 import ./wear { Rate }
@@ -82,9 +82,6 @@ pub fn Entry.to_item(self, payers: [PersonId]) -> Item fails Mistake {
   tenure = if @is_loan { Tenure.lent(@read_lender()) } else { :shared(@read_asset(payers)) }
   Item { name: unicode.trim(@name), kind: @kind(), since, tenure }
 }
-
-// It's none for an amount that's missing, negative or too large.
-pub fn as_price(typed: Money?) -> Price? { Price.of((try typed).units) }
 
 fn Entry.read_lender(self) -> Lender fails Mistake {
   if @lender is some(id) { return :roommate(id) }

@@ -4,7 +4,7 @@ import time { Date }
 import ./household { Household, Proposal }
 import ./item { Asset, Item, ItemId, Kind, Lender }
 import ./money { Price }
-import ./person { PersonId, Stay }
+import ./person { Stay }
 import ./settlement { PaymentId }
 import ./shares { Shares }
 

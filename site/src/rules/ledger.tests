@@ -1,6 +1,6 @@
 import json
 import ./backup_file { read_backup, write_backup }
-import ./fixtures { ana, ben, cleo, dev, flat, new_year, pays, sofa_id }
+import ./fixtures { ana, ben, cleo, flat, new_year, pays, sofa_id }
 import ./household { Household, Proposal, Refusal }
 import ./payments { Part, max_amount }
 import ./settlement { Occasion }

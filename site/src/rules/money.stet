@@ -9,6 +9,9 @@ pub const max_price = 100_000_000
 
 pub type Price = Cents where 0 <= it <= max_price
 
+// It's none for an amount that's missing, negative or too large.
+pub fn as_price(typed: Money?) -> Price? { Price.of((try typed).units) }
+
 // Whether `portion` is less than one away from `amount * weight / total`.
 pub spec fn is_fair(portion: Int, amount: Int, weight: Int, total: Int) -> Bool {
   amount * weight - total < portion * total < amount * weight + total

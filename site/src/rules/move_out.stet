@@ -1,10 +1,9 @@
 // The questions that a move-out asks, and the proposal that their answers make.
 import time { Date }
 import ./deal { Deal }
-import ./entry { as_price }
 import ./household { Household, Proposal }
 import ./item { Item, ItemId }
-import ./money { Money }
+import ./money { Money, as_price }
 import ./overview { Thing }
 import ./person { PersonId }
 import ./settlement { Occasion }

@@ -4,7 +4,7 @@ import json { Json }
 import time { Date }
 import ./deal { Deal, carry_out, is_fair_deal, is_outcome, makes_sense, try_out }
 import ./item { Item, ItemId }
-import ./money { Cents, Price }
+import ./money { Price }
 import ./payments {
   Balances, Part, Payment, are_equivalent, balances_of, count_unsettled, effect, is_short_for, net,
   shorten, simplify,

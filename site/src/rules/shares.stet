@@ -1,6 +1,6 @@
 // Who owns how much of a thing.
 import json { Json }
-import ./money { Price, is_fair, split, split_evenly }
+import ./money { is_fair, split, split_evenly }
 import ./person { PersonId, are_distinct }
 
 // A thing is owned in this many parts. Every number up to 16 divides it, so that thirds and
