@@ -1,9 +1,25 @@
 import test_tabs { css, open_tab }
 import ./steps {
-  add_roommate, choose_from_menu, payments, put_saved, restore, saved, start_own_household,
+  add_roommate, choose_from_menu, open_belongings, parcels, payments, put_saved, restore, saved,
+  start_own_household,
 }
 
 with test_tabs
+
+test "the example in README.md runs as shown" {
+  tab = open_belongings(["Someone's moving out"])
+  tab.click(css("[role=menuitem]", text: "Jonas"))
+  expect payments(tab) == ["Maya pays Jonas $1,120.50", "Noor pays Jonas $66.75"]
+  row = ".question[aria-label='Espresso machine'] :is(.worth, .debts)"
+  expect tab.texts(css(row)) == ["worth $408.00", "Maya owes Jonas $306.00"]
+  tab.click("Espresso machine: Leaves")
+  expect tab.texts(css(row)) == ["worth $408.00", "Jonas owes Maya $102.00"]
+  tab.click("Record settlement")
+  expect payments(tab) == ["Maya pays Jonas $712.50", "Noor pays Jonas $66.75"]
+  expect parcels(tab) == ["Espresso machine: Goes with Jonas", "Reading chair: Goes back to Jonas"]
+  for label in ["Roommates", "Archive Jonas"] { tab.click(label) }
+  expect tab.is_visible("Jonas is archived.")
+}
 
 test "a household goes from nothing to its first move-out" {
   tab = start_own_household()
