@@ -1,4 +1,4 @@
-// What the claims about settling mean. The page runs none of this.
+// What the claims about settling mean, and the proof about agreed values. The page runs none of it.
 part of household
 
 // Whether a proposal has something to record, comes in order, deals with each thing once, and makes
